@@ -1,0 +1,18 @@
+// A situation is kept as a graph, with one node for each different term in it. A fact that's
+// mentioned twice is one node, which is what lets two explanations connect.
+
+// A node's position in its situation. Arguments come before the nodes that use them.
+pub type NodeId = Size
+
+pub type Label =
+  // Things are numbered in the order of their first mention. Their names are kept elsewhere, so
+  // nothing that works on nodes can depend on them.
+  | thing(Size)
+  // What a quantity measures, such as `pressure`. It's a node of its own, and its quantities' first
+  // argument, so that measures are paired one to one, just as things are.
+  | measure(Text)
+  | quantity
+  | relation(Text)
+  | symmetric(Text)
+
+pub data Node { label: Label, arguments: List<NodeId> = [] }

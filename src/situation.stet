@@ -1,0 +1,132 @@
+// A set of facts about some things.
+
+import scan
+import ./node { Node, NodeId }
+import ./notation { max_nesting }
+import ./term { Term }
+
+pub type Situation {
+  thing_names: Set<Text>,
+  internal readonly nodes: Set<Node>,
+  // The facts that were given. One that's only inside another, as in `not(p(a))`, isn't among them.
+  internal readonly stated: Set<NodeId>,
+}
+
+pub type InvalidFact = not_a_relation | has_unknown(Text) | too_deep
+
+pub InvalidFact is Shown {
+  fn text(self) -> Text {
+    match self {
+      :not_a_relation => "a fact has to be a relation, and not just a thing or a quantity"
+      :has_unknown(name) => "a fact can't have the unknown ?{name} in it"
+      :too_deep => "a fact can't be nested more than {max_nesting} deep"
+    }
+  }
+}
+
+// A situation prints as one fact on each line, and JSON and other formats save it as that text.
+pub Situation is Shown, FromText {
+  fn text(self) -> Text { @facts().map(fact => "{fact}").join("\n") }
+
+  fn read(text: Str) -> Situation? {
+    Situation.parse(text) catch _ { none }
+  }
+}
+
+pub fn Situation.new() -> Situation {
+  Situation { thing_names: Set(), nodes: Set(), stated: Set() }
+}
+
+// Reads facts such as `cause(greater(pressure[a], pressure[b]), flow(a, b))`.
+pub fn Situation.parse(text: Str) -> Situation fails scan.ParseError {
+  var situation = Situation.new()
+  for fact in notation.parse_facts(text) { situation.state(fact) }
+  situation
+}
+
+// Adds a fact, unless it's been stated already. A fact that's refused changes nothing.
+pub fn Situation.add(edit self, fact: Term) fails InvalidFact {
+  if fact is not (:relation(_, _) | :symmetric(_, _)) { fail :not_a_relation }
+  unknown = first_unknown(fact) catch TooDeep(_) { fail InvalidFact.too_deep }
+  if unknown is some(name) { fail :has_unknown(name) }
+  @state(fact)
+}
+
+// Returns the stated facts, in the order they were given.
+pub fn Situation.facts(self) -> List<Term> { @stated.map(id => @term(id)) }
+
+// Returns the things' names, in the order of their first mention.
+pub fn Situation.things(self) -> List<Text> { @thing_names.keys() }
+
+// Returns the name of a thing or a measure.
+internal fn Situation.name(self, id: NodeId) -> Text {
+  match @nodes.key_at(id).label {
+    :thing(number) => @thing_names.key_at(number)
+    :measure(name) => name
+    :quantity | :relation(_) | :symmetric(_) => panic("only things and measures are named")
+  }
+}
+
+// Returns the term that a node stands for. A measure isn't one by itself.
+internal fn Situation.term(self, id: NodeId) -> Term {
+  Node { label, arguments } = @nodes.key_at(id)
+  match label {
+    :thing(_) => :thing(@name(id))
+    :quantity => :quantity(@name(arguments[0]), arguments[1..].map(argument => @term(argument)))
+    :relation(name) => :relation(name, arguments.map(argument => @term(argument)))
+    :symmetric(name) => :symmetric(name, arguments.map(argument => @term(argument)))
+    :measure(_) => panic("a measure is only ever the first argument of a quantity")
+  }
+}
+
+fn first_unknown(term: Term) -> Text? {
+  max_depth max_nesting
+
+  match term {
+    :thing(_) => none
+    :unknown_thing(name) | :unknown_quantity(name, _) => name
+    :relation(_, arguments) | :symmetric(_, arguments) | :quantity(_, arguments) => {
+      for argument in arguments {
+        if first_unknown(argument) is some(name) { return name }
+      }
+
+      none
+    }
+  }
+}
+
+fn Situation.state(edit self, fact: Term) {
+  id = @intern(fact)
+  @stated.add(id)
+}
+
+// Returns a term's node, after adding any nodes that it needs.
+fn Situation.intern(edit self, term: Term) -> NodeId {
+  node = match term {
+    :thing(name) => Node { label: :thing(position_or_add(edit @thing_names, name)) }
+    :quantity(name, terms) => {
+      measure = position_or_add(edit @nodes, Node { label: :measure(name) })
+      Node { label: :quantity, arguments: [measure] + @intern_all(terms) }
+    }
+    // Sorting makes `touch(a & b)` and `touch(b & a)` one node.
+    :symmetric(name, terms) if terms.size > 1 => {
+      Node { label: :symmetric(name), arguments: @intern_all(terms).sorted() }
+    }
+    :relation(name, terms) | :symmetric(name, terms) => {
+      Node { label: :relation(name), arguments: @intern_all(terms) }
+    }
+    :unknown_thing(_) | :unknown_quantity(_, _) => panic("a fact with an unknown is refused first")
+  }
+
+  position_or_add(edit @nodes, node)
+}
+
+fn Situation.intern_all(edit self, terms: [Term]) -> List<NodeId> {
+  terms.map(term => @intern(term))
+}
+
+fn position_or_add<T: Key + Copy + Owned>(edit set: Set<T>, item: T) -> Size {
+  if set.position(item) is some(position) { return position }
+  set.add(item)
+  set.size - 1
+}

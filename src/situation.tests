@@ -1,0 +1,49 @@
+import json
+
+test "a fact is kept once, however often it's given" {
+  situation = Situation.parse("p(a, b) touch(a & b) p(a, b) touch(b & a) p(b, a)")
+  expect "{situation}" == "p(a, b)\ntouch(a & b)\np(b, a)"
+  expect situation.things() == ["a", "b"]
+}
+
+test "a fact inside another is shared, but isn't stated" {
+  situation = Situation.parse("not(p(a)) cause(p(a), q(a))")
+  expect situation.nodes.size == 5
+  expect "{situation}" == "not(p(a))\ncause(p(a), q(a))"
+}
+
+test "a thing, a measure and a relation can have the same name" {
+  expect "{Situation.parse("heat(heat, heat[heat], heat())")}" == "heat(heat, heat[heat], heat())"
+}
+
+test "facts can be added as values" {
+  var situation = Situation.new()
+  situation.add(:relation("high", [:quantity("pressure", [:thing("big tank")])]))
+  situation.add(:symmetric("alone", [:thing("a")]))
+  situation.add(:relation("alone", [:thing("a")]))
+  expect "{situation}" == "high(pressure[\"big tank\"])\nalone(a)"
+}
+
+fn nested(depth: Int) -> Term {
+  if depth == 1 { :thing("a") } else { :relation("p", [nested(depth - 1)]) }
+}
+
+test "a refused fact leaves nothing behind" {
+  var situation = Situation.new()
+  expect situation.add(:thing("a")) fails :not_a_relation
+  expect situation.add(:relation("p", [:thing("a"), :unknown_thing("b")])) fails :has_unknown("b")
+  expect situation.add(nested(257)) fails :too_deep
+  expect situation.nodes.is_empty() and situation.things().is_empty()
+
+  situation.add(nested(256))
+  expect Situation.parse("{situation}").facts() == [nested(256)]
+}
+
+test "a situation reads back from JSON" (facts: List<Term>) {
+  var situation = Situation.new()
+  for fact in facts {
+    situation.add(fact) catch _ {}
+  }
+
+  expect json.decode<Situation>(json.encode(situation)) == situation
+}
