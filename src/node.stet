@@ -16,3 +16,9 @@ pub type Label =
   | symmetric(Text)
 
 pub data Node { label: Label, arguments: List<NodeId> = [] }
+
+// Whether this is a statement, and not a thing, a measure or a quantity.
+pub fn Label.is_fact(self) -> Bool { self is :relation(_) | :symmetric(_) }
+
+// Whether this is a thing or a measure, which only take part in a mapping as arguments.
+pub fn Label.is_leaf(self) -> Bool { self is :thing(_) | :measure(_) }
