@@ -28,6 +28,9 @@ pub type Structure {
   pub readonly by_shape: Map<u64, List<NodeId>>,
 }
 
+// The two sides of an analogy. The base is the familiar one, and conjectures are about the target.
+pub data Sides { base: read Structure, target: read Structure }
+
 pub fn Structure.of(graph: Set<Node>) -> Structure {
   var nodes = List<Vertex>(), by_shape = Map<u64, List<NodeId>>()
   for node in graph {

@@ -1,0 +1,166 @@
+// Pairs two facts along with everything inside them, or else changes nothing.
+
+import ./node { NodeId }
+import ./pairing { Pair, Pairing }
+import ./rules { is_parallel }
+import ./structure { Affinity, Sides, Vertex }
+
+// An argument of a symmetric relation, whose partner had to be guessed.
+type Choice {
+  // The position of the symmetric pair. Those before it need no more guesses.
+  at: Size,
+  // How many pairs there were before the guess.
+  size: Size,
+  argument: NodeId,
+  // How many partners have been tried. Keeping the list of them would take quadratic memory.
+  tried: Size = 0,
+}
+
+type Progress = done | dead_end | needs(Choice)
+
+// Adds a pair and all its arguments' pairs, and returns false if they don't fit those already made.
+//
+// Matching symmetric arguments is as hard as graph isomorphism, so this also returns false after
+// it has taken back `max_backtracks` guesses.
+pub fn align(edit pairing: Pairing, sides: Sides, pair: Pair, max_backtracks: Size) -> Bool {
+  tested claim if is_parallel(sides, old pairing.pairs) { is_parallel(sides, pairing.pairs) }
+  tested claim if result { pairing.pairs.has(pair) } else { pairing.pairs == old pairing.pairs }
+
+  start = pairing.pairs.size
+  if not add_forced(edit pairing, sides, pair) { return false }
+
+  var choices = List<Choice>(), settled = start, backtracks = 0
+  loop {
+    match next_step(pairing, sides, settled) {
+      :done => return true
+      :dead_end => backtracks += 1
+      :needs(choice) => choices.push(choice)
+    }
+
+    resumed = guess_again(edit pairing, sides, edit choices, edit backtracks)
+    if resumed is some(at) and backtracks <= max_backtracks {
+      settled = at
+    } else {
+      pairing.truncate(start)
+      return false
+    }
+  }
+}
+
+// Adds a pair and those that follow from it with no guessing, or else changes nothing. All of them
+// are added before any guess is made, since they rule most guesses out.
+fn add_forced(edit pairing: Pairing, sides: Sides, pair: Pair) -> Bool {
+  start = pairing.pairs.size
+  if not pairing.add(pair) { return false }
+
+  var next = start
+  while next < pairing.pairs.size {
+    if not add_arguments(edit pairing, sides, pairing.pairs[next]) {
+      pairing.truncate(start)
+      return false
+    }
+
+    next += 1
+  }
+
+  true
+}
+
+// Checks that a pair's nodes are alike, and pairs their arguments if those have an order.
+fn add_arguments(edit pairing: Pairing, sides: Sides, pair: Pair) -> Bool {
+  base = sides.base.nodes[pair.base]
+  target = sides.target.nodes[pair.target]
+  if not can_pair(base, target) { return false }
+  if base.label is :symmetric(_) { return true }
+  for at, argument in base.arguments {
+    if not pairing.add(Pair { base: argument, target: target.arguments[at] }) { return false }
+  }
+
+  true
+}
+
+fn can_pair(base: Vertex, target: Vertex) -> Bool {
+  if base.arguments.size != target.arguments.size { return false }
+  if base.label is :thing(_) { return target.label is :thing(_) }
+  if base.label is :measure(_) { return target.label is :measure(_) }
+  base.label == target.label
+}
+
+// Finds the first symmetric pair, from `settled` on, whose arguments aren't paired with each other.
+fn next_step(pairing: Pairing, sides: Sides, settled: Size) -> Progress {
+  for at in settled..pairing.pairs.size {
+    base = sides.base.nodes[pairing.pairs[at].base]
+    if base.label is not :symmetric(_) { continue }
+    targets = sides.target.nodes[pairing.pairs[at].target].arguments
+    if most_constrained(pairing, sides, base.arguments) is some(argument) {
+      return :needs(Choice { at, size: pairing.pairs.size, argument })
+    }
+
+    if not are_partners(pairing, base.arguments, targets) { return :dead_end }
+  }
+
+  :done
+}
+
+fn are_partners(pairing: Pairing, bases: [NodeId], targets: [NodeId]) -> Bool {
+  for base in bases {
+    target = pairing.target_of(base) else return false
+    if bases.count(id => id == base) != targets.count(id => id == target) { return false }
+  }
+
+  true
+}
+
+// Returns the unpaired argument that's likely to have the fewest possible partners.
+fn most_constrained(pairing: Pairing, sides: Sides, arguments: [NodeId]) -> NodeId? {
+  unpaired = arguments.filter(id => not pairing.has_base(id))
+  unpaired.max_by(id => (is_anchored(pairing, sides, id), sides.base.nodes[id].weight))
+}
+
+// Whether a base node is paired, or has something inside it that is. A measure doesn't count, since
+// it says little about where in the target to look.
+pub fn is_anchored(pairing: Pairing, sides: Sides, id: NodeId) -> Bool {
+  base = sides.base.nodes[id]
+  if base.label is :measure(_) { return false }
+  pairing.has_base(id) or base.arguments.any(argument => is_anchored(pairing, sides, argument))
+}
+
+// Moves the latest choice on to its next partner, or drops it and does so for the one before.
+// Returns that choice's position, or none if they've all run out.
+fn guess_again(
+  edit pairing: Pairing,
+  sides: Sides,
+  edit choices: List<Choice>,
+  edit backtracks: Int,
+) -> Size? {
+  while choices.pop() is some(choice) {
+    pairing.truncate(choice.size)
+    partners = partners_for(pairing, sides, choice)
+    for next in choice.tried..partners.size {
+      if add_forced(edit pairing, sides, Pair { base: choice.argument, target: partners[next] }) {
+        choices.push(Choice { ..choice, tried: next + 1 })
+        return choice.at
+      }
+    }
+
+    backtracks += 1
+  }
+
+  none
+}
+
+// Returns the target's arguments that a choice could pick, the likeliest first.
+fn partners_for(pairing: Pairing, sides: Sides, choice: Choice) -> List<NodeId> {
+  base = sides.base.nodes[choice.argument]
+  var ranked = List<(Affinity, NodeId)>()
+  for id in sides.target.nodes[pairing.pairs[choice.at].target].arguments {
+    if pairing.has_target(id) or sides.target.nodes[id].shape != base.shape { continue }
+    var affinity = Affinity {}
+    affinity.add(base, sides.target.nodes[id])
+    ranked.push((affinity, id))
+  }
+
+  ranked.dedup()
+  ranked.sort_with((a, b) => a.0 > b.0)
+  ranked.map(((_, id)) => id)
+}

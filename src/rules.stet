@@ -1,0 +1,45 @@
+// What makes a list of pairs a mapping. The claims in other modules are written in these terms.
+
+import ./node { Label, NodeId }
+import ./pairing { Pair, is_one_to_one }
+import ./structure { Sides }
+
+pub spec fn is_mapping(sides: Sides, pairs: [Pair]) -> Bool {
+  is_one_to_one(pairs) and is_parallel(sides, pairs)
+}
+
+// Every pair is of like nodes, whose arguments are paired too.
+pub spec fn is_parallel(sides: Sides, pairs: [Pair]) -> Bool {
+  every pair in pairs { is_supported(sides, pairs, pair) }
+}
+
+pub spec fn is_supported(sides: Sides, pairs: [Pair], pair: Pair) -> Bool {
+  base = sides.base.nodes.get(pair.base) else return false
+  target = sides.target.nodes.get(pair.target) else return false
+  if not are_alike(base.label, target.label) { return false }
+  if base.arguments.size != target.arguments.size { return false }
+  if base.label is :symmetric(_) {
+    are_paired_in_any_order(pairs, base.arguments, target.arguments)
+  } else {
+    every at, id in base.arguments { pairs.has(Pair { base: id, target: target.arguments[at] }) }
+  }
+}
+
+pub spec fn are_alike(base: Label, target: Label) -> Bool {
+  match base {
+    :thing(_) => target is :thing(_)
+    :measure(_) => target is :measure(_)
+    :quantity => target is :quantity
+    :relation(name) => target is :relation(other) and other == name
+    :symmetric(name) => target is :symmetric(other) and other == name
+  }
+}
+
+// Each argument has a partner that's mentioned just as often.
+pub spec fn are_paired_in_any_order(pairs: [Pair], bases: [NodeId], targets: [NodeId]) -> Bool {
+  every base in bases {
+    any target in targets {
+      pairs.has(Pair { base, target }) and bases.count_of(base) == targets.count_of(target)
+    }
+  }
+}
