@@ -6,12 +6,11 @@
 
 import ./node { NodeId }
 import ./pairing { Pair }
-import ./structure { Sides, Structure, Vertex }
+import ./structure { Sides, Structure, Vertex, are_same_measure }
 
 pub fn score_of(sides: Sides, pairs: [Pair]) -> Int {
   same_measures = pairs.count(pair => {
-    label = sides.base.nodes[pair.base].label
-    label is :measure(_) and label == sides.target.nodes[pair.target].label
+    are_same_measure(sides.base.nodes[pair.base], sides.target.nodes[pair.target])
   })
 
   points(sides.base, pairs.map(pair => pair.base)) + same_measures

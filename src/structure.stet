@@ -63,6 +63,11 @@ pub fn Affinity.add(edit self, base: Vertex, target: Vertex) {
   total = base.roles.sum(role => role.weight) + target.roles.sum(role => role.weight)
   @shared += shared
   @minus_unshared -= total - 2 * shared
+  if are_same_measure(base, target) { @shared += 1 }
+}
+
+pub fn are_same_measure(base: Vertex, target: Vertex) -> Bool {
+  base.label is :measure(_) and base.label == target.label
 }
 
 fn vertex_for(node: Node, earlier: [Vertex]) -> Vertex {

@@ -1,0 +1,147 @@
+// Grows one pair of facts into a whole mapping, by merging in each other fact that still fits.
+
+import ./align { align }
+import ./node { NodeId }
+import ./pairing { Pair, Pairing }
+import ./structure { Affinity, Sides }
+
+// Which facts get the first pick of the things that are still free.
+pub type Strategy =
+  // Those that touch what's already paired, so that a long chain isn't matched in scattered pieces.
+  | nearest_first
+  // The heaviest, so that a trivial fact can't take a thing that a deep one needs.
+  | deepest_first
+
+// A pair of facts that fits a pairing, and how promising the pairs are that it would add.
+pub data Candidate { pair: Pair, affinity: Affinity }
+
+// A base fact that's waiting for a partner. The greatest goes first.
+data Waiting is Ordered { first: Int, second: Int, parents: Int, minus_turn: Int, id: NodeId }
+
+// The base facts that haven't had their turn.
+type Agenda {
+  strategy: Strategy,
+  heap: Heap<Waiting>,
+  is_anchored: List<Bool>,
+  is_done: List<Bool>,
+  turn: Int = 0,
+}
+
+// Returns a mapping to which no more facts can be added.
+pub fn grow(sides: Sides, seed: Pair, strategy: Strategy, max_backtracks: Size) -> Pairing {
+  var pairing = Pairing.new(sides.base.nodes.size, sides.target.nodes.size)
+  var agenda = Agenda.new(sides, strategy), next: Pair? = seed
+  while next is some(pair) {
+    start = pairing.pairs.size
+    if not align(edit pairing, sides, pair, max_backtracks) { panic("a candidate has fit before") }
+    for added in pairing.pairs[start..] { agenda.anchor(sides, added.base) }
+    next = next_pair(edit pairing, sides, edit agenda, max_backtracks)
+  }
+
+  pairing
+}
+
+// Returns each way to pair a base fact that fits the pairing, which is left as it was.
+pub fn candidates(
+  edit pairing: Pairing,
+  sides: Sides,
+  base: NodeId,
+  max_backtracks: Size,
+) -> List<Candidate> {
+  start = pairing.pairs.size
+  var found = List<Candidate>()
+  same_shape = sides.target.by_shape.get(sides.base.nodes[base].shape) else return found
+  for target in nearby_targets(pairing, sides, base) else same_shape {
+    pair = Pair { base, target }
+    if align(edit pairing, sides, pair, max_backtracks) {
+      found.push(Candidate { pair, affinity: affinity_of(sides, pairing.pairs[start..]) })
+      pairing.truncate(start)
+    }
+  }
+
+  found
+}
+
+// Takes facts off the agenda until one has a partner. One that has none never will, since the
+// pairing only grows.
+fn next_pair(
+  edit pairing: Pairing,
+  sides: Sides,
+  edit agenda: Agenda,
+  max_backtracks: Size,
+) -> Pair? {
+  while agenda.pop() is some(id) {
+    if pairing.has_base(id) { continue }
+    found = candidates(edit pairing, sides, id, max_backtracks)
+    if found.max_by(candidate => candidate.affinity) is some(best) { return best.pair }
+  }
+
+  none
+}
+
+// Returns the only target nodes that a base node could be paired with, given what's paired inside
+// it. Returns none if nothing there narrows them down.
+fn nearby_targets(pairing: Pairing, sides: Sides, id: NodeId) -> List<NodeId>? {
+  base = sides.base.nodes[id]
+  if base.label is :measure(_) { return none }
+  if pairing.target_of(id) is some(target) { return [target] }
+
+  nodes = sides.target.nodes
+  by_argument = base.arguments.filter_map(argument => nearby_targets(pairing, sides, argument))
+  narrowest = try by_argument.min_by(targets => targets.sum(target => nodes[target].parents.size))
+  var parents = narrowest.flat_map(target => {
+    nodes[target].parents.filter(parent => nodes[parent].shape == base.shape)
+  })
+
+  parents.sort()
+  parents.dedup()
+  parents
+}
+
+fn affinity_of(sides: Sides, pairs: [Pair]) -> Affinity {
+  var affinity = Affinity {}
+  for pair in pairs {
+    affinity.add(sides.base.nodes[pair.base], sides.target.nodes[pair.target])
+  }
+
+  affinity
+}
+
+fn Agenda.new(sides: Sides, strategy: Strategy) -> Agenda {
+  unmarked = List.filled(sides.base.nodes.size, false)
+  var agenda = Agenda { strategy, heap: Heap(), is_anchored: unmarked, is_done: unmarked }
+  for id in 0..sides.base.nodes.size { agenda.push(sides, id) }
+  agenda
+}
+
+// Moves up every fact that has a newly paired node inside it.
+fn Agenda.anchor(edit self, sides: Sides, id: NodeId) {
+  node = sides.base.nodes[id]
+  if @is_anchored[id] or node.label is :measure(_) { return }
+  @is_anchored[id] = true
+  @push(sides, id)
+  for parent in node.parents { @anchor(sides, parent) }
+}
+
+fn Agenda.push(edit self, sides: Sides, id: NodeId) {
+  node = sides.base.nodes[id]
+  if not node.label.is_fact() { return }
+  nearness = if @is_anchored[id] { 1 } else { 0 }
+  (first, second) = match @strategy {
+    :nearest_first => (nearness, node.weight)
+    :deepest_first => (node.weight, nearness)
+  }
+
+  @turn += 1
+  @heap.push(
+    Waiting { first, second, parents: node.parents.size, minus_turn: -@turn, id },
+    (a, b) => a > b,
+  )
+}
+
+fn Agenda.pop(edit self) -> NodeId? {
+  loop {
+    id = (try @heap.pop((a, b) => a > b)).id
+    if not replace(edit @is_done[id], true) { return id }
+  }
+}

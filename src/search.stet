@@ -1,0 +1,66 @@
+// Finds the best few mappings, by growing one from each of the most promising pairs of facts.
+
+import ./grow { Strategy, candidates, grow }
+import ./pairing { Pair, Pairing }
+import ./score { score_of }
+import ./structure { Sides }
+
+pub type Starts = Int where it >= 1
+
+// How hard to look for a mapping.
+pub data Effort {
+  // How many pairs of facts to grow mappings from. Each gives one mapping or two.
+  starts: Starts = 16,
+  // How many guesses at the order of symmetric arguments can be taken back, for one pair of facts,
+  // before those facts are left unpaired.
+  backtracks: Size = 1000,
+}
+
+pub data Found { pairing: Pairing, score: Int }
+
+// Returns the different mappings that it finds, best first. None is part of another.
+pub fn search(sides: Sides, effort: Effort) -> List<Found> {
+  var seeds = ranked_seeds(sides, effort), found = List<Found>()
+  for _ in 0..min(effort.starts, seeds.size) {
+    // A seed that's in a mapping already would most likely just lead to that one again.
+    fresh = seeds.find_where(seed => not found.any(earlier => earlier.pairing.has(seed)))
+    seed = seeds.remove(fresh else 0)
+    for strategy in Strategy.all {
+      pairing = grow(sides, seed, strategy, effort.backtracks)
+      if not found.any(earlier => pairing.pairs.all(pair => earlier.pairing.has(pair))) {
+        found.push(Found { pairing, score: score_of(sides, pairing.pairs) })
+      }
+    }
+  }
+
+  found.sort_by(each => (-each.score, -loose_ends(sides, each.pairing)))
+  found
+}
+
+// Returns the pairs of facts to start from. A pair comes early if it's heavy, if much more could be
+// paired around it, and if its base fact has few other partners that look as good.
+fn ranked_seeds(sides: Sides, effort: Effort) -> List<Pair> {
+  var empty = Pairing.new(sides.base.nodes.size, sides.target.nodes.size)
+  var seeds = List<(F64, Pair)>()
+  for id, node in sides.base.nodes {
+    if not node.label.is_fact() { continue }
+    var found = candidates(edit empty, sides, id, effort.backtracks)
+    found.sort_with((a, b) => a.affinity > b.affinity)
+    for candidate in found.first_items(effort.starts) {
+      rivals = found.partition_point(other => other.affinity >= candidate.affinity)
+      seeds.push((F64(node.weight + candidate.affinity.shared) / F64(rivals), candidate.pair))
+    }
+  }
+
+  seeds.sort_by(((promise, _)) => -promise)
+  seeds.map(((_, pair)) => pair)
+}
+
+// Counts the links from paired base facts up to unpaired ones. Of two mappings that score the same,
+// the one with more of these has more of an explanation to carry over.
+fn loose_ends(sides: Sides, pairing: Pairing) -> Int {
+  pairing.pairs.sum(pair => {
+    node = sides.base.nodes[pair.base]
+    if node.label.is_leaf() { 0 } else { node.parents.count(id => not pairing.has_base(id)) }
+  })
+}
