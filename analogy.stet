@@ -1,12 +1,39 @@
 // Finds analogies between situations, by the structure of their facts.
+//
+// The *base* is the situation that's understood, and the *target* is the one to learn about.
 
 pub module
 
 import scan
+import ./src/correspondence
+import ./src/mapping
+import ./src/search
 import ./src/situation
 import ./src/term
+
+pub type Starts = search.Starts
 
 pub type Term = term.Term
 pub type Situation = situation.Situation
 pub type InvalidFact = situation.InvalidFact
 pub type ParseError = scan.ParseError
+pub type Mapping = mapping.Mapping
+pub type Correspondence<T> = correspondence.Correspondence<T>
+pub type Effort = search.Effort
+
+// Returns the best mapping that it finds of the base onto the target, or none if no facts can be
+// paired.
+pub fn best_mapping(base: Situation, target: Situation, effort: Effort = Effort {}) -> Mapping? {
+  var found = mappings(base, target, 1, effort)
+  found.pop()
+}
+
+// Returns up to `limit` rival mappings, best first. None of them is just a part of another.
+pub fn mappings(
+  base: Situation,
+  target: Situation,
+  limit: Size,
+  effort: Effort = Effort {},
+) -> List<Mapping> {
+  mapping.mappings(base, target, limit, effort)
+}

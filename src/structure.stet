@@ -26,7 +26,7 @@ pub data Role { key: u64, weight: Int }
 pub type Structure {
   pub readonly nodes: List<Vertex>,
   pub readonly by_shape: Map<u64, List<NodeId>>,
-}
+} where every id, node in nodes { node.arguments.all(argument => argument < id) }
 
 // The two sides of an analogy. The base is the familiar one, and conjectures are about the target.
 pub data Sides { base: read Structure, target: read Structure }

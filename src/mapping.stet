@@ -1,0 +1,59 @@
+// An analogy as callers see it, with names and terms in place of node ids.
+
+import ./correspondence { Correspondence, names_of, terms_of }
+import ./score { full_score }
+import ./search { Effort, Found, search }
+import ./situation { Situation }
+import ./structure { Sides, Structure }
+import ./term { Term }
+
+// Each list is in the base's order, with a fact's parts before the fact.
+pub type Mapping {
+  pub readonly score: Int,
+  // The score as a share of the target's score against itself. It's 1 if all the target is matched.
+  pub readonly coverage: F64,
+  pub readonly things: List<Correspondence<Text>>,
+  // The names of quantities, such as pressure and temperature.
+  pub readonly measures: List<Correspondence<Text>>,
+  // The relations and quantities, including those inside others.
+  pub readonly terms: List<Correspondence<Term>>,
+}
+
+pub Mapping is Shown {
+  fn text(self) -> Text {
+    var lines: List<Text> = ["score {@score}"]
+    for pair in @things + @measures {
+      lines.push("{Term.thing(pair.base)} -> {Term.thing(pair.target)}")
+    }
+
+    lines.join("\n")
+  }
+}
+
+// Returns the target's thing that a thing of the base stands for.
+pub fn Mapping.counterpart(self, base_thing: Str) -> Str? {
+  (try @things.first_where(pair => pair.base == base_thing)).target
+}
+
+// Returns up to `limit` different ways to map the base onto the target, best first. The list is
+// empty if no facts can be paired.
+pub fn mappings(base: Situation, target: Situation, limit: Size, effort: Effort) -> List<Mapping> {
+  (from, to) = (Structure.of(base.nodes), Structure.of(target.nodes))
+  found = search(Sides { base: from, target: to }, effort)
+  found.first_items(limit).map(each => describe(base, target, each, full_score(to)))
+}
+
+pub fn describe(base: Situation, target: Situation, found: Found, target_score: Int) -> Mapping {
+  var things = List<Correspondence<Text>>(), measures = List<Correspondence<Text>>()
+  var terms = List<Correspondence<Term>>()
+  for pair in found.pairing.pairs.sorted_by(each => each.base) {
+    match base.nodes.key_at(pair.base).label {
+      :thing(_) => things.push(names_of(base, target, pair))
+      :measure(_) => measures.push(names_of(base, target, pair))
+      :quantity | :relation(_) | :symmetric(_) => terms.push(terms_of(base, target, pair))
+    }
+  }
+
+  coverage = F64(found.score) / F64(target_score)
+  Mapping { score: found.score, coverage, things, measures, terms }
+}

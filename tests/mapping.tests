@@ -1,0 +1,35 @@
+import analogy { Situation, best_mapping, mappings }
+import ./classics { atom, heat, solar_system, water }
+
+test "water stands for heat, though it looks more like coffee" {
+  mapping = best_mapping(water(), heat()) else panic("no mapping")
+  expect mapping.score == 13 and mapping.coverage == 13.0 / 16.0
+  expect mapping.counterpart("water") == "heat" and mapping.counterpart("heat") is none
+  expect mapping.measures.map(pair => "{pair.base} {pair.target}") == ["pressure temperature"]
+  expect mapping.terms.map(pair => "{pair.base} {pair.target}") == [
+    "pressure[beaker] temperature[coffee]",
+    "pressure[vial] temperature[ice]",
+    "greater(pressure[beaker], pressure[vial]) greater(temperature[coffee], temperature[ice])",
+    "flow(beaker, vial, water, pipe) flow(coffee, ice, heat, bar)",
+  ]
+}
+
+test "rival readings follow the best one" {
+  rivals = mappings(water(), heat(), 9)
+  expect rivals.map(mapping => mapping.score) == [13, 13, 2]
+  expect rivals[1].measures[0].base == "diameter" and rivals[2].counterpart("water") == "coffee"
+
+  limit = each(0, 1, 2)
+  expect mappings(water(), heat(), limit) == rivals[..limit]
+}
+
+test "the sun stands for the nucleus" {
+  mapping = best_mapping(solar_system(), atom()) else panic("no mapping")
+  expect "{mapping}".starts_with("score 14\nsun -> nucleus\nplanet -> electron\nmass -> mass")
+  expect mapping.coverage == 1.0
+}
+
+test "nothing maps to or from an empty situation" {
+  expect best_mapping(water(), Situation.new()) is none
+  expect best_mapping(Situation.new(), water()) is none
+}
