@@ -5,6 +5,7 @@
 pub module
 
 import scan
+import ./src/conjecture
 import ./src/correspondence
 import ./src/mapping
 import ./src/search
@@ -19,6 +20,7 @@ pub type InvalidFact = situation.InvalidFact
 pub type ParseError = scan.ParseError
 pub type Mapping = mapping.Mapping
 pub type Correspondence<T> = correspondence.Correspondence<T>
+pub type Conjecture = conjecture.Conjecture
 pub type Effort = search.Effort
 
 // Returns the best mapping that it finds of the base onto the target, or none if no facts can be

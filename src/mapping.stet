@@ -1,5 +1,6 @@
 // An analogy as callers see it, with names and terms in place of node ids.
 
+import ./conjecture { Conjecture, conjectures }
 import ./correspondence { Correspondence, names_of, terms_of }
 import ./score { full_score }
 import ./search { Effort, Found, search }
@@ -7,7 +8,7 @@ import ./situation { Situation }
 import ./structure { Sides, Structure }
 import ./term { Term }
 
-// Each list is in the base's order, with a fact's parts before the fact.
+// The correspondences are in the base's order, with a fact's parts before the fact.
 pub type Mapping {
   pub readonly score: Int,
   // The score as a share of the target's score against itself. It's 1 if all the target is matched.
@@ -17,6 +18,8 @@ pub type Mapping {
   pub readonly measures: List<Correspondence<Text>>,
   // The relations and quantities, including those inside others.
   pub readonly terms: List<Correspondence<Term>>,
+  // What the analogy suggests that the target is missing, with the best supported first.
+  pub readonly conjectures: List<Conjecture>,
 }
 
 pub Mapping is Shown {
@@ -26,6 +29,7 @@ pub Mapping is Shown {
       lines.push("{Term.thing(pair.base)} -> {Term.thing(pair.target)}")
     }
 
+    for conjecture in @conjectures { lines.push("{conjecture}") }
     lines.join("\n")
   }
 }
@@ -55,5 +59,12 @@ pub fn describe(base: Situation, target: Situation, found: Found, target_score: 
   }
 
   coverage = F64(found.score) / F64(target_score)
-  Mapping { score: found.score, coverage, things, measures, terms }
+  Mapping {
+    score: found.score,
+    coverage,
+    things,
+    measures,
+    terms,
+    conjectures: conjectures(base, target, found.pairing),
+  }
 }

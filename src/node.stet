@@ -17,6 +17,13 @@ pub type Label =
 
 pub data Node { label: Label, arguments: List<NodeId> = [] }
 
+// Sorting makes `touch(a & b)` and `touch(b & a)` one node. With fewer than two arguments there's
+// no order to ignore, and the relation is a plain one, as it would be if it were printed and read.
+pub fn Node.symmetric(name: Str, arguments: [NodeId]) -> Node {
+  label: Label = if arguments.size < 2 { :relation(name) } else { :symmetric(name) }
+  Node { label, arguments: arguments.sorted() }
+}
+
 // Whether this is a statement, and not a thing, a measure or a quantity.
 pub fn Label.is_fact(self) -> Bool { self is :relation(_) | :symmetric(_) }
 

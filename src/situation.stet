@@ -58,6 +58,9 @@ pub fn Situation.facts(self) -> List<Term> { @stated.map(id => @term(id)) }
 // Returns the things' names, in the order of their first mention.
 pub fn Situation.things(self) -> List<Text> { @thing_names.keys() }
 
+// Whether a term is anywhere in the situation, either stated or inside a fact that is.
+pub fn Situation.mentions(self, term: Term) -> Bool { @find(term) is not none }
+
 // Returns the name of a thing or a measure.
 internal fn Situation.name(self, id: NodeId) -> Text {
   match @nodes.key_at(id).label {
@@ -108,13 +111,8 @@ fn Situation.intern(edit self, term: Term) -> NodeId {
       measure = position_or_add(edit @nodes, Node { label: :measure(name) })
       Node { label: :quantity, arguments: [measure] + @intern_all(terms) }
     }
-    // Sorting makes `touch(a & b)` and `touch(b & a)` one node.
-    :symmetric(name, terms) if terms.size > 1 => {
-      Node { label: :symmetric(name), arguments: @intern_all(terms).sorted() }
-    }
-    :relation(name, terms) | :symmetric(name, terms) => {
-      Node { label: :relation(name), arguments: @intern_all(terms) }
-    }
+    :relation(name, terms) => Node { label: :relation(name), arguments: @intern_all(terms) }
+    :symmetric(name, terms) => Node.symmetric(name, @intern_all(terms))
     :unknown_thing(_) | :unknown_quantity(_, _) => panic("a fact with an unknown is refused first")
   }
 
@@ -123,6 +121,28 @@ fn Situation.intern(edit self, term: Term) -> NodeId {
 
 fn Situation.intern_all(edit self, terms: [Term]) -> List<NodeId> {
   terms.map(term => @intern(term))
+}
+
+// Returns a term's node, if it has one.
+fn Situation.find(self, term: Term) -> NodeId? {
+  node = match term {
+    :thing(name) => Node { label: :thing(try @thing_names.position(name)) }
+    :quantity(name, terms) => {
+      measure: NodeId = try @nodes.position(Node { label: :measure(name) })
+      Node { label: :quantity, arguments: [measure] + (try @find_all(terms)) }
+    }
+    :relation(name, terms) => Node { label: :relation(name), arguments: try @find_all(terms) }
+    :symmetric(name, terms) => Node.symmetric(name, try @find_all(terms))
+    :unknown_thing(_) | :unknown_quantity(_, _) => return none
+  }
+
+  try @nodes.position(node)
+}
+
+fn Situation.find_all(self, terms: [Term]) -> List<NodeId>? {
+  var ids = List<NodeId>()
+  for term in terms { ids.push(try @find(term)) }
+  ids
 }
 
 fn position_or_add<T: Key + Copy + Owned>(edit set: Set<T>, item: T) -> Size {
