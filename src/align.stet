@@ -119,7 +119,7 @@ fn most_constrained(pairing: Pairing, sides: Sides, arguments: [NodeId]) -> Node
 
 // Whether a base node is paired, or has something inside it that is. A measure doesn't count, since
 // it says little about where in the target to look.
-pub fn is_anchored(pairing: Pairing, sides: Sides, id: NodeId) -> Bool {
+fn is_anchored(pairing: Pairing, sides: Sides, id: NodeId) -> Bool {
   base = sides.base.nodes[id]
   if base.label is :measure(_) { return false }
   pairing.has_base(id) or base.arguments.any(argument => is_anchored(pairing, sides, argument))
@@ -135,7 +135,7 @@ fn guess_again(
 ) -> Size? {
   while choices.pop() is some(choice) {
     pairing.truncate(choice.size)
-    partners = partners_for(pairing, sides, choice)
+    partners = partners_for(edit pairing, sides, choice)
     for next in choice.tried..partners.size {
       if add_forced(edit pairing, sides, Pair { base: choice.argument, target: partners[next] }) {
         choices.push(Choice { ..choice, tried: next + 1 })
@@ -150,17 +150,28 @@ fn guess_again(
 }
 
 // Returns the target's arguments that a choice could pick, the likeliest first.
-fn partners_for(pairing: Pairing, sides: Sides, choice: Choice) -> List<NodeId> {
-  base = sides.base.nodes[choice.argument]
+fn partners_for(edit pairing: Pairing, sides: Sides, choice: Choice) -> List<NodeId> {
+  start = pairing.pairs.size
+  shape = sides.base.nodes[choice.argument].shape
   var ranked = List<(Affinity, NodeId)>()
   for id in sides.target.nodes[pairing.pairs[choice.at].target].arguments {
-    if pairing.has_target(id) or sides.target.nodes[id].shape != base.shape { continue }
-    var affinity = Affinity {}
-    affinity.add(base, sides.target.nodes[id])
-    ranked.push((affinity, id))
+    if sides.target.nodes[id].shape != shape { continue }
+    if add_forced(edit pairing, sides, Pair { base: choice.argument, target: id }) {
+      ranked.push((affinity_of(sides, pairing.pairs[start..]), id))
+      pairing.truncate(start)
+    }
   }
 
   ranked.dedup()
   ranked.sort_with((a, b) => a.0 > b.0)
   ranked.map(((_, id)) => id)
+}
+
+pub fn affinity_of(sides: Sides, pairs: [Pair]) -> Affinity {
+  var affinity = Affinity {}
+  for pair in pairs {
+    affinity.add(sides.base.nodes[pair.base], sides.target.nodes[pair.target])
+  }
+
+  affinity
 }

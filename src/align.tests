@@ -36,6 +36,10 @@ test "the rest of a fact decides the order of symmetric arguments" {
   expect aligned("f(near(a & b), near(a & c))", "f(near(x & y), near(y & z))") == "a=y b=x c=z"
 }
 
+test "symmetric quantities prefer partners with the same measure" {
+  expect aligned("s(size[a] & heat[b])", "s(heat[x] & size[y])") == "a=y b=x heat=heat size=size"
+}
+
 test "a repeated symmetric argument needs a partner that's repeated as often" {
   expect aligned("mix(a & a & b)", "mix(x & y & y)") == "a=y b=x"
   expect aligned("mix(a & a & b & b)", "mix(x & y & y & y)") is none

@@ -1,6 +1,6 @@
 // Grows one pair of facts into a whole mapping, by merging in each other fact that still fits.
 
-import ./align { align }
+import ./align { affinity_of, align }
 import ./node { NodeId }
 import ./pairing { Pair, Pairing }
 import ./structure { Affinity, Sides }
@@ -96,15 +96,6 @@ fn nearby_targets(pairing: Pairing, sides: Sides, id: NodeId) -> List<NodeId>? {
   parents.sort()
   parents.dedup()
   parents
-}
-
-fn affinity_of(sides: Sides, pairs: [Pair]) -> Affinity {
-  var affinity = Affinity {}
-  for pair in pairs {
-    affinity.add(sides.base.nodes[pair.base], sides.target.nodes[pair.target])
-  }
-
-  affinity
 }
 
 fn Agenda.new(sides: Sides, strategy: Strategy) -> Agenda {
