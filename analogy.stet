@@ -7,6 +7,7 @@ pub module
 import scan
 import ./src/conjecture
 import ./src/correspondence
+import ./src/library
 import ./src/mapping
 import ./src/search
 import ./src/situation
@@ -21,6 +22,9 @@ pub type ParseError = scan.ParseError
 pub type Mapping = mapping.Mapping
 pub type Correspondence<T> = correspondence.Correspondence<T>
 pub type Conjecture = conjecture.Conjecture
+pub type CaseLibrary = library.CaseLibrary
+pub type Match = library.Match
+pub type DuplicateCase = library.DuplicateCase
 pub type Effort = search.Effort
 
 // Returns the best mapping that it finds of the base onto the target, or none if no facts can be

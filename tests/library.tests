@@ -1,0 +1,46 @@
+import analogy { CaseLibrary, DuplicateCase, Match, Situation, best_mapping }
+import random
+import ./classics { heat, solar_system, water }
+import ./samples { random_facts, situation_of }
+
+test "a case that shares structure outranks one that shares things and looks" {
+  var library = CaseLibrary.new()
+  library.add(
+    "cafe",
+    Situation.parse("liquid(coffee) flat_top(coffee) flow(coffee, ice, heat, bar)"),
+  )
+  library.add("chess", Situation.parse("attacks(rook, king)"))
+  library.add("tanks", water())
+
+  matches = library.rank(heat(), 9)
+  expect matches.map(each => "{each.name} {each.mapping.score}") == ["tanks 13", "cafe 3"]
+  expect matches[0].mapping.conjectures.size == 1
+}
+
+test "a name is used once, until its case is removed" {
+  var library = CaseLibrary.new()
+  for name in ["c", "b", "a"] { library.add(name, water()) }
+  expect library.add("c", solar_system()) fails DuplicateCase { name: "c" }
+  expect library.get("c") == water() and library.get("d") is none
+
+  expect library.remove("c")
+  expect not library.remove("c")
+  library.add("c", water())
+  expect library.names() == ["b", "a", "c"]
+  expect library.rank(heat(), 2).map(each => each.name) == ["b", "a"]
+}
+
+test "a ranking is what comparing with every case would give" (seed: u64) {
+  var rng = random.new(seed), library = CaseLibrary.new(), expected = List<Match>()
+  target = situation_of(random_facts(edit rng))
+  for number in 0..rng.below(12) {
+    (name, case) = ("case {number}", situation_of(random_facts(edit rng)))
+    if best_mapping(case, target) is some(mapping) { expected.push(Match { name, mapping }) }
+    library.add(name, case)
+  }
+
+  expected.sort_by(each => -each.mapping.score)
+  for limit in [0, 1, 3, 99] {
+    expect library.rank(target, limit) == expected.first_items(limit)
+  }
+}
