@@ -1,0 +1,64 @@
+// Times large situations, awkward ones and a large library.
+
+import analogy { CaseLibrary, Situation, best_mapping }
+import random { Rng }
+
+// Makes facts with 30 kinds of relation, of which a quarter are causes.
+fn story(edit rng: Rng, size: Size) -> List<Text> {
+  var facts = List<Text>()
+  for at in 0..size {
+    fact = if at % 4 == 3 {
+      "cause({facts[rng.below(at)]}, {facts[rng.below(at)]})"
+    } else {
+      "r{rng.below(30)}(t{rng.below(size / 3)}, t{rng.below(size / 3)})"
+    }
+
+    facts.push(fact)
+  }
+
+  facts
+}
+
+// Maps some facts onto the same ones in another order, so the best coverage is 1.
+fn time_mapping(edit rng: Rng, title: Str, take facts: List<Text>, is_one_fact: Bool = false) {
+  situations = List.filled_by(2, _ => {
+    rng.shuffle(edit facts)
+    Situation.parse(if is_one_fact { "all({facts.join(" & ")})" } else { facts.join(" ") })
+  })
+
+  start = Clock.monotonic()
+  mapping = best_mapping(situations[0], situations[1]) else panic("the facts match themselves")
+  elapsed = Clock.monotonic() - start
+  Console.print("{facts.size} {title}: {elapsed.ms()} ms, coverage {mapping.coverage.to_fixed(2)}")
+}
+
+fn time_ranking(edit rng: Rng, cases: Size) {
+  var library = CaseLibrary.new()
+  for number in 0..cases {
+    library.add("{number}", Situation.parse(story(edit rng, 40).join(" ")))
+  }
+
+  target = Situation.parse(story(edit rng, 40).join(" "))
+
+  start = Clock.monotonic()
+  matches = library.rank(target, 5)
+  Console.print("best {matches.size} of {cases} cases: {(Clock.monotonic() - start).ms()} ms")
+}
+
+fn main() {
+  var rng = random.new(1)
+  for size in [100, 1000, 10_000] {
+    time_mapping(edit rng, "varied facts", story(edit rng, size))
+  }
+
+  for size in [100, 1000] {
+    chain = List.filled_by(size, n => "next(t{n}, t{n + 1})")
+    time_mapping(edit rng, "links in a chain", chain)
+    time_mapping(edit rng, "spokes on a hub", List.filled_by(size, n => "joined(hub & t{n})"))
+    time_mapping(edit rng, "separate facts", List.filled_by(size, n => "p(t{n})"))
+    time_mapping(edit rng, "things in one fact", List.filled_by(size, n => "t{n}"), true)
+    time_mapping(edit rng, "links in one fact", chain, true)
+  }
+
+  time_ranking(edit rng, 10_000)
+}
