@@ -119,6 +119,7 @@ fn most_constrained(pairing: Pairing, sides: Sides, arguments: [NodeId]) -> Node
 
 // Whether a base node is paired, or has something inside it that is. A measure doesn't count, since
 // it says little about where in the target to look.
+// allow(may-not-terminate): an argument comes before its node, and nesting is limited.
 fn is_anchored(pairing: Pairing, sides: Sides, id: NodeId) -> Bool {
   base = sides.base.nodes[id]
   if base.label is :measure(_) { return false }

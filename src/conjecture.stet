@@ -46,6 +46,7 @@ pub fn conjectures(base: Situation, target: Situation, pairing: Pairing) -> List
   found
 }
 
+// allow(may-not-terminate): an argument comes before its node, and nesting is limited.
 fn collect_support(base: Situation, pairing: Pairing, id: NodeId, edit support: Set<Pair>) {
   node = base.nodes.key_at(id)
   if node.label.is_leaf() { return }
@@ -56,6 +57,7 @@ fn collect_support(base: Situation, pairing: Pairing, id: NodeId, edit support: 
   }
 }
 
+// allow(may-not-terminate): an argument comes before its node, and nesting is limited.
 fn carry_over(base: Situation, target: Situation, pairing: Pairing, id: NodeId) -> Term {
   if pairing.target_of(id) is some(partner) { return target.term(partner) }
   Node { label, arguments } = base.nodes.key_at(id)

@@ -81,6 +81,7 @@ fn next_pair(
 
 // Returns the only target nodes that a base node could be paired with, given what's paired inside
 // it. Returns none if nothing there narrows them down.
+// allow(may-not-terminate): an argument comes before its node, and nesting is limited.
 fn nearby_targets(pairing: Pairing, sides: Sides, id: NodeId) -> List<NodeId>? {
   base = sides.base.nodes[id]
   if base.label is :measure(_) { return none }
@@ -106,6 +107,7 @@ fn Agenda.new(sides: Sides, strategy: Strategy) -> Agenda {
 }
 
 // Moves up every fact that has a newly paired node inside it.
+// allow(may-not-terminate): a parent comes after its node, and nesting is limited.
 fn Agenda.anchor(edit self, sides: Sides, id: NodeId) {
   node = sides.base.nodes[id]
   if @is_anchored[id] or node.label is :measure(_) { return }

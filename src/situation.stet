@@ -71,6 +71,7 @@ internal fn Situation.name(self, id: NodeId) -> Text {
 }
 
 // Returns the term that a node stands for. A measure isn't one by itself.
+// allow(may-not-terminate): an argument comes before its node, and nesting is limited.
 internal fn Situation.term(self, id: NodeId) -> Term {
   Node { label, arguments } = @nodes.key_at(id)
   match label {
