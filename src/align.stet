@@ -1,8 +1,10 @@
 // Pairs two facts along with everything inside them, or else changes nothing.
 
+part proofs/align
+
 import ./node { NodeId }
 import ./pairing { Pair, Pairing }
-import ./rules { is_parallel }
+import ./rules { are_alike, are_paired_in_any_order, is_lined_up, is_parallel, is_settled }
 import ./structure { Affinity, Sides, Vertex }
 
 // An argument of a symmetric relation, whose partner had to be guessed.
@@ -23,14 +25,24 @@ type Progress = done | dead_end | needs(Choice)
 // Matching symmetric arguments is as hard as graph isomorphism, so this also returns false after
 // it has taken back `max_backtracks` guesses.
 pub fn align(edit pairing: Pairing, sides: Sides, pair: Pair, max_backtracks: Size) -> Bool {
-  tested claim if is_parallel(sides, old pairing.pairs) { is_parallel(sides, pairing.pairs) }
-  tested claim if result { pairing.pairs.has(pair) } else { pairing.pairs == old pairing.pairs }
+  claim if is_parallel(sides, old pairing.pairs) { is_parallel(sides, pairing.pairs) }
+  claim if result { pairing.pairs.has(pair) } else { pairing.pairs == old pairing.pairs }
+  claim (old pairing.pairs).is_prefix_of(pairing.pairs)
 
+  spec before = pairing.pairs
   start = pairing.pairs.size
   if not add_forced(edit pairing, sides, pair) { return false }
+  spec forced = pairing.pairs
+  proof stays_settled(sides, before, forced, start)
 
   var choices = List<Choice>(), settled = start, backtracks = 0
   loop {
+    invariant forced.is_prefix_of(pairing.pairs)
+    invariant every choice in choices { choice.size >= forced.size }
+    invariant if is_parallel(sides, before) {
+      is_ready(sides, pairing.pairs, settled) and can_resume(sides, pairing.pairs, choices)
+    }
+
     match next_step(pairing, sides, settled) {
       :done => return true
       :dead_end => backtracks += 1
@@ -50,16 +62,30 @@ pub fn align(edit pairing: Pairing, sides: Sides, pair: Pair, max_backtracks: Si
 // Adds a pair and those that follow from it with no guessing, or else changes nothing. All of them
 // are added before any guess is made, since they rule most guesses out.
 fn add_forced(edit pairing: Pairing, sides: Sides, pair: Pair) -> Bool {
+  claim (old pairing.pairs).is_prefix_of(pairing.pairs)
+  claim if result { pairing.pairs.has(pair) } else { pairing.pairs == old pairing.pairs }
+  claim if result and lined_up_to(sides, old pairing.pairs, old pairing.pairs.size) {
+    lined_up_to(sides, pairing.pairs, pairing.pairs.size)
+  }
+
+  spec before = pairing.pairs
   start = pairing.pairs.size
   if not pairing.add(pair) { return false }
+  proof stays_lined_up(sides, before, pairing.pairs, start)
 
   var next = start
   while next < pairing.pairs.size {
+    invariant before.is_prefix_of(pairing.pairs) and pairing.pairs.has(pair)
+    invariant start <= next <= pairing.pairs.size
+    invariant if lined_up_to(sides, before, start) { lined_up_to(sides, pairing.pairs, next) }
+
+    spec earlier = pairing.pairs
     if not add_arguments(edit pairing, sides, pairing.pairs[next]) {
       pairing.truncate(start)
       return false
     }
 
+    proof stays_lined_up(sides, earlier, pairing.pairs, next)
     next += 1
   }
 
@@ -68,11 +94,19 @@ fn add_forced(edit pairing: Pairing, sides: Sides, pair: Pair) -> Bool {
 
 // Checks that a pair's nodes are alike, and pairs their arguments if those have an order.
 fn add_arguments(edit pairing: Pairing, sides: Sides, pair: Pair) -> Bool {
+  claim (old pairing.pairs).is_prefix_of(pairing.pairs)
+  claim if result { is_lined_up(sides, pairing.pairs, pair) }
+
   base = sides.base.nodes[pair.base]
   target = sides.target.nodes[pair.target]
   if not can_pair(base, target) { return false }
   if base.label is :symmetric(_) { return true }
   for at, argument in base.arguments {
+    invariant (old pairing.pairs).is_prefix_of(pairing.pairs)
+    invariant every i in 0..at {
+      pairing.pairs.has(Pair { base: base.arguments[i], target: target.arguments[i] })
+    }
+
     if not pairing.add(Pair { base: argument, target: target.arguments[at] }) { return false }
   }
 
@@ -80,6 +114,9 @@ fn add_arguments(edit pairing: Pairing, sides: Sides, pair: Pair) -> Bool {
 }
 
 fn can_pair(base: Vertex, target: Vertex) -> Bool {
+  claim result
+    == (are_alike(base.label, target.label) and base.arguments.size == target.arguments.size)
+
   if base.arguments.size != target.arguments.size { return false }
   if base.label is :thing(_) { return target.label is :thing(_) }
   if base.label is :measure(_) { return target.label is :measure(_) }
@@ -88,7 +125,18 @@ fn can_pair(base: Vertex, target: Vertex) -> Bool {
 
 // Finds the first symmetric pair, from `settled` on, whose arguments aren't paired with each other.
 fn next_step(pairing: Pairing, sides: Sides, settled: Size) -> Progress {
+  claim if result is :needs(choice) { choice.size == pairing.pairs.size }
+  claim if is_ready(sides, pairing.pairs, settled) {
+    match result {
+      :done => is_parallel(sides, pairing.pairs)
+      :needs(choice) => is_ready(sides, pairing.pairs, choice.at)
+      :dead_end => true
+    }
+  }
+
   for at in settled..pairing.pairs.size {
+    invariant if is_ready(sides, pairing.pairs, settled) { settled_to(sides, pairing.pairs, at) }
+
     base = sides.base.nodes[pairing.pairs[at].base]
     if base.label is not :symmetric(_) { continue }
     targets = sides.target.nodes[pairing.pairs[at].target].arguments
@@ -103,6 +151,8 @@ fn next_step(pairing: Pairing, sides: Sides, settled: Size) -> Progress {
 }
 
 fn are_partners(pairing: Pairing, bases: [NodeId], targets: [NodeId]) -> Bool {
+  claim if result { are_paired_in_any_order(pairing.pairs, bases, targets) }
+
   for base in bases {
     target = pairing.target_of(base) else return false
     if bases.count(id => id == base) != targets.count(id => id == target) { return false }
@@ -134,11 +184,36 @@ fn guess_again(
   edit choices: List<Choice>,
   edit backtracks: Int,
 ) -> Size? {
+  spec was_resumable = can_resume(sides, old pairing.pairs, old choices)
+
+  claim if was_resumable and result is some(at) {
+    is_ready(sides, pairing.pairs, at) and can_resume(sides, pairing.pairs, choices)
+  }
+
+  claim every size: Size {
+    if size <= old pairing.pairs.size and every choice in old choices { choice.size >= size } {
+      (old pairing.pairs)[..size].is_prefix_of(pairing.pairs)
+        and every choice in choices { choice.size >= size }
+    }
+  }
+
   while choices.pop() is some(choice) {
+    invariant if was_resumable { can_resume(sides, pairing.pairs, choices) }
+    invariant every size: Size {
+      if size <= old pairing.pairs.size and every each in old choices { each.size >= size } {
+        (old pairing.pairs)[..size].is_prefix_of(pairing.pairs)
+          and every each in choices { each.size >= size }
+      }
+    }
+
     pairing.truncate(choice.size)
     partners = partners_for(edit pairing, sides, choice)
+    spec before = pairing.pairs
     for next in choice.tried..partners.size {
+      invariant pairing.pairs == before
+
       if add_forced(edit pairing, sides, Pair { base: choice.argument, target: partners[next] }) {
+        proof stays_settled(sides, before, pairing.pairs, choice.at)
         choices.push(Choice { ..choice, tried: next + 1 })
         return choice.at
       }
@@ -152,10 +227,14 @@ fn guess_again(
 
 // Returns the target's arguments that a choice could pick, the likeliest first.
 fn partners_for(edit pairing: Pairing, sides: Sides, choice: Choice) -> List<NodeId> {
+  claim pairing.pairs == old pairing.pairs
+
   start = pairing.pairs.size
   shape = sides.base.nodes[choice.argument].shape
   var ranked = List<(Affinity, NodeId)>()
   for id in sides.target.nodes[pairing.pairs[choice.at].target].arguments {
+    invariant pairing.pairs == old pairing.pairs
+
     if sides.target.nodes[id].shape != shape { continue }
     if add_forced(edit pairing, sides, Pair { base: choice.argument, target: id }) {
       ranked.push((affinity_of(sides, pairing.pairs[start..]), id))

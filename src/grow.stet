@@ -3,6 +3,7 @@
 import ./align { affinity_of, align }
 import ./node { NodeId }
 import ./pairing { Pair, Pairing }
+import ./rules { is_mapping, is_parallel }
 import ./structure { Affinity, Sides }
 
 // Which facts get the first pick of the things that are still free.
@@ -29,9 +30,13 @@ type Agenda {
 
 // Returns a mapping to which no more facts can be added.
 pub fn grow(sides: Sides, seed: Pair, strategy: Strategy, max_backtracks: Size) -> Pairing {
+  claim is_mapping(sides, result.pairs) and result.pairs.has(seed)
+
   var pairing = Pairing.new(sides.base.nodes.size, sides.target.nodes.size)
   var agenda = Agenda.new(sides, strategy), next: Pair? = seed
   while next is some(pair) {
+    invariant is_parallel(sides, pairing.pairs) and (next == seed or pairing.pairs.has(seed))
+
     start = pairing.pairs.size
     if not align(edit pairing, sides, pair, max_backtracks) { panic("a candidate has fit before") }
     for added in pairing.pairs[start..] { agenda.anchor(sides, added.base) }
@@ -48,10 +53,14 @@ pub fn candidates(
   base: NodeId,
   max_backtracks: Size,
 ) -> List<Candidate> {
+  claim pairing.pairs == old pairing.pairs
+
   start = pairing.pairs.size
   var found = List<Candidate>()
   same_shape = sides.target.by_shape.get(sides.base.nodes[base].shape) else return found
   for target in nearby_targets(pairing, sides, base) else same_shape {
+    invariant pairing.pairs == old pairing.pairs
+
     pair = Pair { base, target }
     if align(edit pairing, sides, pair, max_backtracks) {
       found.push(Candidate { pair, affinity: affinity_of(sides, pairing.pairs[start..]) })
@@ -70,7 +79,11 @@ fn next_pair(
   edit agenda: Agenda,
   max_backtracks: Size,
 ) -> Pair? {
+  claim pairing.pairs == old pairing.pairs
+
   while agenda.pop() is some(id) {
+    invariant pairing.pairs == old pairing.pairs
+
     if pairing.has_base(id) { continue }
     found = candidates(edit pairing, sides, id, max_backtracks)
     if found.max_by(candidate => candidate.affinity) is some(best) { return best.pair }

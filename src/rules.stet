@@ -10,19 +10,27 @@ pub spec fn is_mapping(sides: Sides, pairs: [Pair]) -> Bool {
 
 // Every pair is of like nodes, whose arguments are paired too.
 pub spec fn is_parallel(sides: Sides, pairs: [Pair]) -> Bool {
-  every pair in pairs { is_supported(sides, pairs, pair) }
+  every pair in pairs {
+    is_lined_up(sides, pairs, pair) and is_settled(sides, pairs, pair)
+  }
 }
 
-pub spec fn is_supported(sides: Sides, pairs: [Pair], pair: Pair) -> Bool {
+// The nodes are alike, with as many arguments, and any that have an order are paired in that order.
+pub spec fn is_lined_up(sides: Sides, pairs: [Pair], pair: Pair) -> Bool {
   base = sides.base.nodes.get(pair.base) else return false
   target = sides.target.nodes.get(pair.target) else return false
   if not are_alike(base.label, target.label) { return false }
   if base.arguments.size != target.arguments.size { return false }
-  if base.label is :symmetric(_) {
-    are_paired_in_any_order(pairs, base.arguments, target.arguments)
-  } else {
-    every at, id in base.arguments { pairs.has(Pair { base: id, target: target.arguments[at] }) }
-  }
+  if base.label is :symmetric(_) { return true }
+  every at, id in base.arguments { pairs.has(Pair { base: id, target: target.arguments[at] }) }
+}
+
+// If the nodes are symmetric, their arguments are paired with each other in some order.
+pub spec fn is_settled(sides: Sides, pairs: [Pair], pair: Pair) -> Bool {
+  base = sides.base.nodes.get(pair.base) else return false
+  target = sides.target.nodes.get(pair.target) else return false
+  base.label is not :symmetric(_)
+    or are_paired_in_any_order(pairs, base.arguments, target.arguments)
 }
 
 pub spec fn are_alike(base: Label, target: Label) -> Bool {

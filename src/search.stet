@@ -2,6 +2,7 @@
 
 import ./grow { Strategy, candidates, grow }
 import ./pairing { Pair, Pairing }
+import ./rules { is_mapping }
 import ./score { score_of }
 import ./structure { Sides }
 
@@ -20,8 +21,19 @@ pub data Found { pairing: Pairing, score: Int }
 
 // Returns the different mappings that it finds, best first. None is part of another.
 pub fn search(sides: Sides, effort: Effort) -> List<Found> {
+  // Each mapping is one to one, and pairs the arguments of all that it pairs.
+  claim every each in result {
+    is_mapping(sides, each.pairing.pairs) and each.pairing.pairs.size > 0
+  }
+
+  claim every at in 1..result.size { result[at - 1].score >= result[at].score }
+
   var seeds = ranked_seeds(sides, effort), found = List<Found>()
   for _ in 0..min(effort.starts, seeds.size) {
+    invariant every each in found {
+      is_mapping(sides, each.pairing.pairs) and each.pairing.pairs.size > 0
+    }
+
     // A seed that's in a mapping already would most likely just lead to that one again.
     fresh = seeds.find_where(seed => not found.any(earlier => earlier.pairing.has(seed)))
     seed = seeds.remove(fresh else 0)

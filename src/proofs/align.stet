@@ -1,0 +1,39 @@
+// The states that a pairing passes through on its way to being parallel again.
+
+part of align
+
+spec fn lined_up_to(sides: Sides, pairs: [Pair], end: Int) -> Bool {
+  end <= pairs.size and every at in 0..end { is_lined_up(sides, pairs, pairs[at]) }
+}
+
+spec fn settled_to(sides: Sides, pairs: [Pair], end: Int) -> Bool {
+  end <= pairs.size and every at in 0..end { is_settled(sides, pairs, pairs[at]) }
+}
+
+// All that's left to pair is the arguments of symmetric pairs from `settled` on.
+spec fn is_ready(sides: Sides, pairs: [Pair], settled: Int) -> Bool {
+  lined_up_to(sides, pairs, pairs.size) and settled_to(sides, pairs, settled)
+}
+
+// Going back to any of the choices gives a pairing that's ready for it.
+spec fn can_resume(sides: Sides, pairs: [Pair], choices: [Choice]) -> Bool {
+  every j, choice in choices {
+    choice.size <= pairs.size
+      and is_ready(sides, pairs[..choice.size], choice.at)
+      and every i in 0..j { choices[i].size <= choice.size }
+  }
+}
+
+proof fn stays_lined_up(sides: Sides, pairs: [Pair], more: [Pair], end: Int) {
+  require pairs.is_prefix_of(more)
+  claim if lined_up_to(sides, pairs, end) { lined_up_to(sides, more, end) }
+
+  prove every pair in pairs { more.has(pair) }
+}
+
+proof fn stays_settled(sides: Sides, pairs: [Pair], more: [Pair], end: Int) {
+  require pairs.is_prefix_of(more)
+  claim if settled_to(sides, pairs, end) { settled_to(sides, more, end) }
+
+  prove every pair in pairs { more.has(pair) }
+}
