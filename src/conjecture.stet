@@ -25,11 +25,17 @@ pub Conjecture is Shown {
 // Returns a conjecture for each stated fact of the base that isn't paired, but is built on
 // something that is. Those with the most support come first.
 pub fn conjectures(base: Situation, target: Situation, pairing: Pairing) -> List<Conjecture> {
+  // Each conjecture comes from a stated fact that has a paired fact or quantity inside it.
+  claim every conjecture in result {
+    any id in base.stated {
+      conjecture.source == base.term(id) and is_connected(base, pairing.pairs, id)
+    }
+  }
+
   var found = List<Conjecture>()
   for id in base.stated {
     if pairing.has_base(id) { continue }
-    var support = Set<Pair>()
-    collect_support(base, pairing, id, edit support)
+    support = support_for(base, pairing, id)
     if support.is_empty() { continue }
 
     // The target can have the fact already if the search gave up on its symmetric arguments.
@@ -38,7 +44,7 @@ pub fn conjectures(base: Situation, target: Situation, pairing: Pairing) -> List
     found.push(Conjecture {
       proposal,
       source: base.term(id),
-      support: support.keys().map(pair => terms_of(base, target, pair)),
+      support: Set.of(support).keys().map(pair => terms_of(base, target, pair)),
     })
   }
 
@@ -46,15 +52,35 @@ pub fn conjectures(base: Situation, target: Situation, pairing: Pairing) -> List
   found
 }
 
-// allow(may-not-terminate): an argument comes before its node, and nesting is limited.
-fn collect_support(base: Situation, pairing: Pairing, id: NodeId, edit support: Set<Pair>) {
-  node = base.nodes.key_at(id)
-  if node.label.is_leaf() { return }
-  if pairing.target_of(id) is some(target) {
-    support.add(Pair { base: id, target })
-  } else {
-    for argument in node.arguments { collect_support(base, pairing, argument, edit support) }
+// Whether a node is a paired fact or quantity, or has one somewhere inside it.
+spec fn is_connected(base: Situation, pairs: [Pair], id: NodeId) -> Bool {
+  decreases id
+
+  if id >= base.nodes.size or base.nodes.key_at(id).label is :thing(_) | :measure(_) {
+    return false
   }
+
+  if any pair in pairs { pair.base == id } { return true }
+  any inner in base.nodes.key_at(id).arguments { inner < id and is_connected(base, pairs, inner) }
+}
+
+// Returns the outermost paired facts and quantities in a node, once for each mention.
+// allow(deep-input): a situation's nesting is limited.
+fn support_for(base: Situation, pairing: Pairing, id: NodeId) -> List<Pair> {
+  decreases id
+  claim result.is_empty() or is_connected(base, pairing.pairs, id)
+
+  node = base.nodes.key_at(id)
+  if node.label.is_leaf() { return [] }
+  if pairing.target_of(id) is some(target) { return [Pair { base: id, target }] }
+
+  var support = List<Pair>()
+  for argument in node.arguments {
+    if argument >= id { panic("an argument comes before its node") }
+    support.append(support_for(base, pairing, argument))
+  }
+
+  support
 }
 
 // allow(may-not-terminate): an argument comes before its node, and nesting is limited.

@@ -42,12 +42,21 @@ pub fn Mapping.counterpart(self, base_thing: Str) -> Str? {
 // Returns up to `limit` different ways to map the base onto the target, best first. The list is
 // empty if no facts can be paired.
 pub fn mappings(base: Situation, target: Situation, limit: Size, effort: Effort) -> List<Mapping> {
+  // The scores come from the nodes alone, which don't have the things' names.
+  // - That renamed facts are given the same nodes is only tested.
+  spec nameless =
+    search(Sides { base: Structure.of(base.nodes), target: Structure.of(target.nodes) }, effort)
+  claim result.size == min(limit, nameless.size)
+  claim every at, mapping in result { mapping.score == nameless[at].score }
+
   (from, to) = (Structure.of(base.nodes), Structure.of(target.nodes))
   found = search(Sides { base: from, target: to }, effort)
   found.first_items(limit).map(each => describe(base, target, each, full_score(to)))
 }
 
 pub fn describe(base: Situation, target: Situation, found: Found, target_score: Int) -> Mapping {
+  claim result.score == found.score
+
   var things = List<Correspondence<Text>>(), measures = List<Correspondence<Text>>()
   var terms = List<Correspondence<Term>>()
   for pair in found.pairing.pairs.sorted_by(each => each.base) {
