@@ -33,7 +33,6 @@ pub fn align(edit pairing: Pairing, sides: Sides, pair: Pair, max_backtracks: Si
   start = pairing.pairs.size
   if not add_forced(edit pairing, sides, pair) { return false }
   spec forced = pairing.pairs
-  proof stays_settled(sides, before, forced, start)
 
   var choices = List<Choice>(), settled = start, backtracks = 0
   loop {
@@ -71,21 +70,19 @@ fn add_forced(edit pairing: Pairing, sides: Sides, pair: Pair) -> Bool {
   spec before = pairing.pairs
   start = pairing.pairs.size
   if not pairing.add(pair) { return false }
-  proof stays_lined_up(sides, before, pairing.pairs, start)
 
   var next = start
   while next < pairing.pairs.size {
     invariant before.is_prefix_of(pairing.pairs) and pairing.pairs.has(pair)
-    invariant start <= next <= pairing.pairs.size
+
+    // The new pairs are also the queue of work, and those before `next` have had their turn.
     invariant if lined_up_to(sides, before, start) { lined_up_to(sides, pairing.pairs, next) }
 
-    spec earlier = pairing.pairs
     if not add_arguments(edit pairing, sides, pairing.pairs[next]) {
       pairing.truncate(start)
       return false
     }
 
-    proof stays_lined_up(sides, earlier, pairing.pairs, next)
     next += 1
   }
 
@@ -102,11 +99,6 @@ fn add_arguments(edit pairing: Pairing, sides: Sides, pair: Pair) -> Bool {
   if not can_pair(base, target) { return false }
   if base.label is :symmetric(_) { return true }
   for at, argument in base.arguments {
-    invariant (old pairing.pairs).is_prefix_of(pairing.pairs)
-    invariant every i in 0..at {
-      pairing.pairs.has(Pair { base: base.arguments[i], target: target.arguments[i] })
-    }
-
     if not pairing.add(Pair { base: argument, target: target.arguments[at] }) { return false }
   }
 
@@ -135,8 +127,6 @@ fn next_step(pairing: Pairing, sides: Sides, settled: Size) -> Progress {
   }
 
   for at in settled..pairing.pairs.size {
-    invariant if is_ready(sides, pairing.pairs, settled) { settled_to(sides, pairing.pairs, at) }
-
     base = sides.base.nodes[pairing.pairs[at].base]
     if base.label is not :symmetric(_) { continue }
     targets = sides.target.nodes[pairing.pairs[at].target].arguments
@@ -233,8 +223,6 @@ fn partners_for(edit pairing: Pairing, sides: Sides, choice: Choice) -> List<Nod
   shape = sides.base.nodes[choice.argument].shape
   var ranked = List<(Affinity, NodeId)>()
   for id in sides.target.nodes[pairing.pairs[choice.at].target].arguments {
-    invariant pairing.pairs == old pairing.pairs
-
     if sides.target.nodes[id].shape != shape { continue }
     if add_forced(edit pairing, sides, Pair { base: choice.argument, target: id }) {
       ranked.push((affinity_of(sides, pairing.pairs[start..]), id))

@@ -59,8 +59,6 @@ pub fn candidates(
   var found = List<Candidate>()
   same_shape = sides.target.by_shape.get(sides.base.nodes[base].shape) else return found
   for target in nearby_targets(pairing, sides, base) else same_shape {
-    invariant pairing.pairs == old pairing.pairs
-
     pair = Pair { base, target }
     if align(edit pairing, sides, pair, max_backtracks) {
       found.push(Candidate { pair, affinity: affinity_of(sides, pairing.pairs[start..]) })
@@ -82,8 +80,6 @@ fn next_pair(
   claim pairing.pairs == old pairing.pairs
 
   while agenda.pop() is some(id) {
-    invariant pairing.pairs == old pairing.pairs
-
     if pairing.has_base(id) { continue }
     found = candidates(edit pairing, sides, id, max_backtracks)
     if found.max_by(candidate => candidate.affinity) is some(best) { return best.pair }

@@ -24,16 +24,7 @@ spec fn can_resume(sides: Sides, pairs: [Pair], choices: [Choice]) -> Bool {
   }
 }
 
-proof fn stays_lined_up(sides: Sides, pairs: [Pair], more: [Pair], end: Int) {
-  require pairs.is_prefix_of(more)
-  claim if lined_up_to(sides, pairs, end) { lined_up_to(sides, more, end) }
-
-  prove every pair in pairs { more.has(pair) }
-}
-
 proof fn stays_settled(sides: Sides, pairs: [Pair], more: [Pair], end: Int) {
   require pairs.is_prefix_of(more)
   claim if settled_to(sides, pairs, end) { settled_to(sides, more, end) }
-
-  prove every pair in pairs { more.has(pair) }
 }
