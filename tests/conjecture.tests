@@ -56,3 +56,8 @@ test "a fact that the search gave up on isn't proposed as new" {
   mapping = best_mapping(base, target, Effort { backtracks: 0 }) else panic("no mapping")
   expect mapping.terms.size >= 5 and mapping.conjectures.is_empty()
 }
+
+test "the deepest fact that's allowed is matched and carried over" {
+  inner = "p(".repeat(254) + "a" + ")".repeat(254)
+  expect proposals("q({inner})", inner.replace("a", "x")) == ["q({inner.replace("a", "x")})"]
+}
