@@ -15,3 +15,18 @@
 4. A conjecture is marked as one, and is never something that I already said.
 5. Every conjecture is built on something that was matched.
 6. Cases come back best first, and asking for only a few never loses a better one.
+
+## Other rules
+- Measures are paired one to one, as things are. In one mapping, pressure can't stand for both
+  temperature and voltage.
+- A property, such as `red(ball)`, is a relation like any other, and earns 1 by itself.
+- No relation has a built-in meaning, not even `not` or `cause`. So a fact inside another can be
+  paired by itself, and the `p(a)` in `not(p(a))` can match a stated `p(x)`.
+- A conjecture is a whole stated fact of the base, and never a part of one, which might be denied
+  there. One that the target mentions anywhere, even inside another fact, isn't proposed.
+- A fact that's given twice counts once.
+- Of two mappings with the same score, the one that touches more of the base's unpaired
+  explanations comes first. Of two cases, the one that was added first does.
+- A case that has no mapping is left out of a ranking.
+- Adding a case under a name that's in use is refused.
+- Names are compared exactly, so `Flow` isn't `flow`.
