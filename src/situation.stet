@@ -10,6 +10,9 @@ pub type Situation {
   internal readonly nodes: Set<Node>,
   // The facts that were given. One that's only inside another, as in `not(p(a))`, isn't among them.
   internal readonly stated: Set<NodeId>,
+  // Each symmetric node's arguments as they were first written. Printing them in another order
+  // would renumber the nodes when the text is read back, and the search breaks ties by number.
+  written_order: Map<NodeId, List<NodeId>> = Map(),
 }
 
 pub type InvalidFact = not_a_relation | has_unknown(Text) | too_deep
@@ -78,7 +81,7 @@ internal fn Situation.term(self, id: NodeId) -> Term {
     :thing(_) => :thing(@name(id))
     :quantity => :quantity(@name(arguments[0]), arguments[1..].map(argument => @term(argument)))
     :relation(name) => :relation(name, arguments.map(argument => @term(argument)))
-    :symmetric(name) => :symmetric(name, arguments.map(argument => @term(argument)))
+    :symmetric(name) => :symmetric(name, @written_order[id].map(argument => @term(argument)))
     :measure(_) => panic("a measure is only ever the first argument of a quantity")
   }
 }
@@ -113,11 +116,19 @@ fn Situation.intern(edit self, term: Term) -> NodeId {
       Node { label: :quantity, arguments: [measure] + @intern_all(terms) }
     }
     :relation(name, terms) => Node { label: :relation(name), arguments: @intern_all(terms) }
-    :symmetric(name, terms) => Node.symmetric(name, @intern_all(terms))
+    :symmetric(name, terms) => return @intern_symmetric(name, terms)
     :unknown_thing(_) | :unknown_quantity(_, _) => panic("a fact with an unknown is refused first")
   }
 
   position_or_add(edit @nodes, node)
+}
+
+fn Situation.intern_symmetric(edit self, name: Str, terms: [Term]) -> NodeId {
+  arguments = @intern_all(terms)
+  node = Node.symmetric(name, arguments)
+  id = position_or_add(edit @nodes, node)
+  if node.label is :symmetric(_) and not @written_order.has(id) { @written_order[id] = arguments }
+  id
 }
 
 fn Situation.intern_all(edit self, terms: [Term]) -> List<NodeId> {

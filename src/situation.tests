@@ -39,6 +39,17 @@ test "a refused fact leaves nothing behind" {
   expect Situation.parse("{situation}").facts() == [nested(256)]
 }
 
+test "symmetric arguments print as they were written, so the text reads back the same" {
+  situation = Situation.parse("s(p(a, b) & b)")
+  expect "{situation}" == "s(p(a, b) & b)"
+  expect Situation.parse("{situation}") == situation
+
+  var odd = Situation.new()
+  inner = Term.symmetric("", [:quantity("a", []), :quantity("", [])])
+  odd.add(:symmetric("", [inner, :quantity("", [])]))
+  expect Situation.parse("{odd}") == odd
+}
+
 test "a situation reads back from JSON" (facts: List<Term>) {
   var situation = Situation.new()
   for fact in facts {
