@@ -25,6 +25,7 @@
 - A conjecture is a whole stated fact of the base, and never a part of one, which might be denied
   there. One that the target mentions anywhere, even inside another fact, isn't proposed.
 - A fact that's given twice counts once.
+- Two situations are equal if they have the same facts, written in the same order.
 - Of two mappings with the same score, the one that touches more of the base's unpaired
   explanations comes first. Of two cases, the one that was added first does.
 - A case that has no mapping is left out of a ranking.

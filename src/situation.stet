@@ -36,6 +36,11 @@ pub Situation is Shown, FromText {
   }
 }
 
+// Comparing the fields wouldn't do, since `==` ignores the order of a Set, and ids depend on it.
+pub Situation is Equal {
+  fn equals(self, other: Situation) -> Bool { @facts() == other.facts() }
+}
+
 pub fn Situation.new() -> Situation {
   Situation { thing_names: Set(), nodes: Set(), stated: Set() }
 }

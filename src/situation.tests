@@ -16,6 +16,11 @@ test "a thing, a measure and a relation can have the same name" {
   expect "{Situation.parse("heat(heat, heat[heat], heat())")}" == "heat(heat, heat[heat], heat())"
 }
 
+test "situations are equal only if their facts are" {
+  expect Situation.parse("p(a, b)") == Situation.parse("p(a,b) p(a,b)")
+  expect Situation.parse("p(a, b)") != Situation.parse("p(b, a)")
+}
+
 test "facts can be added as values" {
   var situation = Situation.new()
   situation.add(:relation("high", [:quantity("pressure", [:thing("big tank")])]))
