@@ -32,6 +32,10 @@ pub spec fn is_one_to_one(pairs: [Pair]) -> Bool {
   }
 }
 
+pub spec fn is_part_of(pairs: [Pair], more: [Pair]) -> Bool {
+  every pair in pairs { more.has(pair) }
+}
+
 pub fn Pairing.new(base_size: Size, target_size: Size) -> Pairing {
   claim result.pairs.is_empty()
 
@@ -60,6 +64,12 @@ pub fn Pairing.has(self, pair: Pair) -> Bool {
   claim result == @pairs.has(pair)
 
   @target_of(pair.base) == pair.target
+}
+
+pub fn Pairing.has_all(self, other: Pairing) -> Bool {
+  claim result == is_part_of(other.pairs, @pairs)
+
+  other.pairs.all(pair => @has(pair))
 }
 
 // Makes sure that the pair is there, and returns false if one of its nodes has another partner.

@@ -1,7 +1,7 @@
 // Finds the best few mappings, by growing one from each of the most promising pairs of facts.
 
 import ./grow { Strategy, candidates, grow }
-import ./pairing { Pair, Pairing }
+import ./pairing { Pair, Pairing, is_part_of }
 import ./rules { is_mapping }
 import ./score { score_of }
 import ./structure { Sides }
@@ -27,9 +27,11 @@ pub fn search(sides: Sides, effort: Effort) -> List<Found> {
   }
 
   claim every at in 1..result.size { result[at - 1].score >= result[at].score }
+  claim are_rivals(result)
 
   var seeds = ranked_seeds(sides, effort), found = List<Found>()
   for _ in 0..min(effort.starts, seeds.size) {
+    invariant are_rivals(found)
     invariant every each in found {
       is_mapping(sides, each.pairing.pairs) and each.pairing.pairs.size > 0
     }
@@ -39,14 +41,30 @@ pub fn search(sides: Sides, effort: Effort) -> List<Found> {
     seed = seeds.remove(fresh else 0)
     for strategy in Strategy.all {
       pairing = grow(sides, seed, strategy, effort.backtracks)
-      if not found.any(earlier => pairing.pairs.all(pair => earlier.pairing.has(pair))) {
-        found.push(Found { pairing, score: score_of(sides, pairing.pairs) })
-      }
+      keep_if_new(edit found, sides, pairing)
     }
   }
 
   found.sort_by(each => (-each.score, -loose_ends(sides, each.pairing)))
   found
+}
+
+// Each mapping has a pair that any other one lacks.
+pub spec fn are_rivals(found: [Found]) -> Bool {
+  every j in 0..found.size {
+    every i in 0..j {
+      not is_part_of(found[i].pairing.pairs, found[j].pairing.pairs)
+        and not is_part_of(found[j].pairing.pairs, found[i].pairing.pairs)
+    }
+  }
+}
+
+// Adds a mapping, unless it's part of one that was found before. An earlier one can also be part of
+// it, if that one ran out of backtracks on a fact, and is then dropped.
+fn keep_if_new(edit found: List<Found>, sides: Sides, take pairing: Pairing) {
+  if found.any(earlier => earlier.pairing.has_all(pairing)) { return }
+  found.retain(earlier => not pairing.has_all(earlier.pairing))
+  found.push(Found { score: score_of(sides, pairing.pairs), pairing })
 }
 
 // Returns the pairs of facts to start from. A pair comes early if it's heavy, if much more could be

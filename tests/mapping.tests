@@ -1,4 +1,4 @@
-import analogy { Situation, best_mapping, mappings }
+import analogy { Effort, Situation, best_mapping, mappings }
 import ./classics { atom, heat, solar_system, water }
 
 test "water stands for heat, though it looks more like coffee" {
@@ -32,4 +32,22 @@ test "the sun stands for the nucleus" {
 test "nothing maps to or from an empty situation" {
   expect best_mapping(water(), Situation.new()) is none
   expect best_mapping(Situation.new(), water()) is none
+}
+
+test "a mapping that gave up on a fact is dropped when a later one has that fact too" {
+  base = Situation.parse("""
+    s(p(c, f) & p(a, b) & p(d, d) & p(f, c) & p(e, a) & p(b, e))
+    s(p(d, a) & p(c, c) & p(e, b) & p(f, d) & p(a, f) & p(b, e))
+    """)
+
+  target = Situation.parse("""
+    s(p(b, e) & p(c, c) & p(e, b) & p(d, a) & p(a, f) & p(f, d))
+    s(p(c, f) & p(a, b) & p(f, c) & p(b, e) & p(d, d) & p(e, a))
+    """)
+
+  rivals = mappings(base, target, 999, Effort { starts: 64, backtracks: 1 })
+  expect rivals.size > 1
+  for rival in rivals {
+    expect rivals.count(other => rival.terms.all(pair => other.terms.has(pair))) == 1
+  }
 }
