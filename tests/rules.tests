@@ -3,7 +3,7 @@
 import analogy { Effort, Mapping, Term, best_mapping, mappings }
 import random
 import ./model { key, matched, parts_of, renamings, translated }
-import ./samples { measures, random_facts, situation_of, things }
+import ./samples { Kind, Trial, measures, random_facts, random_trial, situation_of, things }
 
 fn sample(seed: u64) -> (List<Term>, List<Term>) {
   var rng = random.new(seed)
@@ -52,20 +52,58 @@ test "renaming the things changes no score" (seed: u64, words: [Text; 4]) {
 
 test "the conjectures are the new facts that are built on something paired" (seed: u64) {
   (base, target) = sample(seed)
-  for mapping in all_mappings(base, target) {
-    (names, known) = (names_in(mapping), parts_of(target))
-    connected = base.filter(fact => mapping.terms.any(pair => parts_of([fact]).has(key(pair.base))))
-    expected =
-      connected.map(fact => key(translated(fact, names))).filter(text => not known.has(text))
-    expect mapping.conjectures.map(each => key(each.proposal)).sorted()
-      == Set.of(expected).keys().sorted()
+  for mapping in all_mappings(base, target) { expect_conjectures(base, target, mapping) }
+}
 
-    for conjecture in mapping.conjectures {
-      parts = parts_of([conjecture.proposal])
-      expect key(translated(conjecture.source, names)) == key(conjecture.proposal)
-      expect conjecture.support.all(pair => mapping.terms.has(pair) and parts.has(key(pair.target)))
-    }
+fn expect_conjectures(base: [Term], target: [Term], mapping: Mapping) {
+  (names, known) = (names_in(mapping), parts_of(target))
+  paired = Set.of(mapping.terms.map(pair => key(pair.base)))
+  connected = base.filter(fact => parts_of([fact]).any((text, _) => paired.has(text)))
+  expected = connected.map(fact => key(translated(fact, names))).filter(text => not known.has(text))
+  expect mapping.conjectures.map(each => key(each.proposal)).sorted()
+    == Set.of(expected).keys().sorted()
+
+  for conjecture in mapping.conjectures {
+    parts = parts_of([conjecture.proposal])
+    expect key(translated(conjecture.source, names)) == key(conjecture.proposal)
+    expect conjecture.support.all(pair => mapping.terms.has(pair) and parts.has(key(pair.target)))
   }
+}
+
+// A search that runs out of backtracks may leave out a fact that fits, so that isn't checked here.
+fn expect_rules(trial: Trial, mapping: Mapping) {
+  names = names_in(mapping)
+  expect names.size == mapping.things.size + mapping.measures.size and are_distinct(names.values())
+  expect mapping.terms.all(pair => key(translated(pair.base, names)) == key(pair.target))
+
+  paired = parts_of(mapping.terms.map(pair => pair.base))
+  listed = mapping.things.map(pair => pair.base) + mapping.terms.map(pair => key(pair.base))
+  expect listed.sorted() == paired.keys().sorted()
+
+  fitting = matched(parts_of(trial.base), parts_of(trial.target), names)
+  expect listed.all(text => fitting.has(text))
+  expect mapping.score == model.score(paired, names) and 0.0 < mapping.coverage <= 1.0
+  expect_conjectures(trial.base, trial.target, mapping)
+}
+
+fn pairs_in(mapping: Mapping) -> Set<Text> {
+  terms = mapping.terms.map(pair => "{key(pair.base)} {key(pair.target)}")
+  Set.of(terms + mapping.things.map(pair => "{pair.base} {pair.target}"))
+}
+
+test "the rules hold whatever the size and the effort" (seed: u64, kind: Kind) {
+  set_time_limit(120s)
+  var rng = random.new(seed)
+  trial = random_trial(edit rng, kind)
+  found = mappings(situation_of(trial.base), situation_of(trial.target), 999, trial.effort)
+  expect found.size <= 2 * trial.effort.starts
+  expect found.map(mapping => -mapping.score).is_sorted()
+
+  all_pairs = found.map(pairs_in)
+  expect all_pairs.all(pairs => all_pairs.count(other => other.has_all(pairs)) == 1)
+
+  // The model is slow, so it checks the best mappings and the worst.
+  for mapping in found.first_items(3) + found.last_items(3) { expect_rules(trial, mapping) }
 }
 
 fn best_possible(base: [Term], target: [Term]) -> Int {

@@ -1,6 +1,6 @@
 // Random situations, with so few names that their facts often match and often conflict.
 
-import analogy { Situation, Term }
+import analogy { Effort, Situation, Term }
 import random { Rng }
 
 pub const things: List<Text> = ["a", "b", "c", "d"]
@@ -36,4 +36,93 @@ fn random_fact(edit rng: Rng, earlier: [Term]) -> Term {
 
   if rng.below(3) == 0 and arguments.size > 1 { return :symmetric("s", arguments) }
   :relation(if rng.below(4) == 0 { "q" } else { "p" }, arguments)
+}
+
+// Returns symmetric facts whose arguments are rings of one kind of link, and a few loose facts.
+// Every link looks the same, so pairing these takes guesses, and many of them are wrong.
+pub fn tangled_facts(edit rng: Rng) -> List<Term> {
+  ends = List.filled_by(5 + rng.below(5), number => Term.thing("t{number}"))
+  var facts = List<Term>()
+  for _ in 0..1 + rng.below(2) {
+    var next = copy ends
+    rng.shuffle(edit next)
+    var links = List.filled_by(ends.size, at => Term.relation("p", [ends[at], next[at]]))
+    rng.shuffle(edit links)
+    facts.push(:symmetric("s", links))
+  }
+
+  for _ in 0..rng.below(4) {
+    about = if rng.below(2) == 0 {
+      facts[rng.below(facts.size)]
+    } else {
+      ends[rng.below(ends.size)]
+    }
+
+    facts.push(:relation("q", [about]))
+  }
+
+  facts
+}
+
+// Returns an effort with which the search often runs out of starts or of backtracks.
+pub fn random_effort(edit rng: Rng) -> Effort {
+  Effort { starts: [1, 2, 4, 16, 64][rng.below(5)], backtracks: [0, 1, 2, 1000][rng.below(4)] }
+}
+
+// Returns the same facts in another order, with their symmetric arguments in another order too.
+pub fn reordered(edit rng: Rng, facts: [Term]) -> List<Term> {
+  var mixed = facts.map(fact => match fact {
+    :symmetric(name, arguments) => Term.symmetric(name, reordered(edit rng, arguments))
+    else => fact
+  })
+
+  rng.shuffle(edit mixed)
+  mixed
+}
+
+// Returns facts of a dozen kinds, of which about a third are about earlier ones.
+pub fn story(edit rng: Rng, size: Size) -> List<Term> {
+  var facts = List<Term>()
+  for _ in 0..size {
+    cast = List.filled_by(2, _ => Term.thing("t{rng.below(size / 3 + 1)}"))
+    measure = "m{rng.below(3)}"
+    facts.push(match rng.below(if facts.is_empty() { 6 } else { 9 }) {
+      0 => :relation("greater", cast.map(thing => Term.quantity(measure, [thing])))
+      1 => :symmetric("joined", cast)
+      2 => :relation("is{rng.below(3)}", cast[..1])
+      3..=5 => :relation("does{rng.below(5)}", cast)
+      6 => :symmetric("and", List.filled_by(2, _ => facts[rng.below(facts.size)]))
+      else => :relation("cause", List.filled_by(2, _ => facts[rng.below(facts.size)]))
+    })
+  }
+
+  facts
+}
+
+// Returns about three quarters of the facts, shuffled among some new ones about the same things.
+pub fn retold(edit rng: Rng, facts: [Term]) -> List<Term> {
+  kept = facts.filter(_ => rng.below(4) > 0)
+  added = story(edit rng, facts.size).first_items(facts.size - kept.size)
+  reordered(edit rng, kept + added)
+}
+
+pub type Kind = small | tangled | ordinary
+
+pub data Trial { base: List<Term>, target: List<Term>, effort: Effort }
+
+pub fn random_trial(edit rng: Rng, kind: Kind) -> Trial {
+  base = match kind {
+    :small => random_facts(edit rng)
+    :tangled => tangled_facts(edit rng)
+    :ordinary => story(edit rng, 30 + rng.below(71))
+  }
+
+  target = match kind {
+    :small => random_facts(edit rng)
+    :tangled if rng.below(3) == 0 => tangled_facts(edit rng)
+    :tangled => reordered(edit rng, base)
+    :ordinary => retold(edit rng, base)
+  }
+
+  Trial { base, target, effort: random_effort(edit rng) }
 }
