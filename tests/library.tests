@@ -1,7 +1,7 @@
 import analogy { CaseLibrary, DuplicateCase, Match, Situation, best_mapping }
 import random
 import ./classics { heat, solar_system, water }
-import ./samples { random_facts, situation_of }
+import ./samples { Kind, random_facts, random_trial, reordered, retold, situation_of }
 
 test "a case that shares structure outranks one that shares things and looks" {
   var library = CaseLibrary.new()
@@ -42,5 +42,36 @@ test "a ranking is what comparing with every case would give" (seed: u64) {
   expected.sort_by(each => -each.mapping.score)
   for limit in [0, 1, 3, 99] {
     expect library.rank(target, limit) == expected.first_items(limit)
+  }
+}
+
+// Cases that are like the target have high ceilings and close scores, and copies tie.
+test "a large library that has had cases removed loses no better case" (seed: u64, kind: Kind) {
+  set_time_limit(120s)
+  var rng = random.new(seed), library = CaseLibrary.new(), expected = List<Match>()
+  trial = random_trial(edit rng, kind)
+  target = situation_of(trial.target)
+  for _ in 0..30 + rng.below(50) {
+    name = "case {rng.below(80)}"
+    _ = library.remove(name)
+    expected.retain(each => each.name != name)
+
+    case = situation_of(match rng.below(5) {
+      0 => trial.base
+      1 => reordered(edit rng, trial.base).first_items(rng.below(trial.base.size + 1))
+      2 => retold(edit rng, trial.target)
+      else => random_trial(edit rng, Kind.all[rng.below(Kind.all.size)]).base
+    })
+
+    if best_mapping(case, target, trial.effort) is some(mapping) {
+      expected.push(Match { name, mapping })
+    }
+
+    library.add(name, case)
+  }
+
+  expected.sort_by(each => -each.mapping.score)
+  for limit in [1, 2 + rng.below(20), 99] {
+    expect library.rank(target, limit, trial.effort) == expected.first_items(limit)
   }
 }
