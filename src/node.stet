@@ -29,3 +29,22 @@ pub fn Label.is_fact(self) -> Bool { self is :relation(_) | :symmetric(_) }
 
 // Whether this is a thing or a measure, which only take part in a mapping as arguments.
 pub fn Label.is_leaf(self) -> Bool { self is :thing(_) | :measure(_) }
+
+// A set's members in order, as a list that claims can index.
+pub spec fn members<T: Key>(set: Set<T>) -> [T] { set.items().map(entry => entry.key) }
+
+// A node's arguments come before it, and a measure is the first argument of a quantity, and of
+// nothing else.
+pub spec fn is_well_formed(nodes: [Node], id: Int) -> Bool {
+  Node { label, arguments } = nodes.get(id) else return false
+  has_enough = match label {
+    :thing(_) | :measure(_) => arguments.size == 0
+    :quantity => arguments.size >= 1
+    :relation(_) => true
+    :symmetric(_) => arguments.size >= 2
+  }
+
+  has_enough and every at, argument in arguments {
+    argument < id and (nodes[argument].label is :measure(_)) == (label is :quantity and at == 0)
+  }
+}

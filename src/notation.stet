@@ -10,6 +10,10 @@ const quote_or_backslash = ascii_set(`"\`)
 
 // Reads any number of facts, with whitespace and `#` comments between them.
 pub fn parse_facts(text: Str) -> List<Term> fails ParseError {
+  claim if succeeds {
+    every fact in result { fact is :relation(_, _) | :symmetric(_, _) }
+  }
+
   var input = scan.new(text, scan.Comments { line: "#" }), facts = List<Term>()
   while input.skip_to_token() is not none {
     start = input.offset()

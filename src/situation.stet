@@ -1,7 +1,7 @@
 // A set of facts about some things.
 
 import scan
-import ./node { Node, NodeId }
+import ./node { Node, NodeId, is_well_formed, members }
 import ./notation { max_nesting }
 import ./term { Term }
 
@@ -14,6 +14,17 @@ pub type Situation {
   // would renumber the nodes when the text is read back, and the search breaks ties by number.
   written_order: Map<NodeId, List<NodeId>> = Map(),
 }
+  claim every id in 0..@nodes.size { is_well_formed(members(@nodes), id) }
+  claim every node in members(@nodes) {
+    if node.label is :thing(number) { number < @thing_names.size }
+  }
+  claim every id, node in members(@nodes) {
+    if node.label is :symmetric(_) {
+      @written_order.get(id) is some(written) and written.sorted() == node.arguments
+    }
+  }
+  claim every id, _ in @written_order { id < @nodes.size }
+  claim every id in @stated { id < @nodes.size and members(@nodes)[id].label.is_fact() }
 
 pub type InvalidFact = not_a_relation | has_unknown(Text) | too_deep
 
@@ -91,6 +102,16 @@ internal fn Situation.term(self, id: NodeId) -> Term {
   }
 }
 
+// Whether there's such a node, and it isn't a measure.
+internal spec fn Situation.is_term(self, id: Int) -> Bool {
+  members(@nodes).get(id) is some(node) and node.label is not :measure(_)
+}
+
+spec fn Situation.extends(self, earlier: Situation) -> Bool {
+  members(earlier.nodes).is_prefix_of(members(@nodes))
+    and members(earlier.thing_names).is_prefix_of(members(@thing_names))
+}
+
 fn first_unknown(term: Term) -> Text? {
   max_depth max_nesting
 
@@ -108,12 +129,17 @@ fn first_unknown(term: Term) -> Text? {
 }
 
 fn Situation.state(edit self, fact: Term) {
+  proved require fact is :relation(_, _) | :symmetric(_, _)
+
   id = @intern(fact)
   @stated.add(id)
 }
 
 // Returns a term's node, after adding any nodes that it needs.
 fn Situation.intern(edit self, term: Term) -> NodeId {
+  claim @extends(old self) and @is_term(result)
+  claim if term is :relation(_, _) | :symmetric(_, _) { members(@nodes)[result].label.is_fact() }
+
   node = match term {
     :thing(name) => Node { label: :thing(position_or_add(edit @thing_names, name)) }
     :quantity(name, terms) => {
@@ -129,6 +155,8 @@ fn Situation.intern(edit self, term: Term) -> NodeId {
 }
 
 fn Situation.intern_symmetric(edit self, name: Str, terms: [Term]) -> NodeId {
+  claim @extends(old self) and @is_term(result) and members(@nodes)[result].label.is_fact()
+
   arguments = @intern_all(terms)
   node = Node.symmetric(name, arguments)
   id = position_or_add(edit @nodes, node)
@@ -137,7 +165,16 @@ fn Situation.intern_symmetric(edit self, name: Str, terms: [Term]) -> NodeId {
 }
 
 fn Situation.intern_all(edit self, terms: [Term]) -> List<NodeId> {
-  terms.map(term => @intern(term))
+  claim @extends(old self) and every id in result { @is_term(id) }
+
+  var ids = List<NodeId>()
+  for term in terms {
+    invariant @extends(old self) and every id in ids { @is_term(id) }
+
+    ids.push(@intern(term))
+  }
+
+  ids
 }
 
 // Returns a term's node, if it has one.
@@ -163,6 +200,10 @@ fn Situation.find_all(self, terms: [Term]) -> List<NodeId>? {
 }
 
 fn position_or_add<T: Key + Copy + Owned>(edit set: Set<T>, item: T) -> Size {
+  claim result < set.size and members(set)[result] == item
+  claim members(set)
+    == if (old set).has(item) { members(old set) } else { members(old set) + [item] }
+
   if set.position(item) is some(position) { return position }
   set.add(item)
   set.size - 1
