@@ -1,6 +1,8 @@
 // A situation is kept as a graph, with one node for each different term in it. A fact that's
 // mentioned twice is one node, which is what lets two explanations connect.
 
+import ./lists { ascending, has_one_order }
+
 // A node's position in its situation. Arguments come before the nodes that use them.
 pub type NodeId = Size
 
@@ -20,6 +22,9 @@ pub data Node { label: Label, arguments: List<NodeId> = [] }
 // Sorting makes `touch(a & b)` and `touch(b & a)` one node. With fewer than two arguments there's
 // no order to ignore, and the relation is a plain one, as it would be if it were printed and read.
 pub fn Node.symmetric(name: Str, arguments: [NodeId]) -> Node {
+  claim result.label == if arguments.size < 2 { :relation(name) } else { :symmetric(name) }
+  claim result.arguments == ascending(arguments) by { has_one_order(result.arguments, arguments) }
+
   label: Label = if arguments.size < 2 { :relation(name) } else { :symmetric(name) }
   Node { label, arguments: arguments.sorted() }
 }
@@ -29,9 +34,6 @@ pub fn Label.is_fact(self) -> Bool { self is :relation(_) | :symmetric(_) }
 
 // Whether this is a thing or a measure, which only take part in a mapping as arguments.
 pub fn Label.is_leaf(self) -> Bool { self is :thing(_) | :measure(_) }
-
-// A set's members in order, as a list that claims can index.
-pub spec fn members<T: Key>(set: Set<T>) -> [T] { set.items().map(entry => entry.key) }
 
 // A node's arguments come before it, and a measure is the first argument of a quantity, and of
 // nothing else.

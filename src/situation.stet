@@ -1,8 +1,12 @@
 // A set of facts about some things.
 
+part proofs/situation
+
 import scan
-import ./node { Node, NodeId, is_well_formed, members }
+import ./lists { ascending, including, members, position }
+import ./node { Node, NodeId, is_well_formed }
 import ./notation { max_nesting }
+import ./numbering { Graph, entry_of, has_it_now, keep_their_ids, keeps_its_id, symmetric }
 import ./term { Term }
 
 pub type Situation {
@@ -20,7 +24,7 @@ pub type Situation {
   }
   claim every id, node in members(@nodes) {
     if node.label is :symmetric(_) {
-      @written_order.get(id) is some(written) and written.sorted() == node.arguments
+      @written_order.get(id) is some(written) and ascending(written) == node.arguments
     }
   }
   claim every id, _ in @written_order { id < @nodes.size }
@@ -53,18 +57,44 @@ pub Situation is Equal {
 }
 
 pub fn Situation.new() -> Situation {
+  claim result.graph() == Graph {}
+
   Situation { thing_names: Set(), nodes: Set(), stated: Set() }
 }
 
 // Reads facts such as `cause(greater(pressure[a], pressure[b]), flow(a, b))`.
 pub fn Situation.parse(text: Str) -> Situation fails scan.ParseError {
+  claim if notation.parse_facts(text) returns given {
+    succeeds and result.graph() == Graph {}.with_terms(given, given.size)
+  }
+
+  facts = notation.parse_facts(text)
   var situation = Situation.new()
-  for fact in notation.parse_facts(text) { situation.state(fact) }
+  for at, fact in facts {
+    invariant situation.graph() == Graph {}.with_terms(facts, at)
+
+    situation.state(fact)
+  }
+
   situation
 }
 
 // Adds a fact, unless it's been stated already. A fact that's refused changes nothing.
 pub fn Situation.add(edit self, fact: Term) fails InvalidFact {
+  claim if succeeds {
+    @graph() == (old self).graph().with_term(fact)
+  } else {
+    identical(self, old self)
+  }
+
+  // The fact is there afterward, and nothing that was there is lost.
+  claim if succeeds { @has(fact) }
+  claim every term: Term {
+    if (old self).has(term) { @has(term) }
+  } by {
+    keeps_its_id((old self).graph(), @graph(), term)
+  }
+
   if fact is not (:relation(_, _) | :symmetric(_, _)) { fail :not_a_relation }
   unknown = first_unknown(fact) catch TooDeep(_) { fail InvalidFact.too_deep }
   if unknown is some(name) { fail :has_unknown(name) }
@@ -78,7 +108,11 @@ pub fn Situation.facts(self) -> List<Term> { @stated.map(id => @term(id)) }
 pub fn Situation.things(self) -> List<Text> { @thing_names.keys() }
 
 // Whether a term is anywhere in the situation, either stated or inside a fact that is.
-pub fn Situation.mentions(self, term: Term) -> Bool { @find(term) is not none }
+pub fn Situation.mentions(self, term: Term) -> Bool {
+  claim result == @has(term)
+
+  @find(term) is not none
+}
 
 // Returns the name of a thing or a measure.
 internal fn Situation.name(self, id: NodeId) -> Text {
@@ -107,6 +141,13 @@ internal spec fn Situation.is_term(self, id: Int) -> Bool {
   members(@nodes).get(id) is some(node) and node.label is not :measure(_)
 }
 
+internal spec fn Situation.graph(self) -> Graph {
+  Graph { names: members(@thing_names), entries: members(@nodes).map(node => entry_of(node)) }
+}
+
+// Whether a term is stated or is inside a fact that is, with its symmetric arguments in any order.
+internal spec fn Situation.has(self, term: Term) -> Bool { @graph().has(term) }
+
 spec fn Situation.extends(self, earlier: Situation) -> Bool {
   members(earlier.nodes).is_prefix_of(members(@nodes))
     and members(earlier.thing_names).is_prefix_of(members(@thing_names))
@@ -130,6 +171,8 @@ fn first_unknown(term: Term) -> Text? {
 
 fn Situation.state(edit self, fact: Term) {
   proved require fact is :relation(_, _) | :symmetric(_, _)
+  claim @graph() == (old self).graph().with_term(fact) and @has(fact)
+  claim @graph().extends((old self).graph())
 
   id = @intern(fact)
   @stated.add(id)
@@ -137,41 +180,73 @@ fn Situation.state(edit self, fact: Term) {
 
 // Returns a term's node, after adding any nodes that it needs.
 fn Situation.intern(edit self, term: Term) -> NodeId {
+  claim @graph() == (old self).graph().with_term(term)
+  claim @has(term) and result == @graph().id_of(term)
   claim @extends(old self) and @is_term(result)
   claim if term is :relation(_, _) | :symmetric(_, _) { members(@nodes)[result].label.is_fact() }
 
   node = match term {
     :thing(name) => Node { label: :thing(position_or_add(edit @thing_names, name)) }
     :quantity(name, terms) => {
+      proof finds_its_entry(self, Node { label: :measure(name) })
       measure = position_or_add(edit @nodes, Node { label: :measure(name) })
+      proof finds_its_entry(self, Node { label: :measure(name) })
+      prove @graph() == (old self).graph().with_entry(numbering.measure(name))
       Node { label: :quantity, arguments: [measure] + @intern_all(terms) }
     }
     :relation(name, terms) => Node { label: :relation(name), arguments: @intern_all(terms) }
-    :symmetric(name, terms) => return @intern_symmetric(name, terms)
+    :symmetric(name, terms) => {
+      id = @intern_symmetric(name, terms)
+      spec with_parts = (old self).graph().with_terms(terms, terms.size)
+      prove with_parts.entry_for(term) == symmetric(name, with_parts.ids_of(terms))
+      proof has_it_now(with_parts, term)
+      return id
+    }
     :unknown_thing(_) | :unknown_quantity(_, _) => panic("a fact with an unknown is refused first")
   }
 
-  position_or_add(edit @nodes, node)
+  spec with_parts = @graph()
+  prove entry_of(node) == with_parts.entry_for(term)
+  proof finds_its_entry(self, node)
+  id = position_or_add(edit @nodes, node)
+  prove @graph() == with_parts.with_entry(entry_of(node))
+  proof finds_its_entry(self, node)
+  proof has_it_now(with_parts, term)
+  id
 }
 
 fn Situation.intern_symmetric(edit self, name: Str, terms: [Term]) -> NodeId {
+  spec with_parts = (old self).graph().with_terms(terms, terms.size)
+  spec entry = symmetric(name, with_parts.ids_of(terms))
+  claim every term in terms { with_parts.has(term) }
+  claim @graph().extends(with_parts)
+  claim @graph() == with_parts.with_entry(entry) and result == position(@graph().entries, entry)
   claim @extends(old self) and @is_term(result) and members(@nodes)[result].label.is_fact()
 
   arguments = @intern_all(terms)
   node = Node.symmetric(name, arguments)
+  proof finds_its_entry(self, node)
   id = position_or_add(edit @nodes, node)
   if node.label is :symmetric(_) and not @written_order.has(id) { @written_order[id] = arguments }
+  proof finds_its_entry(self, node)
   id
 }
 
 fn Situation.intern_all(edit self, terms: [Term]) -> List<NodeId> {
+  claim @graph() == (old self).graph().with_terms(terms, terms.size)
+  claim every term in terms { @has(term) }
+  claim result == @graph().ids_of(terms)
   claim @extends(old self) and every id in result { @is_term(id) }
 
   var ids = List<NodeId>()
-  for term in terms {
+  for at, term in terms {
+    invariant @graph() == (old self).graph().with_terms(terms, at) and ids.size == at
+    invariant every i in 0..at { @has(terms[i]) and ids[i] == @graph().id_of(terms[i]) }
     invariant @extends(old self) and every id in ids { @is_term(id) }
 
+    spec before = @graph()
     ids.push(@intern(term))
+    proof keep_their_ids(before, @graph(), terms[..at])
   }
 
   ids
@@ -179,9 +254,16 @@ fn Situation.intern_all(edit self, terms: [Term]) -> List<NodeId> {
 
 // Returns a term's node, if it has one.
 fn Situation.find(self, term: Term) -> NodeId? {
+  claim if result is some(id) {
+    @graph().has(term) and id == @graph().id_of(term)
+  } else {
+    not @graph().has(term)
+  }
+
   node = match term {
     :thing(name) => Node { label: :thing(try @thing_names.position(name)) }
     :quantity(name, terms) => {
+      proof finds_its_entry(self, Node { label: :measure(name) })
       measure: NodeId = try @nodes.position(Node { label: :measure(name) })
       Node { label: :quantity, arguments: [measure] + (try @find_all(terms)) }
     }
@@ -190,10 +272,15 @@ fn Situation.find(self, term: Term) -> NodeId? {
     :unknown_thing(_) | :unknown_quantity(_, _) => return none
   }
 
+  proof finds_its_entry(self, node)
+  prove entry_of(node) == @graph().entry_for(term)
   try @nodes.position(node)
 }
 
 fn Situation.find_all(self, terms: [Term]) -> List<NodeId>? {
+  claim (result is not none) == every term in terms { @graph().has(term) }
+  claim if result is some(ids) { ids == @graph().ids_of(terms) }
+
   var ids = List<NodeId>()
   for term in terms { ids.push(try @find(term)) }
   ids
@@ -204,7 +291,7 @@ fn position_or_add<T: Key + Copy + Owned>(edit set: Set<T>, item: T) -> Size {
   claim members(set)
     == if (old set).has(item) { members(old set) } else { members(old set) + [item] }
 
-  if set.position(item) is some(position) { return position }
+  if set.position(item) is some(found) { return found }
   set.add(item)
   set.size - 1
 }
