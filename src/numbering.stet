@@ -46,14 +46,17 @@ pub spec fn Graph.entry_for(self, term: Term) -> Entry {
 
 // Adds whatever is new in a term, with each part before the whole.
 pub spec fn Graph.with_term(self, term: Term) -> Graph {
-  with_parts = match term {
+  with_parts = @with_parts_of(term)
+  with_parts.with_entry(with_parts.entry_for(term))
+}
+
+pub spec fn Graph.with_parts_of(self, term: Term) -> Graph {
+  match term {
     :thing(name) => Graph { ..self, names: including(@names, name) }
     :relation(_, terms) | :symmetric(_, terms) => @with_terms(terms, terms.size)
     :quantity(name, terms) => @with_entry(measure(name)).with_terms(terms, terms.size)
     :unknown_thing(_) | :unknown_quantity(_, _) => self
   }
-
-  with_parts.with_entry(with_parts.entry_for(term))
 }
 
 // Adds the first `count` terms.

@@ -6,7 +6,9 @@ import scan
 import ./lists { ascending, including, members, position }
 import ./node { Node, NodeId, is_well_formed }
 import ./notation { max_nesting }
-import ./numbering { Graph, entry_of, has_it_now, keep_their_ids, keeps_its_id, symmetric }
+import ./numbering {
+  Graph, entry_of, has_it_now, ignores_the_rest, keep_their_ids, keeps_its_id, symmetric,
+}
 import ./term { Term }
 
 pub type Situation {
@@ -57,16 +59,14 @@ pub Situation is Equal {
 }
 
 pub fn Situation.new() -> Situation {
-  claim result.graph() == Graph {}
+  claim result.is_made_from([])
 
   Situation { thing_names: Set(), nodes: Set(), stated: Set() }
 }
 
 // Reads facts such as `cause(greater(pressure[a], pressure[b]), flow(a, b))`.
 pub fn Situation.parse(text: Str) -> Situation fails scan.ParseError {
-  claim if notation.parse_facts(text) returns given {
-    succeeds and result.graph() == Graph {}.with_terms(given, given.size)
-  }
+  claim if notation.parse_facts(text) returns given { succeeds and result.is_made_from(given) }
 
   facts = notation.parse_facts(text)
   var situation = Situation.new()
@@ -81,10 +81,11 @@ pub fn Situation.parse(text: Str) -> Situation fails scan.ParseError {
 
 // Adds a fact, unless it's been stated already. A fact that's refused changes nothing.
 pub fn Situation.add(edit self, fact: Term) fails InvalidFact {
-  claim if succeeds {
-    @graph() == (old self).graph().with_term(fact)
-  } else {
-    identical(self, old self)
+  claim if fails { identical(self, old self) }
+  claim every facts: List<Term> {
+    if succeeds and (old self).is_made_from(facts) { @is_made_from(facts + [fact]) }
+  } by {
+    ignores_the_rest(Graph {}, facts, [fact], facts.size)
   }
 
   // The fact is there afterward, and nothing that was there is lost.
@@ -143,6 +144,11 @@ internal spec fn Situation.is_term(self, id: Int) -> Bool {
 
 internal spec fn Situation.graph(self) -> Graph {
   Graph { names: members(@thing_names), entries: members(@nodes).map(node => entry_of(node)) }
+}
+
+// Whether the graph is the one that these facts give, when they're added in order.
+internal spec fn Situation.is_made_from(self, facts: [Term]) -> Bool {
+  @graph() == Graph {}.with_terms(facts, facts.size)
 }
 
 // Whether a term is stated or is inside a fact that is, with its symmetric arguments in any order.

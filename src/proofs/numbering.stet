@@ -33,3 +33,8 @@ pub proof fn has_it_now(graph: Graph, term: Term) {
     keep_their_ids(graph, later, terms)
   }
 }
+
+pub proof fn ignores_the_rest(graph: Graph, terms: [Term], rest: [Term], count: Int) {
+  require count <= terms.size
+  claim graph.with_terms(terms + rest, count) == graph.with_terms(terms, count)
+}

@@ -1,0 +1,85 @@
+// Follows two graphs in step, as one is given some terms and the other the same ones renamed.
+
+part of renaming
+
+spec fn are_in_step(graph: Graph, other: Graph, changes: [Change]) -> Bool {
+  is_renaming(changes)
+    and graph.entries == other.entries
+    and graph.names.size == other.names.size
+    and every at, from in graph.names { changes.has(Change { from, to: other.names[at] }) }
+}
+
+proof fn finds_names_alike(graph: Graph, other: Graph, change: Change, changes: [Change]) {
+  require are_in_step(graph, other, changes), changes.has(change)
+  claim position(graph.names, change.from) == position(other.names, change.to)
+
+  prove every at, name in graph.names { (name == change.from) == (other.names[at] == change.to) }
+}
+
+proof fn finds_alike(graph: Graph, other: Graph, term: Term, renamed: Term, changes: [Change]) {
+  require are_in_step(graph, other, changes), is_renamed(term, renamed, changes)
+  claim graph.entry_for(term) == other.entry_for(renamed)
+
+  if term is :thing(from) and renamed is :thing(to) {
+    finds_names_alike(graph, other, Change { from, to }, changes)
+  }
+
+  if term is :relation(_, terms) | :symmetric(_, terms) | :quantity(_, terms)
+      and renamed is :relation(_, others) | :symmetric(_, others) | :quantity(_, others) {
+    prove every at, inner in terms { graph.id_of(inner) == other.id_of(others[at]) } by {
+      finds_alike(graph, other, inner, others[at], changes)
+    }
+
+    prove graph.ids_of(terms) == other.ids_of(others)
+  }
+}
+
+proof fn adds_alike(graph: Graph, other: Graph, term: Term, renamed: Term, changes: [Change]) {
+  require are_in_step(graph, other, changes), is_renamed(term, renamed, changes)
+  claim are_in_step(graph.with_term(term), other.with_term(renamed), changes)
+
+  if term is :thing(from) and renamed is :thing(to) {
+    finds_names_alike(graph, other, Change { from, to }, changes)
+  }
+
+  if term is :relation(_, terms) | :symmetric(_, terms)
+      and renamed is :relation(_, others) | :symmetric(_, others) {
+    adds_terms_alike(graph, other, terms, others, terms.size, changes)
+  }
+
+  if term is :quantity(name, terms) and renamed is :quantity(_, others) {
+    (left, right) = (graph.with_entry(measure(name)), other.with_entry(measure(name)))
+    adds_terms_alike(left, right, terms, others, terms.size, changes)
+  }
+
+  finds_alike(graph.with_parts_of(term), other.with_parts_of(renamed), term, renamed, changes)
+}
+
+proof fn adds_terms_alike(
+  graph: Graph,
+  other: Graph,
+  terms: [Term],
+  renamed: [Term],
+  count: Int,
+  changes: [Change],
+) {
+  require are_in_step(graph, other, changes), are_renamed(terms, renamed, changes)
+  claim are_in_step(graph.with_terms(terms, count), other.with_terms(renamed, count), changes)
+
+  if 0 < count <= terms.size {
+    adds_terms_alike(graph, other, terms, renamed, count - 1, changes)
+    (left, right) = (graph.with_terms(terms, count - 1), other.with_terms(renamed, count - 1))
+    adds_alike(left, right, terms[count - 1], renamed[count - 1], changes)
+  }
+}
+
+proof fn same_entries(situation: Situation, other: Situation) {
+  require situation.graph().entries == other.graph().entries
+  claim identical(situation.nodes, other.nodes)
+
+  maps_go_by_entries()
+  prove situation.nodes.size == other.nodes.size
+  prove every id, node in members(situation.nodes) { node == members(other.nodes)[id] } by {
+    prove situation.graph().entries[id] == other.graph().entries[id]
+  }
+}

@@ -1,0 +1,83 @@
+// Proves that renaming the things changes no score.
+
+part proofs/renaming
+
+import ./mapping { mappings }
+import ./numbering { Graph, measure }
+import ./lists { including, members, position }
+import ./search { Effort }
+import ./situation { Situation }
+import ./term { Term }
+
+// An old name and the new one.
+pub data Change { from: Text, to: Text }
+
+// Different things get different names, and each thing gets just one.
+pub spec fn is_renaming(changes: [Change]) -> Bool {
+  every a in changes {
+    every b in changes { (a.from == b.from) == (a.to == b.to) }
+  }
+}
+
+// The terms are the same but for their things' names, which may be those of anything else.
+pub spec fn is_renamed(term: Term, renamed: Term, changes: [Change]) -> Bool {
+  match term {
+    :thing(from) => renamed is :thing(to) and changes.has(Change { from, to })
+    :relation(name, terms) => {
+      renamed is :relation(same, others) and same == name and are_renamed(terms, others, changes)
+    }
+    :symmetric(name, terms) => {
+      renamed is :symmetric(same, others) and same == name and are_renamed(terms, others, changes)
+    }
+    :quantity(name, terms) => {
+      renamed is :quantity(same, others) and same == name and are_renamed(terms, others, changes)
+    }
+    :unknown_thing(_) | :unknown_quantity(_, _) => false
+  }
+}
+
+pub spec fn are_renamed(terms: [Term], renamed: [Term], changes: [Change]) -> Bool {
+  terms.size == renamed.size and every at, term in terms { is_renamed(term, renamed[at], changes) }
+}
+
+// Some facts, and the same ones with other names for their things.
+pub spec data Renaming { facts: List<Term>, renamed: List<Term>, changes: List<Change> }
+
+pub spec fn Renaming.gives(self, situation: Situation, renamed: Situation) -> Bool {
+  is_renaming(@changes)
+    and are_renamed(@facts, @renamed, @changes)
+    and situation.is_made_from(@facts)
+    and renamed.is_made_from(@renamed)
+}
+
+// Renamed facts are given the same nodes, which are all that a search or a ranking reads.
+pub proof fn keeps_the_nodes(renaming: Renaming, situation: Situation, renamed: Situation) {
+  require renaming.gives(situation, renamed)
+  claim identical(situation.nodes, renamed.nodes)
+
+  facts = renaming.facts
+  adds_terms_alike(Graph {}, Graph {}, facts, renaming.renamed, facts.size, renaming.changes)
+  same_entries(situation, renamed)
+}
+
+pub proof fn keeps_the_scores(
+  of_base: Renaming,
+  of_target: Renaming,
+  base: Situation,
+  target: Situation,
+  new_base: Situation,
+  new_target: Situation,
+  limit: Size,
+  effort: Effort,
+) {
+  require of_base.gives(base, new_base), of_target.gives(target, new_target)
+
+  claim if mappings(base, target, limit, effort) returns before
+      and mappings(new_base, new_target, limit, effort) returns after {
+    after.size == before.size and every at, mapping in before { after[at].score == mapping.score }
+  }
+
+  maps_go_by_entries()
+  keeps_the_nodes(of_base, base, new_base)
+  keeps_the_nodes(of_target, target, new_target)
+}
