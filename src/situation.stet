@@ -1,6 +1,6 @@
 // A set of facts about some things.
 
-part proofs/situation
+part situation_words, proofs/situation
 
 import scan
 import ./lists { ascending, including, members, position }
@@ -117,6 +117,8 @@ pub fn Situation.mentions(self, term: Term) -> Bool {
 
 // Returns the name of a thing or a measure.
 internal fn Situation.name(self, id: NodeId) -> Text {
+  claim result == @name_at(id)
+
   match @nodes.key_at(id).label {
     :thing(number) => @thing_names.key_at(number)
     :measure(name) => name
@@ -127,6 +129,9 @@ internal fn Situation.name(self, id: NodeId) -> Text {
 // Returns the term that a node stands for. A measure isn't one by itself.
 // allow(may-not-terminate): an argument comes before its node, and nesting is limited.
 internal fn Situation.term(self, id: NodeId) -> Term {
+  claim @is_term(id) and result == @term_at(id)
+
+  proof has_inner_terms(self, id, @inner_ids(id).size)
   Node { label, arguments } = @nodes.key_at(id)
   match label {
     :thing(_) => :thing(@name(id))
@@ -135,28 +140,6 @@ internal fn Situation.term(self, id: NodeId) -> Term {
     :symmetric(name) => :symmetric(name, @written_order[id].map(argument => @term(argument)))
     :measure(_) => panic("a measure is only ever the first argument of a quantity")
   }
-}
-
-// Whether there's such a node, and it isn't a measure.
-internal spec fn Situation.is_term(self, id: Int) -> Bool {
-  members(@nodes).get(id) is some(node) and node.label is not :measure(_)
-}
-
-internal spec fn Situation.graph(self) -> Graph {
-  Graph { names: members(@thing_names), entries: members(@nodes).map(node => entry_of(node)) }
-}
-
-// Whether the graph is the one that these facts give, when they're added in order.
-internal spec fn Situation.is_made_from(self, facts: [Term]) -> Bool {
-  @graph() == Graph {}.with_terms(facts, facts.size)
-}
-
-// Whether a term is stated or is inside a fact that is, with its symmetric arguments in any order.
-internal spec fn Situation.has(self, term: Term) -> Bool { @graph().has(term) }
-
-spec fn Situation.extends(self, earlier: Situation) -> Bool {
-  members(earlier.nodes).is_prefix_of(members(@nodes))
-    and members(earlier.thing_names).is_prefix_of(members(@thing_names))
 }
 
 fn first_unknown(term: Term) -> Text? {

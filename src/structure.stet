@@ -2,6 +2,7 @@
 
 import fnv
 import splitmix
+import ./lists { members }
 import ./node { Label, Node, NodeId }
 
 pub data Vertex {
@@ -31,10 +32,19 @@ pub type Structure {
 // The two sides of an analogy. The base is the familiar one, and conjectures are about the target.
 pub data Sides { base: read Structure, target: read Structure }
 
+// Whether this has the same nodes as a situation's graph.
+pub spec fn Structure.mirrors(self, graph: Set<Node>) -> Bool {
+  @nodes.size == graph.size and every id, node in members(graph) {
+    @nodes[id].label == node.label and @nodes[id].arguments == node.arguments
+  }
+}
+
 pub fn Structure.of(graph: Set<Node>) -> Structure {
+  claim result.mirrors(graph)
+
   var nodes = List<Vertex>(), by_shape = Map<u64, List<NodeId>>()
-  for node in graph {
-    id = nodes.size
+  for id in 0..graph.size {
+    node = graph.key_at(id)
     for argument in node.arguments {
       if nodes[argument].parents.last() != id { nodes[argument].parents.push(id) }
     }

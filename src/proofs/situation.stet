@@ -7,3 +7,36 @@ proof fn finds_its_entry(situation: Situation, node: Node) {
   claim position(situation.graph().entries, entry_of(node))
     == (situation.nodes.position(node) else -1)
 }
+
+internal proof fn has_inner_terms(situation: Situation, id: Int, count: Int) {
+  require 0 <= count <= situation.inner_ids(id).size
+  claim situation.inner_terms(id, count)
+    == situation.inner_ids(id)[..count].map(inner => situation.term_at(inner))
+
+  if count > 0 { has_inner_terms(situation, id, count - 1) }
+}
+
+// A node's term leads back to that node, so no two nodes have the same term.
+internal proof fn is_found_again(situation: Situation, id: Int) {
+  require situation.is_term(id)
+  decreases id
+  claim situation.has(situation.term_at(id))
+    and situation.graph().id_of(situation.term_at(id)) == id
+
+  (graph, node, inner_ids) = (situation.graph(), situation.node_at(id), situation.inner_ids(id))
+  has_inner_terms(situation, id, inner_ids.size)
+  terms = inner_ids.map(inner => situation.term_at(inner))
+  prove every at, inner in inner_ids {
+    graph.has(terms[at]) and graph.id_of(terms[at]) == inner
+  } by {
+    is_found_again(situation, inner)
+  }
+
+  prove graph.ids_of(terms) == inner_ids
+  finds_its_entry(situation, node)
+  if node.label is :quantity {
+    finds_its_entry(situation, situation.node_at(node.arguments[0]))
+  }
+
+  prove graph.entry_for(situation.term_at(id)) == entry_of(node)
+}
