@@ -1,13 +1,16 @@
 // Stored cases, and their ranking against a new one.
 
 import ./mapping { Mapping, describe }
-import ./score { ceiling, full_score }
+import ./rules { is_mapping }
+import ./score { ceiling }
 import ./search { Effort, Found, search }
 import ./situation { Situation }
 import ./structure { Sides, Structure }
 
 // A case's structure is worked out once, when it's stored.
 type Case { situation: Situation, structure: Structure }
+  claim identical(@structure, Structure.of(@situation.nodes))
+    and @structure.mirrors(@situation.nodes)
 
 pub type CaseLibrary { cases: Map<Text, Case> }
 
@@ -58,6 +61,14 @@ pub fn CaseLibrary.rank(
   hopes.sort()
   var leaders = List<(Standing, Found)>()
   for hope in hopes {
+    invariant every (standing, found) in leaders {
+      0 <= standing.position < @cases.size
+        and is_mapping(
+          Sides { base: @cases.value_at(standing.position).structure, target: structure },
+          found.pairing.pairs,
+        )
+    }
+
     // If this case wouldn't make the list even at its ceiling, nor would those after it.
     if place_among(leaders, hope) >= limit { break }
     sides = Sides { base: @cases.value_at(hope.position).structure, target: structure }
@@ -67,10 +78,13 @@ pub fn CaseLibrary.rank(
     leaders.truncate(limit)
   }
 
-  target_score = full_score(structure)
-  leaders.map(((standing, found)) => Match {
-    name: @cases.key_at(standing.position),
-    mapping: describe(@cases.value_at(standing.position).situation, target, found, target_score),
+  leaders.map(((standing, found)) => {
+    case = @cases.value_at(standing.position)
+    sides = Sides { base: case.structure, target: structure }
+    Match {
+      name: @cases.key_at(standing.position),
+      mapping: describe(case.situation, target, sides, found),
+    }
   })
 }
 

@@ -2,6 +2,7 @@
 
 import ./conjecture { Conjecture, conjectures }
 import ./correspondence { Correspondence, names_of, terms_of }
+import ./glossary { Glossary, Link, has_no_repeats, pairs_all_arguments, spells_it_once }
 import ./score { full_score }
 import ./search { Effort, Found, search }
 import ./situation { Situation }
@@ -21,6 +22,15 @@ pub type Mapping {
   // What the analogy suggests that the target is missing, with the best supported first.
   pub readonly conjectures: List<Conjecture>,
 }
+  // Nothing on either side has two partners.
+  claim has_no_repeats(@things) and has_no_repeats(@measures) and has_no_repeats(@terms)
+
+  // Paired facts are the same relation, and their arguments are paired too.
+  claim every pair in @terms {
+    Glossary { things: @things, measures: @measures, terms: @terms }.is_parallel(
+      pair.base, pair.target,
+    )
+  }
 
 pub Mapping is Shown {
   fn text(self) -> Text {
@@ -50,16 +60,21 @@ pub fn mappings(base: Situation, target: Situation, limit: Size, effort: Effort)
   claim every at, mapping in result { mapping.score == nameless[at].score }
 
   (from, to) = (Structure.of(base.nodes), Structure.of(target.nodes))
-  found = search(Sides { base: from, target: to }, effort)
-  found.first_items(limit).map(each => describe(base, target, each, full_score(to)))
+  sides = Sides { base: from, target: to }
+  search(sides, effort).first_items(limit).map(found => describe(base, target, sides, found))
 }
 
-pub fn describe(base: Situation, target: Situation, found: Found, target_score: Int) -> Mapping {
+pub fn describe(base: Situation, target: Situation, sides: Sides, found: Found) -> Mapping {
+  spec link = Link { base, target, pairs: found.pairing.pairs }
+  proved require link.is_mapping(sides)
   claim result.score == found.score
 
   var things = List<Correspondence<Text>>(), measures = List<Correspondence<Text>>()
   var terms = List<Correspondence<Term>>()
-  for pair in found.pairing.pairs.sorted_by(each => each.base) {
+  ordered = found.pairing.pairs.sorted_by(each => each.base)
+  for at, pair in ordered {
+    invariant Glossary { things, measures, terms } == link.glossary(ordered[..at])
+
     match base.nodes.key_at(pair.base).label {
       :thing(_) => things.push(names_of(base, target, pair))
       :measure(_) => measures.push(names_of(base, target, pair))
@@ -67,7 +82,10 @@ pub fn describe(base: Situation, target: Situation, found: Found, target_score: 
     }
   }
 
-  coverage = F64(found.score) / F64(target_score)
+  spec glossary = Glossary { things, measures, terms }
+  proof spells_it_once(link, sides, ordered)
+  proof pairs_all_arguments(link, sides, glossary)
+  coverage = F64(found.score) / F64(full_score(sides.target))
   Mapping {
     score: found.score,
     coverage,

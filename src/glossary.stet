@@ -1,0 +1,118 @@
+// The rules of a mapping in the caller's own terms, and how its lists spell out a pairing of nodes.
+
+part proofs/glossary
+
+import ./correspondence { Correspondence }
+import ./lists { ascending }
+import ./node { NodeId }
+import ./pairing { Pair, is_one_to_one }
+import ./rules { are_alike, are_paired_in_any_order, is_lined_up, is_mapping, is_settled }
+import ./situation { Situation, has_inner_terms, is_found_again }
+import ./structure { Sides }
+import ./term { Term }
+
+// A mapping's three lists.
+pub spec data Glossary {
+  things: List<Correspondence<Text>>,
+  measures: List<Correspondence<Text>>,
+  terms: List<Correspondence<Term>>,
+}
+
+pub spec fn has_no_repeats<T: Equal>(pairs: [Correspondence<T>]) -> Bool {
+  every j in 0..pairs.size {
+    every i in 0..j {
+      pairs[i].base != pairs[j].base and pairs[i].target != pairs[j].target
+    }
+  }
+}
+
+pub spec fn Glossary.has(self, base: Term, target: Term) -> Bool {
+  if base is not :thing(from) { return @terms.has(Correspondence { base, target }) }
+  target is :thing(to) and @things.has(Correspondence { base: from, target: to })
+}
+
+// The terms are the same relation, or are quantities of paired measures, and their arguments are
+// paired too.
+pub spec fn Glossary.is_parallel(self, base: Term, target: Term) -> Bool {
+  match (base, target) {
+    (:relation(name, bases), :relation(other, targets)) => {
+      name == other and @has_in_order(bases, targets)
+    }
+    (:symmetric(name, bases), :symmetric(other, targets)) => {
+      name == other and @has_in_any_order(bases, targets)
+    }
+    (:quantity(name, bases), :quantity(other, targets)) => {
+      @measures.has(Correspondence { base: name, target: other }) and @has_in_order(bases, targets)
+    }
+    else => false
+  }
+}
+
+pub spec fn Glossary.has_in_order(self, bases: [Term], targets: [Term]) -> Bool {
+  bases.size == targets.size and every at, base in bases { @has(base, targets[at]) }
+}
+
+// Each argument has a partner that's mentioned just as often.
+pub spec fn Glossary.has_in_any_order(self, bases: [Term], targets: [Term]) -> Bool {
+  bases.size == targets.size and every base in bases {
+    any target in targets {
+      @has(base, target) and bases.count_of(base) == targets.count_of(target)
+    }
+  }
+}
+
+// A pairing of nodes, with the situations that they belong to.
+pub spec data Link { base: Situation, target: Situation, pairs: List<Pair> }
+
+pub spec fn Link.is_mapping(self, sides: Sides) -> Bool {
+  sides.base.mirrors(@base.nodes)
+    and sides.target.mirrors(@target.nodes)
+    and is_mapping(sides, @pairs)
+}
+
+pub spec fn Link.names(self, pair: Pair) -> Correspondence<Text> {
+  Correspondence { base: @base.name_at(pair.base), target: @target.name_at(pair.target) }
+}
+
+pub spec fn Link.terms(self, pair: Pair) -> Correspondence<Term> {
+  Correspondence { base: @base.term_at(pair.base), target: @target.term_at(pair.target) }
+}
+
+pub spec type Kind = thing | measure | term
+
+pub spec fn Link.kind(self, pair: Pair) -> Kind {
+  match @base.node_at(pair.base).label {
+    :thing(_) => :thing
+    :measure(_) => :measure
+    :quantity | :relation(_) | :symmetric(_) => :term
+  }
+}
+
+// Spells out some of the pairs, in the order that they're given.
+pub spec fn Link.glossary(self, pairs: [Pair]) -> Glossary {
+  Glossary {
+    things: pairs.filter(pair => @kind(pair) is :thing).map(pair => @names(pair)),
+    measures: pairs.filter(pair => @kind(pair) is :measure).map(pair => @names(pair)),
+    terms: pairs.filter(pair => @kind(pair) is :term).map(pair => @terms(pair)),
+  }
+}
+
+// The glossary has each of the pairs, and nothing else.
+pub spec fn Link.is_spelled_by(self, glossary: Glossary) -> Bool {
+  every pair in @pairs {
+    match @kind(pair) {
+      :thing => glossary.things.has(@names(pair))
+      :measure => glossary.measures.has(@names(pair))
+      :term => glossary.terms.has(@terms(pair))
+    }
+  }
+    and every each in glossary.things {
+      any pair in @pairs { @kind(pair) is :thing and each == @names(pair) }
+    }
+    and every each in glossary.measures {
+      any pair in @pairs { @kind(pair) is :measure and each == @names(pair) }
+    }
+    and every each in glossary.terms {
+      any pair in @pairs { @kind(pair) is :term and each == @terms(pair) }
+    }
+}

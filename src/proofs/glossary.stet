@@ -1,0 +1,222 @@
+// Carries the rules of a mapping over from nodes to names and terms.
+
+part of glossary
+
+// No two nodes read the same.
+pub proof fn reads_as_one(situation: Situation, a: NodeId, b: NodeId) {
+  require a < situation.nodes.size, b < situation.nodes.size
+
+  spec (first, second) = (situation.node_at(a).label, situation.node_at(b).label)
+  claim if situation.is_term(a)
+      and situation.is_term(b)
+      and situation.term_at(a) == situation.term_at(b) {
+    a == b
+  }
+
+  claim if first is :thing(_)
+      and second is :thing(_)
+      and situation.name_at(a) == situation.name_at(b) {
+    a == b
+  }
+
+  claim if first is :measure(_)
+      and second is :measure(_)
+      and situation.name_at(a) == situation.name_at(b) {
+    a == b
+  }
+
+  if situation.is_term(a) and situation.is_term(b) {
+    is_found_again(situation, a)
+    is_found_again(situation, b)
+  }
+}
+
+pub proof fn is_alike(link: Link, sides: Sides, pair: Pair) {
+  require link.is_mapping(sides), link.pairs.has(pair)
+  claim pair.base < link.base.nodes.size and pair.target < link.target.nodes.size
+  claim are_alike(link.base.node_at(pair.base).label, link.target.node_at(pair.target).label)
+}
+
+proof fn reads_apart(link: Link, sides: Sides, a: Pair, b: Pair) {
+  require link.is_mapping(sides), link.pairs.has(a), link.pairs.has(b)
+  require a.base != b.base, a.target != b.target, link.kind(a) == link.kind(b)
+  claim if link.kind(a) is :term {
+    link.terms(a).base != link.terms(b).base and link.terms(a).target != link.terms(b).target
+  } else {
+    link.names(a).base != link.names(b).base and link.names(a).target != link.names(b).target
+  }
+
+  is_alike(link, sides, a)
+  is_alike(link, sides, b)
+  reads_as_one(link.base, a.base, b.base)
+  reads_as_one(link.target, a.target, b.target)
+}
+
+proof fn kind_has_no_repeats(link: Link, sides: Sides, pairs: [Pair], kind: Kind) {
+  require link.is_mapping(sides), is_one_to_one(pairs)
+  require every pair in pairs { link.pairs.has(pair) and link.kind(pair) == kind }
+  claim if kind is :term {
+    has_no_repeats(pairs.map(pair => link.terms(pair)))
+  } else {
+    has_no_repeats(pairs.map(pair => link.names(pair)))
+  }
+
+  prove every j, b in pairs {
+    every i in 0..j {
+      if kind is :term {
+        link.terms(pairs[i]).base != link.terms(b).base
+          and link.terms(pairs[i]).target != link.terms(b).target
+      } else {
+        link.names(pairs[i]).base != link.names(b).base
+          and link.names(pairs[i]).target != link.names(b).target
+      }
+    }
+  } by {
+    reads_apart(link, sides, pairs[i], b)
+  }
+}
+
+pub proof fn spells_it_once(link: Link, sides: Sides, ordered: [Pair]) {
+  require link.is_mapping(sides), is_permutation(ordered, link.pairs)
+
+  spec glossary = link.glossary(ordered)
+  claim link.is_spelled_by(glossary)
+  claim has_no_repeats(glossary.things)
+    and has_no_repeats(glossary.measures)
+    and has_no_repeats(glossary.terms)
+
+  permutation_has_same_items(ordered, link.pairs)
+  prove is_one_to_one(ordered)
+  kind_has_no_repeats(link, sides, ordered.filter(pair => link.kind(pair) is :thing), :thing)
+  kind_has_no_repeats(link, sides, ordered.filter(pair => link.kind(pair) is :measure), :measure)
+  kind_has_no_repeats(link, sides, ordered.filter(pair => link.kind(pair) is :term), :term)
+}
+
+proof fn has_the_pair(link: Link, sides: Sides, glossary: Glossary, pair: Pair) {
+  require link.is_mapping(sides), link.is_spelled_by(glossary)
+  require link.pairs.has(pair), link.base.is_term(pair.base)
+  claim glossary.has(link.base.term_at(pair.base), link.target.term_at(pair.target))
+
+  is_alike(link, sides, pair)
+}
+
+proof fn counts_alike(situation: Situation, ids: [NodeId], id: NodeId) {
+  require situation.is_term(id), every each in ids { situation.is_term(each) }
+  claim ids.map(each => situation.term_at(each)).count_of(situation.term_at(id)) == ids.count_of(id)
+
+  if ids.last() is some(last) {
+    counts_alike(situation, ids[..ids.size - 1], id)
+    reads_as_one(situation, last, id)
+  }
+}
+
+proof fn keeps_the_order(
+  link: Link,
+  sides: Sides,
+  glossary: Glossary,
+  bases: [NodeId],
+  targets: [NodeId],
+) {
+  require link.is_mapping(sides), link.is_spelled_by(glossary), bases.size == targets.size
+  require every at, base in bases {
+    link.base.is_term(base) and link.pairs.has(Pair { base, target: targets[at] })
+  }
+
+  claim glossary.has_in_order(
+    bases.map(id => link.base.term_at(id)),
+    targets.map(id => link.target.term_at(id)),
+  )
+
+  prove every at, base in bases {
+    glossary.has(link.base.term_at(base), link.target.term_at(targets[at]))
+  } by {
+    has_the_pair(link, sides, glossary, Pair { base, target: targets[at] })
+  }
+}
+
+proof fn keeps_some_order(
+  link: Link,
+  sides: Sides,
+  glossary: Glossary,
+  bases: [NodeId],
+  targets: [NodeId],
+) {
+  require link.is_mapping(sides), link.is_spelled_by(glossary), bases.size == targets.size
+  require every id in bases { link.base.is_term(id) },
+    every id in targets { link.target.is_term(id) }
+  require are_paired_in_any_order(link.pairs, bases, targets)
+
+  spec from = bases.map(id => link.base.term_at(id))
+  spec to = targets.map(id => link.target.term_at(id))
+  claim glossary.has_in_any_order(from, to)
+
+  prove every i, base in bases {
+    every j, target in targets {
+      if link.pairs.has(Pair { base, target })
+          and bases.count_of(base) == targets.count_of(target) {
+        glossary.has(from[i], to[j]) and from.count_of(from[i]) == to.count_of(to[j])
+      }
+    }
+  } by {
+    has_the_pair(link, sides, glossary, Pair { base, target })
+    counts_alike(link.base, bases, base)
+    counts_alike(link.target, targets, target)
+  }
+}
+
+proof fn is_reordered(situation: Situation, id: NodeId) {
+  require situation.node_at(id).label is :symmetric(_)
+  claim is_permutation(situation.node_at(id).arguments, situation.inner_ids(id))
+
+  prove situation.node_at(id).arguments == ascending(situation.inner_ids(id))
+}
+
+proof fn reorders(pairs: [Pair], bases: [NodeId], targets: [NodeId], from: [NodeId], to: [NodeId]) {
+  require are_paired_in_any_order(pairs, bases, targets)
+  require is_permutation(bases, from), is_permutation(targets, to)
+  claim are_paired_in_any_order(pairs, from, to)
+
+  permutation_has_same_items(bases, from)
+  permutation_has_same_items(targets, to)
+}
+
+proof fn pairs_its_arguments(link: Link, sides: Sides, glossary: Glossary, pair: Pair) {
+  require link.is_mapping(sides), link.is_spelled_by(glossary)
+  require link.pairs.has(pair), link.kind(pair) is :term
+  claim glossary.is_parallel(link.base.term_at(pair.base), link.target.term_at(pair.target))
+
+  is_alike(link, sides, pair)
+  (base, target) = (link.base.node_at(pair.base), link.target.node_at(pair.target))
+  (bases, targets) = (link.base.inner_ids(pair.base), link.target.inner_ids(pair.target))
+  has_inner_terms(link.base, pair.base, bases.size)
+  has_inner_terms(link.target, pair.target, targets.size)
+  prove is_lined_up(sides, link.pairs, pair) and is_settled(sides, link.pairs, pair)
+  if base.label is :symmetric(_) {
+    is_reordered(link.base, pair.base)
+    is_reordered(link.target, pair.target)
+    reorders(link.pairs, base.arguments, target.arguments, bases, targets)
+    keeps_some_order(link, sides, glossary, bases, targets)
+  } else {
+    keeps_the_order(link, sides, glossary, bases, targets)
+  }
+
+  if base.label is :quantity {
+    prove glossary.measures.has(link.names(Pair {
+      base: base.arguments[0],
+      target: target.arguments[0],
+    }))
+  }
+}
+
+pub proof fn pairs_all_arguments(link: Link, sides: Sides, glossary: Glossary) {
+  require link.is_mapping(sides), link.is_spelled_by(glossary)
+  claim every each in glossary.terms { glossary.is_parallel(each.base, each.target) }
+
+  prove every pair in link.pairs {
+    if link.kind(pair) is :term {
+      glossary.is_parallel(link.terms(pair).base, link.terms(pair).target)
+    }
+  } by {
+    pairs_its_arguments(link, sides, glossary, pair)
+  }
+}
