@@ -12,6 +12,9 @@ import ./src/mapping
 import ./src/search
 import ./src/situation
 import ./src/term
+import ./src/glossary
+
+pub type Glossary = glossary.Glossary
 
 pub type Starts = search.Starts
 

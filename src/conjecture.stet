@@ -1,9 +1,13 @@
 // Carries the base's unpaired facts over to the target.
 
+part proofs/conjecture
+
 import ./correspondence { Correspondence, terms_of }
+import ./glossary { Glossary, Link, partner }
+import ./lists { ascending }
 import ./node { Node, NodeId }
 import ./pairing { Pair, Pairing }
-import ./situation { Situation }
+import ./situation { Situation, has_inner_terms }
 import ./term { Term }
 
 // A fact that an analogy suggests, and that may well be false.
@@ -19,83 +23,135 @@ pub type Conjecture {
 
 // This text can't be read back as a fact.
 pub Conjecture is Shown {
-  fn text(self) -> Text { "conjecture: {@proposal}" }
+  fn text(self) -> Text {
+    claim result.starts_with("conjecture: ")
+
+    "conjecture: {@proposal}"
+  }
+}
+
+// Whether this is its source in the target's words, with support that's paired and is inside both.
+pub spec fn Conjecture.follows_from(self, glossary: Glossary) -> Bool {
+  @proposal == glossary.translation(@source)
+    and @support.size > 0
+    and every pair in @support { glossary.ties(pair, @source, @proposal) }
+}
+
+// Whether a fact isn't paired, but is built on something that is, and would be news to the target.
+pub spec fn is_suggested(fact: Term, glossary: Glossary, target: Situation) -> Bool {
+  partner(glossary.terms, fact) is none
+    and glossary.touches(fact)
+    and not target.has(glossary.translation(fact))
 }
 
 // Returns a conjecture for each stated fact of the base that isn't paired, but is built on
 // something that is. Those with the most support come first.
-pub fn conjectures(base: Situation, target: Situation, pairing: Pairing) -> List<Conjecture> {
-  // Each conjecture comes from a stated fact that has a paired fact or quantity inside it.
-  claim every conjecture in result {
-    any id in base.stated {
-      conjecture.source == base.term(id) and is_connected(base, pairing.pairs, id)
-    }
-  }
+pub fn conjectures(
+  base: Situation,
+  target: Situation,
+  pairing: Pairing,
+  glossary: ProofOnly<Glossary>,
+) -> List<Conjecture> {
+  proved require Link { base, target, pairs: pairing.pairs }.agrees_with(glossary)
+  claim every conjecture in result { conjecture.follows_from(glossary) }
+  claim is_permutation(
+    result.map(conjecture => conjecture.source),
+    base.stated_terms().filter(fact => is_suggested(fact, glossary, target)),
+  )
 
+  bridge = Bridge { base, target, pairing, glossary }
   var found = List<Conjecture>()
-  for id in base.stated {
-    if pairing.has_base(id) { continue }
-    support = support_for(base, pairing, id)
-    if support.is_empty() { continue }
+  for at in 0..base.stated.size {
+    invariant every conjecture in found { conjecture.follows_from(glossary) }
+    invariant found.map(conjecture => conjecture.source)
+      == base.stated_terms()[..at].filter(fact => is_suggested(fact, glossary, target))
 
-    // The target can have the fact already if the search gave up on its symmetric arguments.
-    proposal = carry_over(base, target, pairing, id)
-    if target.mentions(proposal) { continue }
-    found.push(Conjecture {
-      proposal,
-      source: base.term(id),
-      support: Set.of(support).keys().map(pair => terms_of(base, target, pair)),
-    })
+    if bridge.conjecture(base.stated.key_at(at)) is some(conjecture) { found.push(conjecture) }
   }
 
   found.sort_by(conjecture => -conjecture.support.size)
   found
 }
 
-// Whether a node is a paired fact or quantity, or has one somewhere inside it.
-spec fn is_connected(base: Situation, pairs: [Pair], id: NodeId) -> Bool {
-  decreases id
+// A pairing between two situations. Its glossary says the same in their words, for the claims.
+type Bridge {
+  base: read Situation,
+  target: read Situation,
+  pairing: read Pairing,
+  glossary: ProofOnly<Glossary>,
+}
+  claim Link { base: @base, target: @target, pairs: @pairing.pairs }.agrees_with(@glossary)
 
-  if id >= base.nodes.size or base.nodes.key_at(id).label is :thing(_) | :measure(_) {
-    return false
+fn Bridge.conjecture(self, id: NodeId) -> Conjecture? {
+  spec fact = @base.term_at(id)
+  proved require @base.node_at(id).label.is_fact()
+  claim (result is not none) == is_suggested(fact, @glossary, @target)
+  claim if result is some(made) { made.source == fact and made.follows_from(@glossary) }
+
+  prove @link().looks_up(@glossary, id)
+  if @pairing.has_base(id) { return none }
+  support = @support_for(id)
+  if support.is_empty() { return none }
+
+  // The target can have the fact already if the search gave up on its symmetric arguments.
+  proposal = @carry_over(id)
+  if @target.mentions(proposal) { return none }
+  Conjecture {
+    proposal,
+    source: @base.term(id),
+    support: Set.of(support).keys().map(pair => terms_of(@base, @target, pair)),
   }
-
-  if any pair in pairs { pair.base == id } { return true }
-  any inner in base.nodes.key_at(id).arguments { inner < id and is_connected(base, pairs, inner) }
 }
 
 // Returns the outermost paired facts and quantities in a node, once for each mention.
 // allow(deep-input): a situation's nesting is limited.
-fn support_for(base: Situation, pairing: Pairing, id: NodeId) -> List<Pair> {
+fn Bridge.support_for(self, id: NodeId) -> List<Pair> {
   decreases id
-  claim result.is_empty() or is_connected(base, pairing.pairs, id)
+  claim every pair in result { @supports(pair, id) }
+  claim result.is_empty() == not @is_touched(id)
 
-  node = base.nodes.key_at(id)
+  node = @base.nodes.key_at(id)
+  prove @link().looks_up(@glossary, id)
+  proof is_touched_through_arguments(self, id)
   if node.label.is_leaf() { return [] }
-  if pairing.target_of(id) is some(target) { return [Pair { base: id, target }] }
+  if @pairing.target_of(id) is some(target) { return [Pair { base: id, target }] }
 
   var support = List<Pair>()
-  for argument in node.arguments {
+  for at, argument in node.arguments {
+    invariant every pair in support { @supports(pair, id) }
+    invariant support.is_empty() == every i in 0..at { not @is_touched(node.arguments[i]) }
+
     if argument >= id { panic("an argument comes before its node") }
-    support.append(support_for(base, pairing, argument))
+    inner = @support_for(argument)
+    prove every pair in inner { @supports(pair, id) } by {
+      supports_its_parent(self, pair, argument, id)
+    }
+
+    support.append(inner)
   }
 
   support
 }
 
 // allow(may-not-terminate): an argument comes before its node, and nesting is limited.
-fn carry_over(base: Situation, target: Situation, pairing: Pairing, id: NodeId) -> Term {
-  if pairing.target_of(id) is some(partner) { return target.term(partner) }
-  Node { label, arguments } = base.nodes.key_at(id)
-  inner = if label is :quantity { arguments[1..] } else { arguments[..] }
-  terms = inner.map(argument => carry_over(base, target, pairing, argument))
+fn Bridge.carry_over(self, id: NodeId) -> Term {
+  proved require @base.is_term(id)
+  claim result == @glossary.translation(@base.term_at(id))
+
+  prove @link().looks_up(@glossary, id)
+  if @pairing.target_of(id) is some(other) { return @target.term(other) }
+  Node { label, arguments } = @base.nodes.key_at(id)
+  terms = @base.inner(id).map(argument => @carry_over(argument))
+  proof has_inner_terms(@base, id, terms.size)
+  prove terms == @base.inner_terms(id, terms.size).map(inner => @glossary.translation(inner))
+  prove if label is :quantity { @link().looks_up(@glossary, arguments[0]) }
   match label {
-    :thing(_) => :unknown_thing(base.name(id))
+    :thing(_) => :unknown_thing(@base.name(id))
     :relation(name) => :relation(name, terms)
     :symmetric(name) => :symmetric(name, terms)
-    :quantity => match pairing.target_of(arguments[0]) {
-      some(measure) => :quantity(target.name(measure), terms)
-      none => :unknown_quantity(base.name(arguments[0]), terms)
+    :quantity => match @pairing.target_of(arguments[0]) {
+      some(measure) => :quantity(@target.name(measure), terms)
+      none => :unknown_quantity(@base.name(arguments[0]), terms)
     }
     :measure(_) => panic("a measure is only ever the first argument of a quantity")
   }

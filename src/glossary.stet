@@ -61,6 +61,39 @@ pub spec fn Glossary.has_in_any_order(self, bases: [Term], targets: [Term]) -> B
   }
 }
 
+pub spec fn partner<T: Equal>(pairs: [Correspondence<T>], base: T) -> T? {
+  pairs.first_where(pair => pair.base == base)?.target
+}
+
+// Puts a term of the base into the target's words. What has no counterpart becomes an unknown.
+pub spec fn Glossary.translation(self, term: Term) -> Term {
+  if partner(@terms, term) is some(paired) { return paired }
+  match term {
+    :thing(name) => if partner(@things, name) is some(other) {
+      :thing(other)
+    } else {
+      :unknown_thing(name)
+    }
+    :relation(name, terms) => :relation(name, terms.map(inner => @translation(inner)))
+    :symmetric(name, terms) => :symmetric(name, terms.map(inner => @translation(inner)))
+    :quantity(name, terms) => match partner(@measures, name) {
+      some(other) => :quantity(other, terms.map(inner => @translation(inner)))
+      none => :unknown_quantity(name, terms.map(inner => @translation(inner)))
+    }
+    :unknown_thing(_) | :unknown_quantity(_, _) => term
+  }
+}
+
+// Whether a paired fact or quantity is in a term, and its partner is in another.
+pub spec fn Glossary.ties(self, pair: Correspondence<Term>, source: Term, proposal: Term) -> Bool {
+  @terms.has(pair) and source.contains(pair.base) and proposal.contains(pair.target)
+}
+
+// Whether a term is a paired fact or quantity, or has one inside it.
+pub spec fn Glossary.touches(self, term: Term) -> Bool {
+  any pair in @terms { term.contains(pair.base) }
+}
+
 // A pairing of nodes, with the situations that they belong to.
 pub spec data Link { base: Situation, target: Situation, pairs: List<Pair> }
 
@@ -115,4 +148,28 @@ pub spec fn Link.is_spelled_by(self, glossary: Glossary) -> Bool {
     and every each in glossary.terms {
       any pair in @pairs { @kind(pair) is :term and each == @terms(pair) }
     }
+}
+
+pub spec fn Link.target_of(self, base: Int) -> NodeId? {
+  @pairs.first_where(pair => pair.base == base)?.target
+}
+
+// Looking a node up in the glossary finds what it's paired with.
+pub spec fn Link.looks_up(self, glossary: Glossary, id: Int) -> Bool {
+  (label, other) = (@base.node_at(id).label, @target_of(id))
+  name = if other is some(target) { some(@target.name_at(target)) } else { none }
+  term = if other is some(target) { some(@target.term_at(target)) } else { none }
+  match label {
+    :thing(_) => {
+      partner(glossary.things, @base.name_at(id)) == name
+        and partner(glossary.terms, @base.term_at(id)) is none
+        and if other is some(target) { @target.node_at(target).label is :thing(_) }
+    }
+    :measure(_) => partner(glossary.measures, @base.name_at(id)) == name
+    :quantity | :relation(_) | :symmetric(_) => partner(glossary.terms, @base.term_at(id)) == term
+  }
+}
+
+pub spec fn Link.agrees_with(self, glossary: Glossary) -> Bool {
+  is_one_to_one(@pairs) and every id in 0..@base.nodes.size { @looks_up(glossary, id) }
 }

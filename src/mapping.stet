@@ -2,7 +2,9 @@
 
 import ./conjecture { Conjecture, conjectures }
 import ./correspondence { Correspondence, names_of, terms_of }
-import ./glossary { Glossary, Link, has_no_repeats, pairs_all_arguments, spells_it_once }
+import ./glossary {
+  Glossary, Link, finds_every_partner, has_no_repeats, pairs_all_arguments, spells_it_once,
+}
 import ./score { full_score }
 import ./search { Effort, Found, search }
 import ./situation { Situation }
@@ -30,6 +32,11 @@ pub type Mapping {
     Glossary { things: @things, measures: @measures, terms: @terms }.is_parallel(
       pair.base, pair.target,
     )
+  }
+
+  // A conjecture is its source in the target's words, and is built on something that's paired.
+  claim every conjecture in @conjectures {
+    conjecture.follows_from(Glossary { things: @things, measures: @measures, terms: @terms })
   }
 
 pub Mapping is Shown {
@@ -85,6 +92,7 @@ pub fn describe(base: Situation, target: Situation, sides: Sides, found: Found) 
   spec glossary = Glossary { things, measures, terms }
   proof spells_it_once(link, sides, ordered)
   proof pairs_all_arguments(link, sides, glossary)
+  proof finds_every_partner(link, sides, glossary)
   coverage = F64(found.score) / F64(full_score(sides.target))
   Mapping {
     score: found.score,
@@ -92,6 +100,6 @@ pub fn describe(base: Situation, target: Situation, sides: Sides, found: Found) 
     things,
     measures,
     terms,
-    conjectures: conjectures(base, target, found.pairing),
+    conjectures: conjectures(base, target, found.pairing, proof_only(glossary)),
   }
 }

@@ -103,7 +103,11 @@ pub fn Situation.add(edit self, fact: Term) fails InvalidFact {
 }
 
 // Returns the stated facts, in the order they were given.
-pub fn Situation.facts(self) -> List<Term> { @stated.map(id => @term(id)) }
+pub fn Situation.facts(self) -> List<Term> {
+  claim result == @stated_terms()
+
+  @stated.map(id => @term(id))
+}
 
 // Returns the things' names, in the order of their first mention.
 pub fn Situation.things(self) -> List<Text> { @thing_names.keys() }
@@ -133,12 +137,25 @@ internal fn Situation.term(self, id: NodeId) -> Term {
 
   proof has_inner_terms(self, id, @inner_ids(id).size)
   Node { label, arguments } = @nodes.key_at(id)
+  terms = @inner(id).map(argument => @term(argument))
   match label {
     :thing(_) => :thing(@name(id))
-    :quantity => :quantity(@name(arguments[0]), arguments[1..].map(argument => @term(argument)))
-    :relation(name) => :relation(name, arguments.map(argument => @term(argument)))
-    :symmetric(name) => :symmetric(name, @written_order[id].map(argument => @term(argument)))
+    :quantity => :quantity(@name(arguments[0]), terms)
+    :relation(name) => :relation(name, terms)
+    :symmetric(name) => :symmetric(name, terms)
     :measure(_) => panic("a measure is only ever the first argument of a quantity")
+  }
+}
+
+// Returns the nodes of a term's arguments, as they were written.
+internal fn Situation.inner(self, id: NodeId) -> [NodeId] {
+  claim result == @inner_ids(id)
+
+  node = @nodes.key_at(id)
+  match node.label {
+    :quantity => node.arguments[1..]
+    :symmetric(_) => @written_order[id]
+    :thing(_) | :measure(_) | :relation(_) => node.arguments
   }
 }
 

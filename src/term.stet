@@ -22,6 +22,20 @@ pub Term is Shown {
   }
 }
 
+// Whether a term is this one, or is somewhere inside it.
+internal spec fn Term.contains(self, inner: Term) -> Bool {
+  if self == inner { return true }
+  match self {
+    :thing(_) | :unknown_thing(_) => false
+    :relation(_, terms)
+        | :symmetric(_, terms)
+        | :quantity(_, terms)
+        | :unknown_quantity(_, terms) => {
+      any term in terms { term.contains(inner) }
+    }
+  }
+}
+
 // Whether a name can have this character without being put in quotes.
 pub fn is_name_char(c: Char) -> Bool {
   is_punctuation = c is '(' | ')' | '[' | ']' | ',' | '&' | '#' | '?' | '"'

@@ -34,6 +34,10 @@ test "what has no counterpart is an unknown, even if the target has one of that 
     == ["cause(high(heat[x]), more(?heat[x], heat[?b]))"]
 }
 
+test "a proposal keeps the order in which its source's symmetric arguments were written" {
+  expect proposals("p(a) and(q(a) & p(a))", "p(x)") == ["and(q(x) & p(x))"]
+}
+
 test "a paired quantity is support, but a thing or a measure isn't" {
   expect proposals("p(size[a], b) q(size[a]) q(size[b]) r(a, b)", "p(heat[x], y)") == ["q(heat[x])"]
 }

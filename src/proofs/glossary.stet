@@ -220,3 +220,41 @@ pub proof fn pairs_all_arguments(link: Link, sides: Sides, glossary: Glossary) {
     pairs_its_arguments(link, sides, glossary, pair)
   }
 }
+
+proof fn finds_the_partner(link: Link, sides: Sides, glossary: Glossary, id: NodeId) {
+  require link.is_mapping(sides), link.is_spelled_by(glossary), id < link.base.nodes.size
+  claim link.looks_up(glossary, id)
+
+  own = Pair { base: id, target: link.target_of(id) else 0 }
+  if link.target_of(id) is not none { is_alike(link, sides, own) }
+  prove every pair in link.pairs {
+    if pair.base == id { link.target_of(id) == pair.target }
+  }
+
+  prove every pair in link.pairs {
+    if link.kind(pair) is :term
+        and link.base.is_term(id)
+        and link.terms(pair).base == link.base.term_at(id) {
+      pair.base == id
+    }
+      and if link.kind(pair) is not :term
+          and link.kind(pair) == link.kind(own)
+          and link.names(pair).base == link.base.name_at(id) {
+            pair.base == id
+          }
+  } by {
+    is_alike(link, sides, pair)
+    reads_as_one(link.base, pair.base, id)
+  }
+
+  cases link.kind(own), link.target_of(id) is none
+}
+
+pub proof fn finds_every_partner(link: Link, sides: Sides, glossary: Glossary) {
+  require link.is_mapping(sides), link.is_spelled_by(glossary)
+  claim link.agrees_with(glossary)
+
+  prove every id in 0..link.base.nodes.size { link.looks_up(glossary, id) } by {
+    finds_the_partner(link, sides, glossary, id)
+  }
+}
