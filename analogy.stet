@@ -33,6 +33,8 @@ pub type Effort = search.Effort
 // Returns the best mapping that it finds of the base onto the target, or none if no facts can be
 // paired.
 pub fn best_mapping(base: Situation, target: Situation, effort: Effort = Effort {}) -> Mapping? {
+  claim if result is some(best) { best.is_between(base, target) }
+
   var found = mappings(base, target, 1, effort)
   found.pop()
 }
@@ -44,5 +46,9 @@ pub fn mappings(
   limit: Size,
   effort: Effort = Effort {},
 ) -> List<Mapping> {
+  claim result.size <= limit and every each in result { each.is_between(base, target) }
+  claim every at in 1..result.size { result[at - 1].score >= result[at].score }
+  claim mapping.none_is_part_of_another(result)
+
   mapping.mappings(base, target, limit, effort)
 }

@@ -5,8 +5,10 @@ part proofs/glossary
 import ./correspondence { Correspondence }
 import ./lists { ascending }
 import ./node { NodeId }
-import ./pairing { Pair, is_one_to_one }
-import ./rules { are_alike, are_paired_in_any_order, is_lined_up, is_mapping, is_settled }
+import ./pairing { Pair, is_one_to_one, is_part_of }
+import ./rules {
+  are_alike, are_paired_in_any_order, has_a_fact, is_lined_up, is_mapping, is_settled,
+}
 import ./situation { Situation, has_inner_terms, is_found_again }
 import ./structure { Sides }
 import ./term { Term }
@@ -59,6 +61,30 @@ pub spec fn Glossary.has_in_any_order(self, bases: [Term], targets: [Term]) -> B
       @has(base, target) and bases.count_of(base) == targets.count_of(target)
     }
   }
+}
+
+pub spec fn Glossary.is_part_of(self, other: Glossary) -> Bool {
+  every pair in @things { other.things.has(pair) }
+    and every pair in @measures { other.measures.has(pair) }
+    and every pair in @terms { other.terms.has(pair) }
+}
+
+// It pairs at least one fact, and its things and terms are the situations' own. No term is there
+// twice, even with its symmetric arguments in another order.
+pub spec fn Glossary.is_drawn_from(self, base: Situation, target: Situation) -> Bool {
+  (from, to) = (base.graph(), target.graph())
+  any pair in @terms { pair.base is :relation(_, _) | :symmetric(_, _) }
+    and every pair in @things {
+      base.has(:thing(pair.base)) and target.has(:thing(pair.target))
+    }
+    and every pair in @terms { base.has(pair.base) and target.has(pair.target) }
+    and every a in @terms {
+      every b in @terms {
+        if from.id_of(a.base) == from.id_of(b.base) or to.id_of(a.target) == to.id_of(b.target) {
+          a == b
+        }
+      }
+    }
 }
 
 pub spec fn partner<T: Equal>(pairs: [Correspondence<T>], base: T) -> T? {

@@ -53,6 +53,7 @@ pub fn candidates(
   base: NodeId,
   max_backtracks: Size,
 ) -> List<Candidate> {
+  claim every candidate in result { candidate.pair.base == base }
   claim pairing.pairs == old pairing.pairs
 
   start = pairing.pairs.size

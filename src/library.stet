@@ -1,7 +1,6 @@
 // Stored cases, and their ranking against a new one.
 
 import ./mapping { Mapping, describe }
-import ./rules { is_mapping }
 import ./score { ceiling }
 import ./search { Effort, Found, search }
 import ./situation { Situation }
@@ -62,11 +61,10 @@ pub fn CaseLibrary.rank(
   var leaders = List<(Standing, Found)>()
   for hope in hopes {
     invariant every (standing, found) in leaders {
-      0 <= standing.position < @cases.size
-        and is_mapping(
-          Sides { base: @cases.value_at(standing.position).structure, target: structure },
-          found.pairing.pairs,
-        )
+      0 <= standing.position < @cases.size and found.is_valid(Sides {
+        base: @cases.value_at(standing.position).structure,
+        target: structure,
+      })
     }
 
     // If this case wouldn't make the list even at its ceiling, nor would those after it.

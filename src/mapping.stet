@@ -1,10 +1,12 @@
 // An analogy as callers see it, with names and terms in place of node ids.
 
-import ./conjecture { Conjecture, conjectures }
+import ./conjecture { Conjecture, conjectures, is_suggested }
 import ./correspondence { Correspondence, names_of, terms_of }
 import ./glossary {
-  Glossary, Link, finds_every_partner, has_no_repeats, pairs_all_arguments, spells_it_once,
+  Glossary, Link, draws_from_both, finds_every_partner, parts_have_fewer_pairs, has_no_repeats,
+  pairs_all_arguments, spells_it_once,
 }
+import ./rules { has_a_fact }
 import ./score { full_score }
 import ./search { Effort, Found, search }
 import ./situation { Situation }
@@ -56,25 +58,67 @@ pub fn Mapping.counterpart(self, base_thing: Str) -> Str? {
   (try @things.first_where(pair => pair.base == base_thing)).target
 }
 
+internal spec fn Mapping.glossary(self) -> Glossary {
+  Glossary { things: @things, measures: @measures, terms: @terms }
+}
+
+// What a mapping has to do with the two situations that it was found for.
+pub spec fn Mapping.is_between(self, base: Situation, target: Situation) -> Bool {
+  sources = @conjectures.map(conjecture => conjecture.source)
+  @glossary().is_drawn_from(base, target)
+    and every conjecture in @conjectures {
+      base.stated_terms().has(conjecture.source) and not target.has(conjecture.proposal)
+    }
+    and is_permutation(
+      sources,
+      base.stated_terms().filter(fact => is_suggested(fact, @glossary(), target)),
+    )
+}
+
+pub spec fn none_is_part_of_another(rivals: [Mapping]) -> Bool {
+  every i, first in rivals {
+    every j, second in rivals { i == j or not first.glossary().is_part_of(second.glossary()) }
+  }
+}
+
 // Returns up to `limit` different ways to map the base onto the target, best first. The list is
 // empty if no facts can be paired.
 pub fn mappings(base: Situation, target: Situation, limit: Size, effort: Effort) -> List<Mapping> {
   // The scores come from the nodes alone, which don't have the things' names.
-  // - That renamed facts are given the same nodes is only tested.
   spec nameless =
     search(Sides { base: Structure.of(base.nodes), target: Structure.of(target.nodes) }, effort)
   claim result.size == min(limit, nameless.size)
   claim every at, mapping in result { mapping.score == nameless[at].score }
+  claim every at in 1..result.size { result[at - 1].score >= result[at].score }
+  claim every mapping in result { mapping.is_between(base, target) }
+  claim none_is_part_of_another(result)
 
   (from, to) = (Structure.of(base.nodes), Structure.of(target.nodes))
   sides = Sides { base: from, target: to }
-  search(sides, effort).first_items(limit).map(found => describe(base, target, sides, found))
+  found = search(sides, effort)
+  described = found.first_items(limit).map(each => describe(base, target, sides, each))
+  prove every i, first in described {
+    every j, second in described {
+      if i != j { not first.glossary().is_part_of(second.glossary()) }
+    }
+  } by {
+    parts_have_fewer_pairs(
+      Link { base, target, pairs: found[i].pairing.pairs },
+      Link { base, target, pairs: found[j].pairing.pairs },
+      sides,
+      first.glossary(),
+      second.glossary(),
+    )
+  }
+
+  described
 }
 
 pub fn describe(base: Situation, target: Situation, sides: Sides, found: Found) -> Mapping {
   spec link = Link { base, target, pairs: found.pairing.pairs }
-  proved require link.is_mapping(sides)
-  claim result.score == found.score
+  proved require link.is_mapping(sides) and has_a_fact(sides, link.pairs)
+  claim result.score == found.score and link.is_spelled_by(result.glossary())
+  claim result.is_between(base, target)
 
   var things = List<Correspondence<Text>>(), measures = List<Correspondence<Text>>()
   var terms = List<Correspondence<Term>>()
@@ -93,6 +137,7 @@ pub fn describe(base: Situation, target: Situation, sides: Sides, found: Found) 
   proof spells_it_once(link, sides, ordered)
   proof pairs_all_arguments(link, sides, glossary)
   proof finds_every_partner(link, sides, glossary)
+  proof draws_from_both(link, sides, glossary)
   coverage = F64(found.score) / F64(full_score(sides.target))
   Mapping {
     score: found.score,

@@ -8,6 +8,14 @@ pub spec fn is_mapping(sides: Sides, pairs: [Pair]) -> Bool {
   is_one_to_one(pairs) and is_parallel(sides, pairs)
 }
 
+pub spec fn has_a_fact(sides: Sides, pairs: [Pair]) -> Bool {
+  any pair in pairs { is_fact(sides, pair.base) }
+}
+
+pub spec fn is_fact(sides: Sides, base: NodeId) -> Bool {
+  sides.base.nodes.get(base) is some(node) and node.label is :relation(_) | :symmetric(_)
+}
+
 // Every pair is of like nodes, whose arguments are paired too.
 pub spec fn is_parallel(sides: Sides, pairs: [Pair]) -> Bool {
   every pair in pairs {

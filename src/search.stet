@@ -2,7 +2,7 @@
 
 import ./grow { Strategy, candidates, grow }
 import ./pairing { Pair, Pairing, is_part_of }
-import ./rules { is_mapping }
+import ./rules { has_a_fact, is_fact, is_mapping }
 import ./score { score_of }
 import ./structure { Sides }
 
@@ -19,22 +19,22 @@ pub data Effort {
 
 pub data Found { pairing: Pairing, score: Int }
 
+// It's one to one, pairs at least one fact, and pairs the arguments of all that it pairs.
+pub spec fn Found.is_valid(self, sides: Sides) -> Bool {
+  is_mapping(sides, @pairing.pairs) and has_a_fact(sides, @pairing.pairs)
+}
+
 // Returns the different mappings that it finds, best first. None is part of another.
 pub fn search(sides: Sides, effort: Effort) -> List<Found> {
-  // Each mapping is one to one, and pairs the arguments of all that it pairs.
-  claim every each in result {
-    is_mapping(sides, each.pairing.pairs) and each.pairing.pairs.size > 0
-  }
+  claim every each in result { each.is_valid(sides) }
 
   claim every at in 1..result.size { result[at - 1].score >= result[at].score }
   claim are_rivals(result)
 
   var seeds = ranked_seeds(sides, effort), found = List<Found>()
   for _ in 0..min(effort.starts, seeds.size) {
-    invariant are_rivals(found)
-    invariant every each in found {
-      is_mapping(sides, each.pairing.pairs) and each.pairing.pairs.size > 0
-    }
+    invariant are_rivals(found) and every seed in seeds { is_fact(sides, seed.base) }
+    invariant every each in found { each.is_valid(sides) }
 
     // A seed that's in a mapping already would most likely just lead to that one again.
     fresh = seeds.find_where(seed => not found.any(earlier => earlier.pairing.has(seed)))
@@ -70,13 +70,19 @@ fn keep_if_new(edit found: List<Found>, sides: Sides, take pairing: Pairing) {
 // Returns the pairs of facts to start from. A pair comes early if it's heavy, if much more could be
 // paired around it, and if its base fact has few other partners that look as good.
 fn ranked_seeds(sides: Sides, effort: Effort) -> List<Pair> {
+  claim every seed in result { is_fact(sides, seed.base) }
+
   var empty = Pairing.new(sides.base.nodes.size, sides.target.nodes.size)
   var seeds = List<(F64, Pair)>()
   for id, node in sides.base.nodes {
+    invariant every (_, seed) in seeds { is_fact(sides, seed.base) }
+
     if not node.label.is_fact() { continue }
     var found = candidates(edit empty, sides, id, effort.backtracks)
     found.sort_with((a, b) => a.affinity > b.affinity)
     for candidate in found.first_items(effort.starts) {
+      invariant every (_, seed) in seeds { is_fact(sides, seed.base) }
+
       rivals = found.partition_point(other => other.affinity >= candidate.affinity)
       seeds.push((F64(node.weight + candidate.affinity.shared) / F64(rivals), candidate.pair))
     }

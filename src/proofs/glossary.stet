@@ -258,3 +258,78 @@ pub proof fn finds_every_partner(link: Link, sides: Sides, glossary: Glossary) {
     finds_the_partner(link, sides, glossary, id)
   }
 }
+
+pub proof fn draws_from_both(link: Link, sides: Sides, glossary: Glossary) {
+  require link.is_mapping(sides), has_a_fact(sides, link.pairs), link.is_spelled_by(glossary)
+  claim glossary.is_drawn_from(link.base, link.target)
+
+  prove every pair in link.pairs {
+    if link.kind(pair) is not :measure {
+      link.base.has(link.terms(pair).base)
+        and link.base.graph().id_of(link.terms(pair).base) == pair.base
+        and link.target.has(link.terms(pair).target)
+        and link.target.graph().id_of(link.terms(pair).target) == pair.target
+    }
+  } by {
+    is_alike(link, sides, pair)
+    is_found_again(link.base, pair.base)
+    is_found_again(link.target, pair.target)
+  }
+
+  prove every pair in link.pairs {
+    if link.kind(pair) is :thing {
+      link.terms(pair).base == :thing(link.names(pair).base)
+        and link.terms(pair).target == :thing(link.names(pair).target)
+    }
+  } by {
+    is_alike(link, sides, pair)
+  }
+}
+
+proof fn spells_one_pair(link: Link, other: Link, sides: Sides, pair: Pair, same: Pair) {
+  require link.is_mapping(sides),
+    other.is_mapping(sides),
+    link.pairs.has(pair),
+    other.pairs.has(same)
+  require identical(link.base, other.base), identical(link.target, other.target)
+  claim if link.reads_the_same(pair, same) { pair == same }
+
+  is_alike(link, sides, pair)
+  is_alike(other, sides, same)
+  reads_as_one(link.base, pair.base, same.base)
+  reads_as_one(link.target, pair.target, same.target)
+}
+
+spec fn Link.reads_the_same(self, a: Pair, b: Pair) -> Bool {
+  @kind(a) == @kind(b)
+    and if @kind(a) is :term { @terms(a) == @terms(b) } else { @names(a) == @names(b) }
+}
+
+pub proof fn parts_have_fewer_pairs(
+  link: Link,
+  other: Link,
+  sides: Sides,
+  glossary: Glossary,
+  more: Glossary,
+) {
+  require link.is_mapping(sides), other.is_mapping(sides)
+  require identical(link.base, other.base), identical(link.target, other.target)
+  require link.is_spelled_by(glossary), other.is_spelled_by(more)
+  claim if glossary.is_part_of(more) { is_part_of(link.pairs, other.pairs) }
+
+  prove every pair in link.pairs {
+    every same in other.pairs {
+      if link.reads_the_same(pair, same) { pair == same }
+    }
+  } by {
+    spells_one_pair(link, other, sides, pair, same)
+  }
+
+  if glossary.is_part_of(more) {
+    prove every pair in link.pairs {
+      any same in other.pairs { link.reads_the_same(pair, same) }
+    } by {
+      cases link.kind(pair)
+    }
+  }
+}
