@@ -30,3 +30,32 @@ pub proof fn has_one_order(sorted: [Int], numbers: [Int]) {
 
   permutation_sorted(sorted, ascending(numbers), (a, b) => a < b)
 }
+
+// Some different items from a list add up to no more than the whole of it.
+pub proof fn sums_no_more<T: Exact>(items: [T], more: [T], amount: fn(T) -> Int) {
+  require items.all_distinct(item => item), every item in items { position(more, item) >= 0 }
+  require every item in more { amount(item) >= 0 }
+  decreases items.size
+  claim items.sum(amount) <= more.sum(amount)
+
+  if items.last() is some(last) {
+    at = position(more, last)
+    sum_without(more, at, amount)
+    sums_no_more(items[..items.size - 1], more.without(at), amount)
+  }
+}
+
+// A list that fits inside another one of its own size is that one in some order.
+pub proof fn is_permutation_if_within(items: [Int], more: [Int]) {
+  require items.size == more.size,
+    every item in items { items.count_of(item) <= more.count_of(item) }
+  decreases items.size
+  claim is_permutation(items, more)
+
+  if items.last() is some(last) {
+    count_of_positive(more, last)
+    at = position(more, last)
+    prove is_permutation(more, more.without(at) + [last])
+    is_permutation_if_within(items[..items.size - 1], more.without(at))
+  }
+}
