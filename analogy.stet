@@ -34,6 +34,7 @@ pub type Effort = search.Effort
 // paired.
 pub fn best_mapping(base: Situation, target: Situation, effort: Effort = Effort {}) -> Mapping? {
   claim if result is some(best) { best.is_between(base, target) }
+  claim result?.score == mapping.best_score(base, target, effort)
 
   var found = mappings(base, target, 1, effort)
   found.pop()
@@ -48,6 +49,7 @@ pub fn mappings(
 ) -> List<Mapping> {
   claim result.size <= limit and every each in result { each.is_between(base, target) }
   claim every at in 1..result.size { result[at - 1].score >= result[at].score }
+  claim limit == 0 or result.first()?.score == mapping.best_score(base, target, effort)
   claim mapping.none_is_part_of_another(result)
 
   mapping.mappings(base, target, limit, effort)

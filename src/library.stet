@@ -1,8 +1,10 @@
 // Stored cases, and their ranking against a new one.
 
-import ./mapping { Mapping, describe }
+part proofs/library
+
+import ./mapping { Mapping, best_score, describe }
 import ./score { ceiling }
-import ./search { Effort, Found, search }
+import ./search { Effort, Found, search, top_score }
 import ./situation { Situation }
 import ./structure { Sides, Structure }
 
@@ -51,31 +53,29 @@ pub fn CaseLibrary.rank(
   limit: Size,
   effort: Effort = Effort {},
 ) -> List<Match> {
-  structure = Structure.of(target.nodes)
-  var hopes = List.filled_by(@cases.size, position => {
-    sides = Sides { base: @cases.value_at(position).structure, target: structure }
-    Standing { minus_score: -ceiling(sides), position }
-  })
+  claim result.size <= limit
 
-  hopes.sort()
-  var leaders = List<(Standing, Found)>()
-  for hope in hopes {
-    invariant every (standing, found) in leaders {
-      0 <= standing.position < @cases.size and found.is_valid(Sides {
-        base: @cases.value_at(standing.position).structure,
-        target: structure,
-      })
-    }
-
-    // If this case wouldn't make the list even at its ceiling, nor would those after it.
-    if place_among(leaders, hope) >= limit { break }
-    sides = Sides { base: @cases.value_at(hope.position).structure, target: structure }
-    [best, ..] = search(sides, effort) else continue
-    standing = Standing { ..hope, minus_score: -best.score }
-    leaders.insert(place_among(leaders, standing), (standing, best))
-    leaders.truncate(limit)
+  // Each match is of a stored case, and has the score that `best_mapping` gives it.
+  claim every each in result {
+    @get(each.name) is some(case)
+      and each.mapping.is_between(case, target)
+      and if best_score(case, target, effort) returns score { each.mapping.score == score }
   }
 
+  claim every j, later in result {
+    every i in 0..j { @outranks(result[i], later.name, later.mapping.score) }
+  }
+
+  // A case that has a mapping is only left out if the list is full of better ones.
+  claim every name, case in @cases {
+    if best_score(case.situation, target, effort) is some(score)
+        and not result.any(each => each.name == name) {
+      result.size == limit and every each in result { @outranks(each, name, score) }
+    }
+  }
+
+  structure = Structure.of(target.nodes)
+  leaders = @leaders(structure, limit, effort)
   leaders.map(((standing, found)) => {
     case = @cases.value_at(standing.position)
     sides = Sides { base: case.structure, target: structure }
@@ -84,6 +84,105 @@ pub fn CaseLibrary.rank(
       mapping: describe(case.situation, target, sides, found),
     }
   })
+}
+
+// Whether a match has a higher score than another case, or the same one and was added first.
+spec fn CaseLibrary.outranks(self, first: Match, name: Text, score: Int) -> Bool {
+  (own, other) = (@cases.position(first.name) else -1, @cases.position(name) else -1)
+  first.mapping.score > score or (first.mapping.score == score and own < other)
+}
+
+fn CaseLibrary.leaders(
+  self,
+  target: Structure,
+  limit: Size,
+  effort: Effort,
+) -> List<(Standing, Found)> {
+  claim result.size <= limit and is_in_order(result)
+  claim every (standing, found) in result { @is_right(standing, found, target, effort) }
+  claim every position in 0..@cases.size {
+    is_placed(result, limit, position, @score_at(position, target, effort))
+  }
+
+  hopes = @hopes(target, effort)
+  var leaders = List<(Standing, Found)>()
+  for at, hope in hopes {
+    invariant leaders.size <= limit and is_in_order(leaders)
+    invariant every (standing, found) in leaders { @is_right(standing, found, target, effort) }
+
+    invariant every (standing, _) in leaders {
+      any i in 0..at { hopes[i].position == standing.position }
+    }
+
+    invariant every i in 0..at {
+      is_placed(leaders, limit, hopes[i].position, @score_at(hopes[i].position, target, effort))
+    }
+
+    // If this case wouldn't make the list even at its ceiling, nor would those after it.
+    if place_among(leaders, hope) >= limit {
+      prove every i in at..hopes.size {
+        is_placed(leaders, limit, hopes[i].position, @score_at(hopes[i].position, target, effort))
+      }
+
+      break
+    }
+
+    sides = Sides { base: @cases.value_at(hope.position).structure, target }
+    found = search(sides, effort)
+    prove @score_at(hope.position, target, effort) == found.first()?.score
+    [best, ..] = found else continue
+    enter(edit leaders, limit, Standing { ..hope, minus_score: -best.score }, best)
+  }
+
+  leaders
+}
+
+// Returns each case's standing if it scored its ceiling, best first.
+fn CaseLibrary.hopes(self, target: Structure, effort: Effort) -> List<Standing> {
+  claim result.all_distinct(hope => hope.position) and result.sorted((a, b) => a < b)
+  claim every position in 0..@cases.size {
+    any hope in result { hope.position == position }
+  }
+
+  claim every hope in result {
+    0 <= hope.position < @cases.size
+      and if @score_at(hope.position, target, effort) is some(score) { hope.minus_score <= -score }
+  }
+
+  var hopes = List.filled_by(@cases.size, position => {
+    sides = Sides { base: @cases.value_at(position).structure, target }
+    Standing { minus_score: -ceiling(sides), position }
+  })
+
+  hopes.sort()
+  hopes
+}
+
+// Puts a case in its place, and drops the last one if that makes too many.
+fn enter(
+  edit leaders: List<(Standing, Found)>,
+  limit: Size,
+  standing: Standing,
+  take found: Found,
+) {
+  proved require leaders.size <= limit and is_in_order(leaders)
+  proved require every leader in leaders { leader.0.position != standing.position }
+  claim leaders.size <= limit and is_in_order(leaders)
+  claim every leader in leaders {
+    identical(leader, (standing, found)) or any other in old leaders { identical(leader, other) }
+  }
+
+  claim is_placed(leaders, limit, standing.position, -standing.minus_score)
+  claim every position: Int {
+    every score: Int? {
+      if is_placed(old leaders, limit, position, score) {
+        is_placed(leaders, limit, position, score)
+      }
+    }
+  }
+
+  leaders.insert(place_among(leaders, standing), (standing, found))
+  leaders.truncate(limit)
 }
 
 // The lesser of two standings is ranked first.

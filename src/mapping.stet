@@ -8,7 +8,7 @@ import ./glossary {
 }
 import ./rules { has_a_fact }
 import ./score { full_score }
-import ./search { Effort, Found, search }
+import ./search { Effort, Found, search, top_score }
 import ./situation { Situation }
 import ./structure { Sides, Structure }
 import ./term { Term }
@@ -112,6 +112,12 @@ pub fn mappings(base: Situation, target: Situation, limit: Size, effort: Effort)
   }
 
   described
+}
+
+// The score that `best_mapping` gives, for claims to compare with.
+pub fn best_score(base: Situation, target: Situation, effort: Effort) -> Int? {
+  (from, to) = (Structure.of(base.nodes), Structure.of(target.nodes))
+  top_score(Sides { base: from, target: to }, effort)
 }
 
 pub fn describe(base: Situation, target: Situation, sides: Sides, found: Found) -> Mapping {

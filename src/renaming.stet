@@ -2,7 +2,7 @@
 
 part proofs/renaming
 
-import ./mapping { mappings }
+import ./mapping { best_score, mappings }
 import ./numbering { Graph, measure }
 import ./lists { including, members, position }
 import ./search { Effort }
@@ -76,6 +76,24 @@ pub proof fn keeps_the_scores(
       and mappings(new_base, new_target, limit, effort) returns after {
     after.size == before.size and every at, mapping in before { after[at].score == mapping.score }
   }
+
+  maps_go_by_entries()
+  keeps_the_nodes(of_base, base, new_base)
+  keeps_the_nodes(of_target, target, new_target)
+}
+
+// `CaseLibrary.rank` claims to order its cases by this score, and then by when they were added.
+pub proof fn keeps_the_best_score(
+  of_base: Renaming,
+  of_target: Renaming,
+  base: Situation,
+  target: Situation,
+  new_base: Situation,
+  new_target: Situation,
+  effort: Effort,
+) {
+  require of_base.gives(base, new_base), of_target.gives(target, new_target)
+  claim best_score(base, target, effort) == best_score(new_base, new_target, effort)
 
   maps_go_by_entries()
   keeps_the_nodes(of_base, base, new_base)

@@ -3,7 +3,7 @@
 import ./grow { Strategy, candidates, grow }
 import ./pairing { Pair, Pairing, is_part_of }
 import ./rules { has_a_fact, is_fact, is_mapping }
-import ./score { score_of }
+import ./score { score_of, worth }
 import ./structure { Sides }
 
 pub type Starts = Int where it >= 1
@@ -19,9 +19,12 @@ pub data Effort {
 
 pub data Found { pairing: Pairing, score: Int }
 
-// It's one to one, pairs at least one fact, and pairs the arguments of all that it pairs.
+// It's one to one, pairs at least one fact, pairs the arguments of all that it pairs, and has the
+// score that it says.
 pub spec fn Found.is_valid(self, sides: Sides) -> Bool {
-  is_mapping(sides, @pairing.pairs) and has_a_fact(sides, @pairing.pairs)
+  is_mapping(sides, @pairing.pairs)
+    and has_a_fact(sides, @pairing.pairs)
+    and @score == worth(sides, @pairing.pairs)
 }
 
 // Returns the different mappings that it finds, best first. None is part of another.
@@ -48,6 +51,9 @@ pub fn search(sides: Sides, effort: Effort) -> List<Found> {
   found.sort_by(each => (-each.score, -loose_ends(sides, each.pairing)))
   found
 }
+
+// The score of the best mapping that the search finds, for claims to compare with.
+pub fn top_score(sides: Sides, effort: Effort) -> Int? { search(sides, effort).first()?.score }
 
 // Each mapping has a pair that any other one lacks.
 pub spec fn are_rivals(found: [Found]) -> Bool {
