@@ -71,8 +71,9 @@ pub fn Situation.parse(text: Str) -> Situation fails scan.ParseError {
   facts = notation.parse_facts(text)
   var situation = Situation.new()
   for at, fact in facts {
-    invariant situation.graph() == Graph {}.with_terms(facts, at)
+    invariant situation.is_made_from(facts[..at])
 
+    prove facts[..at + 1] == facts[..at] + [fact]
     situation.state(fact)
   }
 
@@ -177,8 +178,12 @@ fn first_unknown(term: Term) -> Text? {
 
 fn Situation.state(edit self, fact: Term) {
   proved require fact is :relation(_, _) | :symmetric(_, _)
-  claim @graph() == (old self).graph().with_term(fact) and @has(fact)
-  claim @graph().extends((old self).graph())
+  claim @has(fact) and @graph().extends((old self).graph())
+  claim every facts: List<Term> {
+    if (old self).is_made_from(facts) { @is_made_from(facts + [fact]) }
+  } by {
+    states_one_more(old self, self, facts, fact)
+  }
 
   id = @intern(fact)
   @stated.add(id)

@@ -61,15 +61,22 @@ internal spec fn Situation.graph(self) -> Graph {
   Graph { names: members(@thing_names), entries: members(@nodes).map(node => entry_of(node)) }
 }
 
-// Whether the graph is the one that these facts give, when they're added in order.
+// Whether the graph is the one that these facts give when they're added in order, and just they are
+// stated.
 internal spec fn Situation.is_made_from(self, facts: [Term]) -> Bool {
   @graph() == Graph {}.with_terms(facts, facts.size)
+    and every fact in facts { @has(fact) and @stated.has(@graph().id_of(fact)) }
+    and every id in @stated {
+      any fact in facts { @graph().id_of(fact) == id }
+    }
 }
 
 // Whether a term is stated or is inside a fact that is, with its symmetric arguments in any order.
 internal spec fn Situation.has(self, term: Term) -> Bool { @graph().has(term) }
 
+// Whether this just has more nodes and names.
 spec fn Situation.extends(self, earlier: Situation) -> Bool {
   members(earlier.nodes).is_prefix_of(members(@nodes))
     and members(earlier.thing_names).is_prefix_of(members(@thing_names))
+    and identical(@stated, earlier.stated)
 }

@@ -40,3 +40,16 @@ internal proof fn is_found_again(situation: Situation, id: Int) {
 
   prove graph.entry_for(situation.term_at(id)) == entry_of(node)
 }
+
+proof fn states_one_more(before: Situation, after: Situation, facts: [Term], fact: Term) {
+  require after.graph() == before.graph().with_term(fact), after.graph().extends(before.graph())
+  require after.has(fact), after.stated.has(after.graph().id_of(fact))
+  require every id in before.stated { after.stated.has(id) }
+  require every id in after.stated { before.stated.has(id) or id == after.graph().id_of(fact) }
+  claim if before.is_made_from(facts) { after.is_made_from(facts + [fact]) }
+
+  if before.is_made_from(facts) {
+    ignores_the_rest(Graph {}, facts, [fact], facts.size)
+    keep_their_ids(before.graph(), after.graph(), facts)
+  }
+}
