@@ -27,8 +27,6 @@ pub spec fn ascending(numbers: [Int]) -> [Int] {
 pub proof fn has_one_order(sorted: [Int], numbers: [Int]) {
   require is_permutation(sorted, numbers), sorted.sorted((a, b) => a < b)
   claim sorted == ascending(numbers)
-
-  permutation_sorted(sorted, ascending(numbers), (a, b) => a < b)
 }
 
 // Some different items from a list add up to no more than the whole of it.
@@ -40,7 +38,6 @@ pub proof fn sums_no_more<T: Exact>(items: [T], more: [T], amount: fn(T) -> Int)
 
   if items.last() is some(last) {
     at = position(more, last)
-    sum_without(more, at, amount)
     sums_no_more(items[..items.size - 1], more.without(at), amount)
   }
 }
@@ -53,9 +50,7 @@ pub proof fn is_permutation_if_within(items: [Int], more: [Int]) {
   claim is_permutation(items, more)
 
   if items.last() is some(last) {
-    count_of_positive(more, last)
     at = position(more, last)
-    prove is_permutation(more, more.without(at) + [last])
     is_permutation_if_within(items[..items.size - 1], more.without(at))
   }
 }

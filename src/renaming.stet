@@ -77,7 +77,6 @@ pub proof fn keeps_the_scores(
     after.size == before.size and every at, mapping in before { after[at].score == mapping.score }
   }
 
-  maps_go_by_entries()
   keeps_the_nodes(of_base, base, new_base)
   keeps_the_nodes(of_target, target, new_target)
 }
@@ -95,7 +94,6 @@ pub proof fn keeps_the_best_score(
   require of_base.gives(base, new_base), of_target.gives(target, new_target)
   claim best_score(base, target, effort) == best_score(new_base, new_target, effort)
 
-  maps_go_by_entries()
   keeps_the_nodes(of_base, base, new_base)
   keeps_the_nodes(of_target, target, new_target)
 }

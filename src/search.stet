@@ -87,8 +87,6 @@ fn ranked_seeds(sides: Sides, effort: Effort) -> List<Pair> {
     var found = candidates(edit empty, sides, id, effort.backtracks)
     found.sort_with((a, b) => a.affinity > b.affinity)
     for candidate in found.first_items(effort.starts) {
-      invariant every (_, seed) in seeds { is_fact(sides, seed.base) }
-
       rivals = found.partition_point(other => other.affinity >= candidate.affinity)
       seeds.push((F64(node.weight + candidate.affinity.shared) / F64(rivals), candidate.pair))
     }

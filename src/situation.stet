@@ -73,7 +73,6 @@ pub fn Situation.parse(text: Str) -> Situation fails scan.ParseError {
   for at, fact in facts {
     invariant situation.is_made_from(facts[..at])
 
-    prove facts[..at + 1] == facts[..at] + [fact]
     situation.state(fact)
   }
 
@@ -85,8 +84,6 @@ pub fn Situation.add(edit self, fact: Term) fails InvalidFact {
   claim if fails { identical(self, old self) }
   claim every facts: List<Term> {
     if succeeds and (old self).is_made_from(facts) { @is_made_from(facts + [fact]) }
-  } by {
-    ignores_the_rest(Graph {}, facts, [fact], facts.size)
   }
 
   // The fact is there afterward, and nothing that was there is lost.
@@ -136,7 +133,6 @@ internal fn Situation.name(self, id: NodeId) -> Text {
 internal fn Situation.term(self, id: NodeId) -> Term {
   claim @is_term(id) and result == @term_at(id)
 
-  proof has_inner_terms(self, id, @inner_ids(id).size)
   Node { label, arguments } = @nodes.key_at(id)
   terms = @inner(id).map(argument => @term(argument))
   match label {
@@ -253,7 +249,6 @@ fn Situation.intern_all(edit self, terms: [Term]) -> List<NodeId> {
   for at, term in terms {
     invariant @graph() == (old self).graph().with_terms(terms, at) and ids.size == at
     invariant every i in 0..at { @has(terms[i]) and ids[i] == @graph().id_of(terms[i]) }
-    invariant @extends(old self) and every id in ids { @is_term(id) }
 
     spec before = @graph()
     ids.push(@intern(term))
@@ -283,7 +278,6 @@ fn Situation.find(self, term: Term) -> NodeId? {
     :unknown_thing(_) | :unknown_quantity(_, _) => return none
   }
 
-  proof finds_its_entry(self, node)
   prove entry_of(node) == @graph().entry_for(term)
   try @nodes.position(node)
 }

@@ -156,11 +156,7 @@ fn shape_of(label: Label, take argument_shapes: List<u64>) -> u64 {
   }
 
   var shape = hash_of(label)
-  for at, inner in argument_shapes {
-    invariant shape == combined(hash_of(label), argument_shapes[..at])
-
-    shape = combine(shape, inner)
-  }
+  for inner in argument_shapes { shape = combine(shape, inner) }
 
   shape
 }

@@ -22,11 +22,6 @@ proof fn has_the_same_arguments(situation: Situation, id: NodeId) {
   }
 
   claim every inner in situation.inner_ids(id) { arguments.has(inner) }
-
-  if situation.node_at(id).label is :symmetric(_) {
-    prove arguments == ascending(situation.inner_ids(id))
-    permutation_has_same_items(arguments, situation.inner_ids(id))
-  }
 }
 
 proof fn contains_through_arguments(situation: Situation, id: NodeId, term: Term) {
@@ -36,8 +31,6 @@ proof fn contains_through_arguments(situation: Situation, id: NodeId, term: Term
       or any inner in situation.inner_ids(id) { situation.term_at(inner).contains(term) })
 
   has_inner_terms(situation, id, situation.inner_ids(id).size)
-  terms = situation.inner_terms(id, situation.inner_ids(id).size)
-  prove every at, inner in situation.inner_ids(id) { terms[at] == situation.term_at(inner) }
 }
 
 proof fn is_touched_through_arguments(bridge: Bridge, id: NodeId) {
@@ -60,9 +53,6 @@ proof fn is_touched_through_arguments(bridge: Bridge, id: NodeId) {
     } by {
       contains_through_arguments(base, id, pair.base)
     }
-
-    prove bridge.is_touched(id)
-      == (is_paired or any inner in base.inner_ids(id) { bridge.is_touched(inner) })
   }
 }
 
@@ -71,10 +61,6 @@ proof fn translates_its_parts(glossary: Glossary, term: Term, inner: Term, part:
   require term is :relation(_, terms) | :symmetric(_, terms) | :quantity(_, terms)
     and terms.has(inner)
   claim glossary.translation(term).contains(part)
-
-  if term is :relation(_, terms) | :symmetric(_, terms) | :quantity(_, terms) {
-    prove terms.map(each => glossary.translation(each)).has(glossary.translation(inner))
-  }
 }
 
 proof fn supports_its_parent(bridge: Bridge, pair: Pair, argument: NodeId, id: NodeId) {

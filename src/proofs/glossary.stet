@@ -25,6 +25,7 @@ pub proof fn reads_as_one(situation: Situation, a: NodeId, b: NodeId) {
     a == b
   }
 
+  // Each term leads back to its own node, so equal terms lead to the same one.
   if situation.is_term(a) and situation.is_term(b) {
     is_found_again(situation, a)
     is_found_again(situation, b)
@@ -47,7 +48,6 @@ proof fn reads_apart(link: Link, sides: Sides, a: Pair, b: Pair) {
   }
 
   is_alike(link, sides, a)
-  is_alike(link, sides, b)
   reads_as_one(link.base, a.base, b.base)
   reads_as_one(link.target, a.target, b.target)
 }
@@ -92,14 +92,6 @@ pub proof fn spells_it_once(link: Link, sides: Sides, ordered: [Pair]) {
   kind_has_no_repeats(link, sides, ordered.filter(pair => link.kind(pair) is :term), :term)
 }
 
-proof fn has_the_pair(link: Link, sides: Sides, glossary: Glossary, pair: Pair) {
-  require link.is_mapping(sides), link.is_spelled_by(glossary)
-  require link.pairs.has(pair), link.base.is_term(pair.base)
-  claim glossary.has(link.base.term_at(pair.base), link.target.term_at(pair.target))
-
-  is_alike(link, sides, pair)
-}
-
 proof fn counts_alike(situation: Situation, ids: [NodeId], id: NodeId) {
   require situation.is_term(id), every each in ids { situation.is_term(each) }
   claim ids.map(each => situation.term_at(each)).count_of(situation.term_at(id)) == ids.count_of(id)
@@ -129,8 +121,6 @@ proof fn keeps_the_order(
 
   prove every at, base in bases {
     glossary.has(link.base.term_at(base), link.target.term_at(targets[at]))
-  } by {
-    has_the_pair(link, sides, glossary, Pair { base, target: targets[at] })
   }
 }
 
@@ -158,9 +148,7 @@ proof fn keeps_some_order(
       }
     }
   } by {
-    has_the_pair(link, sides, glossary, Pair { base, target })
     counts_alike(link.base, bases, base)
-    counts_alike(link.target, targets, target)
   }
 }
 
@@ -175,9 +163,6 @@ proof fn reorders(pairs: [Pair], bases: [NodeId], targets: [NodeId], from: [Node
   require are_paired_in_any_order(pairs, bases, targets)
   require is_permutation(bases, from), is_permutation(targets, to)
   claim are_paired_in_any_order(pairs, from, to)
-
-  permutation_has_same_items(bases, from)
-  permutation_has_same_items(targets, to)
 }
 
 proof fn pairs_its_arguments(link: Link, sides: Sides, glossary: Glossary, pair: Pair) {
@@ -192,6 +177,7 @@ proof fn pairs_its_arguments(link: Link, sides: Sides, glossary: Glossary, pair:
   has_inner_terms(link.target, pair.target, targets.size)
   prove is_lined_up(sides, link.pairs, pair) and is_settled(sides, link.pairs, pair)
   if base.label is :symmetric(_) {
+    // The nodes keep their arguments sorted, and the terms keep them as they were written.
     is_reordered(link.base, pair.base)
     is_reordered(link.target, pair.target)
     reorders(link.pairs, base.arguments, target.arguments, bases, targets)
@@ -226,10 +212,6 @@ proof fn finds_the_partner(link: Link, sides: Sides, glossary: Glossary, id: Nod
   claim link.looks_up(glossary, id)
 
   own = Pair { base: id, target: link.target_of(id) else 0 }
-  if link.target_of(id) is not none { is_alike(link, sides, own) }
-  prove every pair in link.pairs {
-    if pair.base == id { link.target_of(id) == pair.target }
-  }
 
   prove every pair in link.pairs {
     if link.kind(pair) is :term
@@ -243,11 +225,8 @@ proof fn finds_the_partner(link: Link, sides: Sides, glossary: Glossary, id: Nod
             pair.base == id
           }
   } by {
-    is_alike(link, sides, pair)
     reads_as_one(link.base, pair.base, id)
   }
-
-  cases link.kind(own), link.target_of(id) is none
 }
 
 pub proof fn finds_every_partner(link: Link, sides: Sides, glossary: Glossary) {

@@ -9,20 +9,9 @@ spec fn are_in_step(graph: Graph, other: Graph, changes: [Change]) -> Bool {
     and every at, from in graph.names { changes.has(Change { from, to: other.names[at] }) }
 }
 
-proof fn finds_names_alike(graph: Graph, other: Graph, change: Change, changes: [Change]) {
-  require are_in_step(graph, other, changes), changes.has(change)
-  claim position(graph.names, change.from) == position(other.names, change.to)
-
-  prove every at, name in graph.names { (name == change.from) == (other.names[at] == change.to) }
-}
-
 proof fn finds_alike(graph: Graph, other: Graph, term: Term, renamed: Term, changes: [Change]) {
   require are_in_step(graph, other, changes), is_renamed(term, renamed, changes)
   claim graph.entry_for(term) == other.entry_for(renamed)
-
-  if term is :thing(from) and renamed is :thing(to) {
-    finds_names_alike(graph, other, Change { from, to }, changes)
-  }
 
   if term is :relation(_, terms) | :symmetric(_, terms) | :quantity(_, terms)
       and renamed is :relation(_, others) | :symmetric(_, others) | :quantity(_, others) {
@@ -37,10 +26,6 @@ proof fn finds_alike(graph: Graph, other: Graph, term: Term, renamed: Term, chan
 proof fn adds_alike(graph: Graph, other: Graph, term: Term, renamed: Term, changes: [Change]) {
   require are_in_step(graph, other, changes), is_renamed(term, renamed, changes)
   claim are_in_step(graph.with_term(term), other.with_term(renamed), changes)
-
-  if term is :thing(from) and renamed is :thing(to) {
-    finds_names_alike(graph, other, Change { from, to }, changes)
-  }
 
   if term is :relation(_, terms) | :symmetric(_, terms)
       and renamed is :relation(_, others) | :symmetric(_, others) {
@@ -79,7 +64,4 @@ proof fn same_entries(situation: Situation, other: Situation) {
 
   maps_go_by_entries()
   prove situation.nodes.size == other.nodes.size
-  prove every id, node in members(situation.nodes) { node == members(other.nodes)[id] } by {
-    prove situation.graph().entries[id] == other.graph().entries[id]
-  }
 }

@@ -59,11 +59,6 @@ proof fn swaps_any_order(pairs: [Pair], bases: [NodeId], targets: [NodeId]) {
   spec partners = bases.map(id => partner(pairs, id))
   claim are_paired(pairs, bases) and is_permutation(partners, targets)
 
-  prove every pair in pairs { partner(pairs, pair.base) == pair.target } by {
-    is_the_partner(pairs, pair)
-  }
-
-  prove are_paired(pairs, bases)
   prove every at, base in bases {
     partners.count_of(partners[at]) == targets.count_of(partners[at])
   } by {
@@ -87,11 +82,7 @@ proof fn swaps_arguments(sides: Sides, pairs: [Pair], pair: Pair) {
   if sides.base.nodes[pair.base].label is :symmetric(_) {
     swaps_any_order(pairs, bases, targets)
   } else {
-    prove every at, base in bases { partner(pairs, base) == targets[at] } by {
-      is_the_partner(pairs, Pair { base, target: targets[at] })
-    }
-
-    prove partners == targets
+    prove every at, base in bases { partner(pairs, base) == targets[at] }
   }
 }
 
@@ -105,9 +96,6 @@ proof fn has_one_level(base: Vertex, target: Vertex, bases: [Int], targets: [Int
   require is_order_of(base.order, base.label, bases),
     is_order_of(target.order, target.label, targets)
   claim base.order == target.order
-
-  permutation_has_same_items(bases, targets)
-  permutation_size(bases, targets)
 }
 
 proof fn has_one_shape(base: Label, target: Label, bases: [Int], targets: [Int]) {
@@ -116,9 +104,6 @@ proof fn has_one_shape(base: Label, target: Label, bases: [Int], targets: [Int])
     base is :symmetric(_) or bases == targets
   claim shape_for(base, bases) == shape_for(target, targets)
 
-  prove hash_of(base) == hash_of(target)
-
-  permutation_transitive(ascending(bases), bases, targets)
   has_one_order(ascending(bases), targets)
 }
 
@@ -126,8 +111,6 @@ proof fn pairs_look_alike(sides: Sides, pairs: [Pair], pair: Pair) {
   require is_mapping(sides, pairs), pairs.has(pair)
   decreases pair.base
   claim look_alike(sides, pair)
-
-  prove is_lined_up(sides, pairs, pair)
 
   (from, to) = (sides.base.nodes, sides.target.nodes)
   (base, target) = (from[pair.base], to[pair.target])
@@ -139,7 +122,6 @@ proof fn pairs_look_alike(sides: Sides, pairs: [Pair], pair: Pair) {
     pairs_look_alike(sides, pairs, Pair { base: id, target: partners[at] })
   }
 
-  prove follows_its_arguments(base, from) and follows_its_arguments(target, to)
   orders = base.arguments.map(id => order_at(from, id))
   prove orders == partners.map(id => order_at(to, id))
   permutation_map(partners, target.arguments, id => order_at(to, id))
@@ -166,15 +148,9 @@ proof fn pairs_earn_alike(sides: Sides, pairs: [Pair], pair: Pair) {
     inner = arguments_at(sides.base, parent.base)
     swaps_arguments(sides, pairs, parent)
     counts_partners(pairs, inner, pair)
-    permutation_count_of(
-      inner.map(id => partner(pairs, id)),
-      arguments_at(sides.target, parent.target),
-      pair.target,
-    )
   }
 
   prove uses_of(sides.base, bases, pair.base) == uses_of(sides.target, targets, pair.target)
-  prove is_lined_up(sides, pairs, pair)
   pairs_look_alike(sides, pairs, pair)
 }
 
@@ -184,7 +160,6 @@ proof fn more_uses_earn_more(structure: Structure, ids: [NodeId], more: [NodeId]
     <= earned(structure, id, uses_of(structure, more, id))
 
   sums_no_more(ids, more, parent => arguments_at(structure, parent).count_of(id))
-  prove 0 <= uses_of(structure, ids, id) <= uses_of(structure, more, id)
 }
 
 proof fn more_nodes_earn_more(structure: Structure, ids: [NodeId], more: [NodeId]) {
@@ -198,11 +173,6 @@ proof fn more_nodes_earn_more(structure: Structure, ids: [NodeId], more: [NodeId
     more_uses_earn_more(structure, ids, more, id)
   }
 
-  sum_le(
-    ids,
-    id => earned(structure, id, uses_of(structure, ids, id)),
-    id => earned(structure, id, uses_of(structure, more, id)),
-  )
   sums_no_more(ids, more, id => earned(structure, id, uses_of(structure, more, id)))
   sums_no_more(ids, more, id => Int(is_measure(structure, id)))
 }
@@ -220,6 +190,7 @@ proof fn is_under_the_ceiling(sides: Sides, pairs: [Pair]) {
     pairs_earn_alike(sides, pairs, pair)
   }
 
+  // The score is worked out on the base's side, and this is why the target's limits it too.
   prove points_for(sides.base, bases) == points_for(sides.target, targets)
   prove worth(sides, pairs) <= at_best(sides.base, bases)
   prove worth(sides, pairs) <= at_best(sides.target, targets)

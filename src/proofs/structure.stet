@@ -21,15 +21,11 @@ proof fn still_follows(node: Vertex, before: [Vertex], nodes: [Vertex]) {
   require starts_alike(before, nodes), follows_its_arguments(node, before)
   claim follows_its_arguments(node, nodes)
 
-  prove node.arguments.map(id => order_at(nodes, id))
-    == node.arguments.map(id => order_at(before, id))
   prove node.arguments.map(id => shape_at(nodes, id))
     == node.arguments.map(id => shape_at(before, id))
 }
 
 proof fn still_follow(before: [Vertex], nodes: [Vertex]) {
   require starts_alike(before, nodes), every node in before { follows_its_arguments(node, before) }
-  claim every id in 0..before.size { follows_its_arguments(nodes[id], nodes) } by {
-    still_follows(before[id], before, nodes)
-  }
+  claim every id in 0..before.size { follows_its_arguments(nodes[id], nodes) }
 }
