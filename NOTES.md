@@ -15,6 +15,7 @@
 4. A conjecture is marked as one, and is never something that I already said.
 5. Every conjecture is built on something that was matched.
 6. Cases come back best first, and asking for only a few never loses a better one.
+7. Of the rival mappings that I get, none is just a part of another.
 
 ## Other rules
 - Measures are paired one to one, as things are. In one mapping, pressure can't stand for both
@@ -24,6 +25,7 @@
   paired by itself, and the `p(a)` in `not(p(a))` can match a stated `p(x)`.
 - A conjecture is a whole stated fact of the base, and never a part of one, which might be denied
   there. One that the target mentions anywhere, even inside another fact, isn't proposed.
+- A proposal lists the arguments of an unpaired symmetric fact in the order that the base has them.
 - A fact that's given twice counts once.
 - Two situations are equal if they have the same facts, written in the same order.
 - Of two mappings with the same score, the one that touches more of the base's unpaired

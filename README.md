@@ -54,16 +54,26 @@ Each of its `conjectures` has a `proposal` in the target's words, its `source` i
 
 **The score.** Each paired relation or quantity earns (order + uses)². Its order is how many levels it stands above the things, and its uses are its mentions as an argument of the other paired ones. So a loose fact earns 1, and `cause(p(a), q(a))` earns 12. A measure that's paired with its own name earns 1.
 
-**The search is greedy,** and can miss the best mapping, so the order of the facts can matter. It found the best score for all but 6 of 12,000 small random pairs. It does worst on large, flat networks of a single relation that match only in part. To look harder, pass `Effort { starts: 200 }` as a call's last argument.
+**The search is greedy,** and can miss the best mapping, so the order of the facts can matter. It found the best score for all but 6 of 12,000 small random pairs. On 200 pairs of 30 to 100 facts that share about three quarters of them, it scored at least as much as the planted analogy on 198, and 99% of that on the other two. It does worst on large, flat networks of a single relation that match only in part. To look harder, pass `Effort { starts: 200 }` as a call's last argument.
 
 bench/main.stet maps 1,000 varied facts in about 20 ms and 10,000 in about a second, and ranks 10,000 cases of 40 facts in under a second. Time grows with the square of the number of facts that look alike, and 1,000 of those take up to 2 seconds.
 
 ## What's proved and what's tested
 
-These are proved of the graph in which a situation is kept, for calls that return:
-- Every mapping is one to one.
-- Paired terms are of the same kind, paired relations have the same name, and their arguments are paired too.
-- Rival mappings come best first, and their scores are worked out from the graph's nodes alone, which don't hold the things' names.
-- Every conjecture comes from a stated fact of the base that contains a paired relation or quantity.
+These are proved of what `best_mapping`, `mappings` and `rank` return, for any situations and any `Effort`:
+- **One to one.** No thing, measure or term, on either side, has two partners. The paired things and terms are the situations' own, and at least one is a fact.
+- **Paired arguments.** Paired facts are the same relation, paired quantities have paired measures, and the arguments of both are paired too.
+- **Renaming.** If two situations were built from the same facts in the same order, but for a one-to-one change of the things' names, they give the same scores. That holds even if a thing takes the name of a relation or a measure.
+- **Conjectures.** Each `proposal` is a stated fact of the base in the target's words, with an unknown for whatever has no counterpart. The target doesn't mention it, in any order of its symmetric arguments. It has some `support`, all of which is in the mapping and is inside both the source and the proposal. Every unpaired stated fact that could give such a conjecture gives just one, and its text begins with `conjecture: `.
+- **Rivals** come best first, and none is part of another.
+- **Rankings** come best first, with a tie going to the earlier case. Each case has the score that `best_mapping` gives it, and one that has a mapping is only left out if the list is full of cases that outrank it.
 
-Turning your facts into that graph, and the results back into terms, is only tested. So it's only tested that renamed facts give the same nodes, and that a conjecture is worded rightly, marked and new. The score's formula, the quality of the search and the ranking of cases are only tested too, mostly against a plain model in tests/. Indexes and arithmetic are checked at run time.
+It's also proved that a situation states just the facts that it was given, that `mentions` finds each of them, and that a refused fact changes nothing. The score's formula is proved of the graph in which a situation is kept, and is only tested on the terms that you get back.
+
+The proofs start from terms, and cover the calls that return. They don't rule out a panic or a call that never ends, and indexes and arithmetic are checked at run time. The proof about renaming assumes that code can't see a Set's hash table.
+
+These are only tested, mostly against a plain model in tests/:
+- That the search finds a mapping when there is one, how good it is, and that it leaves out no fact that fits. A search that found nothing would satisfy the proofs.
+- Reading and printing text, JSON, and which facts `add` accepts.
+- `coverage`, `counterpart`, the order of a mapping's lists and of rivals that tie, and that `support` lists all the outermost paired terms.
+- A library's `add`, `remove`, `get` and `names`.
