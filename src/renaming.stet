@@ -2,7 +2,8 @@
 
 part proofs/renaming
 
-import ./mapping { best_score, mappings }
+import ../analogy { mappings }
+import ./mapping { best_score }
 import ./numbering { Graph, measure }
 import ./lists { including, members, position }
 import ./search { Effort }
