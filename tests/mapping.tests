@@ -51,3 +51,15 @@ test "a mapping that gave up on a fact is dropped when a later one has that fact
     expect rivals.count(other => rival.terms.all(pair => other.terms.has(pair))) == 1
   }
 }
+
+// Once the rivals are paired, none of the 18! orders of the other players can fit.
+test "teams that can't be paired aren't tried in every order" {
+  (reds, blues) = (players("red", 18), players("blue", 18))
+  base = Situation.parse("known(rivals(ann, bob)) team(ann & bob & {reds})")
+  target = Situation.parse("known(rivals(x, y)) team(x & v & {reds}) team(y & w & {blues})")
+  expect best_mapping(base, target, Effort { backtracks: 1_000_000_000_000 })?.score == 8
+}
+
+fn players(team: Str, count: Size) -> Text {
+  List.filled_by(count, number => "{team}{number}").join(" & ")
+}
