@@ -19,6 +19,15 @@ fn story(edit rng: Rng, size: Size) -> List<Text> {
   facts
 }
 
+// Makes symmetric facts about 11 things each. A thing is in about four of them.
+fn teams(edit rng: Rng, size: Size) -> List<Text> {
+  var people = List.filled_by(3 * size, number => "t{number}")
+  List.filled_by(size, _ => {
+    rng.shuffle(edit people)
+    "team({people[..11].join(" & ")})"
+  })
+}
+
 // Maps some facts onto the same ones in another order, so the best coverage is 1.
 fn time_mapping(edit rng: Rng, title: Str, take facts: List<Text>, is_one_fact: Bool = false) {
   situations = List.filled_by(2, _ => {
@@ -58,6 +67,7 @@ fn main() {
     time_mapping(edit rng, "separate facts", List.filled_by(size, n => "p(t{n})"))
     time_mapping(edit rng, "things in one fact", List.filled_by(size, n => "t{n}"), true)
     time_mapping(edit rng, "links in one fact", chain, true)
+    time_mapping(edit rng, "overlapping teams", teams(edit rng, size))
   }
 
   time_ranking(edit rng, 10_000)

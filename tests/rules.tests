@@ -3,7 +3,7 @@
 import analogy { Effort, Mapping, Term, best_mapping, mappings }
 import random
 import ./model { key, matched, parts_of, renamings, translated }
-import ./samples { Kind, Trial, measures, random_facts, random_trial, situation_of, things }
+import ./samples { Kind, Trial, measures, random_facts, random_trial, situation_of, teams, things }
 
 fn sample(seed: u64) -> (List<Term>, List<Term>) {
   var rng = random.new(seed)
@@ -104,6 +104,15 @@ test "the rules hold whatever the size and the effort" (seed: u64, kind: Kind) {
 
   // The model is slow, so it checks the best mappings and the worst.
   for mapping in found.first_items(3) + found.last_items(3) { expect_rules(trial, mapping) }
+}
+
+// What's paired already decides whether two such facts fit. If they do, any order will serve.
+test "symmetric facts about things need no backtracks, and don't use up any" (seed: u64) {
+  var rng = random.new(seed)
+  size = 2 + rng.below(19)
+  (base, target) = (situation_of(teams(edit rng, size)), situation_of(teams(edit rng, size)))
+  expect mappings(base, target, 99, Effort { backtracks: 1_000_000_000_000 })
+    == mappings(base, target, 99, Effort { backtracks: 0 })
 }
 
 fn best_possible(base: [Term], target: [Term]) -> Int {

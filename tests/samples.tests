@@ -64,6 +64,19 @@ pub fn tangled_facts(edit rng: Rng) -> List<Term> {
   facts
 }
 
+// Returns symmetric facts about many things, some of which they share, and a few properties.
+pub fn teams(edit rng: Rng, size: Size) -> List<Term> {
+  var people = List.filled_by(size + rng.below(2 * size), number => Term.thing("t{number}"))
+  List.filled_by(2 + rng.below(8), _ => {
+    rng.shuffle(edit people)
+    if rng.below(4) == 0 {
+      Term.relation("is{rng.below(2)}", people[..1])
+    } else {
+      Term.symmetric("team", people[..size])
+    }
+  })
+}
+
 // Returns an effort with which the search often runs out of starts or of backtracks.
 pub fn random_effort(edit rng: Rng) -> Effort {
   Effort { starts: [1, 2, 4, 16, 64][rng.below(5)], backtracks: [0, 1, 2, 1000][rng.below(4)] }
