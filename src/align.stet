@@ -89,7 +89,7 @@ fn add_forced(edit pairing: Pairing, sides: Sides, pair: Pair) -> Bool {
   true
 }
 
-// Checks that a pair's nodes are alike, and pairs their arguments if those have an order.
+// Checks that a pair's nodes could match, and pairs their arguments if those have an order.
 fn add_arguments(edit pairing: Pairing, sides: Sides, pair: Pair) -> Bool {
   claim (old pairing.pairs).is_prefix_of(pairing.pairs)
   claim if result { is_lined_up(sides, pairing.pairs, pair) }
@@ -97,7 +97,7 @@ fn add_arguments(edit pairing: Pairing, sides: Sides, pair: Pair) -> Bool {
   base = sides.base.nodes[pair.base]
   target = sides.target.nodes[pair.target]
   if not can_pair(base, target) { return false }
-  if base.label is :symmetric(_) { return true }
+  if base.label is :symmetric(_) { return fit_so_far(pairing, base.arguments, target.arguments) }
   for at, argument in base.arguments {
     if not pairing.add(Pair { base: argument, target: target.arguments[at] }) { return false }
   }
@@ -113,6 +113,19 @@ fn can_pair(base: Vertex, target: Vertex) -> Bool {
   if base.label is :thing(_) { return target.label is :thing(_) }
   if base.label is :measure(_) { return target.label is :measure(_) }
   base.label == target.label
+}
+
+// Whether the arguments of two symmetric nodes are paired only with each other, if at all. If not,
+// no guess at the rest can help. A symmetric node's arguments are sorted.
+fn fit_so_far(pairing: Pairing, bases: [NodeId], targets: [NodeId]) -> Bool {
+  var paired = 0
+  for base in bases {
+    target = pairing.target_of(base) else continue
+    if targets.get(targets.partition_point(id => id < target)) != target { return false }
+    paired += 1
+  }
+
+  paired == targets.count(id => pairing.has_target(id))
 }
 
 // Finds the first symmetric pair, from `settled` on, whose arguments aren't paired with each other.
