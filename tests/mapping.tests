@@ -63,3 +63,22 @@ test "teams that can't be paired aren't tried in every order" {
 fn players(team: Str, count: Size) -> Text {
   List.filled_by(count, number => "{team}{number}").join(" & ")
 }
+
+test "a symmetric fact about symmetric facts is paired, whatever their order" {
+  base = Situation.parse("""
+    cause(
+      chain(bond(a & b) & bond(b & c) & bond(c & d) & bond(d & e) & bond(e & f) & bond(f & g)
+        & bond(g & h) & bond(h & i) & bond(i & j)),
+      burns(a))
+    """)
+
+  target = Situation.parse("""
+    cause(
+      chain(bond(t & u) & bond(y & x) & bond(r & q) & bond(v & w) & bond(z & y) & bond(s & r)
+        & bond(x & w) & bond(u & v) & bond(s & t)),
+      burns(q))
+    """)
+
+  mapping = best_mapping(base, target) else panic("no mapping")
+  expect mapping.terms.last()?.base == base.facts()[0] and mapping.counterpart("j") == "z"
+}
