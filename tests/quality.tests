@@ -4,7 +4,7 @@
 import analogy { Term, best_mapping }
 import random
 import ./model { matched, parts_of, translated }
-import ./samples { reordered, retold, situation_of, story }
+import ./samples { nested_fact, reordered, retold, situation_of, story }
 
 // Returns a name for each thing and each measure in the facts.
 fn names_for(facts: [Term], prefix: Str) -> Map<Text, Text> {
@@ -22,6 +22,19 @@ test "a story that's only reordered is matched whole" {
   for seed in 0..200 {
     var rng = random.new(u64(seed))
     facts = story(edit rng, 30 + rng.below(71))
+    mapping = best_mapping(situation_of(facts), situation_of(reordered(edit rng, facts)))
+    if mapping?.coverage != 1.0 { missed.push(seed) }
+  }
+
+  expect missed == []
+}
+
+test "a nest of symmetric facts that's only reordered is matched whole" {
+  set_time_limit(120s)
+  var missed = List<Int>()
+  for seed in 0..200 {
+    var rng = random.new(u64(seed))
+    facts = [nested_fact(edit rng)]
     mapping = best_mapping(situation_of(facts), situation_of(reordered(edit rng, facts)))
     if mapping?.coverage != 1.0 { missed.push(seed) }
   }

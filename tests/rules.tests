@@ -70,7 +70,6 @@ fn expect_conjectures(base: [Term], target: [Term], mapping: Mapping) {
   }
 }
 
-// A search that runs out of backtracks may leave out a fact that fits, so that isn't checked here.
 fn expect_rules(trial: Trial, mapping: Mapping) {
   names = names_in(mapping)
   expect names.size == mapping.things.size + mapping.measures.size and are_distinct(names.values())
@@ -80,8 +79,9 @@ fn expect_rules(trial: Trial, mapping: Mapping) {
   listed = mapping.things.map(pair => pair.base) + mapping.terms.map(pair => key(pair.base))
   expect listed.sorted() == paired.keys().sorted()
 
+  // However little the effort, no fact is left out that the paired things and measures make fit.
   fitting = matched(parts_of(trial.base), parts_of(trial.target), names)
-  expect listed.all(text => fitting.has(text))
+  expect listed.sorted() == fitting.keys().sorted()
   expect mapping.score == model.score(paired, names) and 0.0 < mapping.coverage <= 1.0
   expect_conjectures(trial.base, trial.target, mapping)
 }

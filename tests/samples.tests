@@ -64,6 +64,20 @@ pub fn tangled_facts(edit rng: Rng) -> List<Term> {
   facts
 }
 
+// Returns a symmetric fact about up to a dozen symmetric links, of which some are in twos.
+pub fn nested_fact(edit rng: Rng) -> Term {
+  ends = List.filled_by(5 + rng.below(8), number => Term.thing("t{number}"))
+  var links = List.filled_by(4 + rng.below(9), _ => {
+    Term.symmetric("link", List.filled_by(2, _ => ends[rng.below(ends.size)]))
+  })
+
+  for _ in 0..rng.below(3) {
+    links.insert(0, :symmetric("both", links.split_off(links.size - 2)))
+  }
+
+  :symmetric("s", links)
+}
+
 // Returns symmetric facts about many things, some of which they share, and a few properties.
 pub fn teams(edit rng: Rng, size: Size) -> List<Term> {
   var people = List.filled_by(size + rng.below(2 * size), number => Term.thing("t{number}"))
@@ -119,7 +133,7 @@ pub fn retold(edit rng: Rng, facts: [Term]) -> List<Term> {
   reordered(edit rng, kept + added)
 }
 
-pub type Kind = small | tangled | ordinary
+pub type Kind = small | tangled | nested | ordinary
 
 pub data Trial { base: List<Term>, target: List<Term>, effort: Effort }
 
@@ -127,13 +141,14 @@ pub fn random_trial(edit rng: Rng, kind: Kind) -> Trial {
   base = match kind {
     :small => random_facts(edit rng)
     :tangled => tangled_facts(edit rng)
+    :nested => List.filled_by(1 + rng.below(2), _ => nested_fact(edit rng))
     :ordinary => story(edit rng, 30 + rng.below(71))
   }
 
   target = match kind {
     :small => random_facts(edit rng)
     :tangled if rng.below(3) == 0 => tangled_facts(edit rng)
-    :tangled => reordered(edit rng, base)
+    :tangled | :nested => reordered(edit rng, base)
     :ordinary => retold(edit rng, base)
   }
 
