@@ -9,7 +9,7 @@ import ./structure { Affinity, Sides, Vertex }
 
 // An argument of a symmetric relation, whose partner had to be guessed.
 type Choice {
-  // The position of the symmetric pair. Those before it need no more guesses.
+  // The position of the symmetric pair.
   at: Size,
   // How many pairs there were before the guess.
   size: Size,
@@ -34,24 +34,23 @@ pub fn align(edit pairing: Pairing, sides: Sides, pair: Pair, max_backtracks: Si
   if not add_forced(edit pairing, sides, pair) { return false }
   spec forced = pairing.pairs
 
-  var choices = List<Choice>(), settled = start, backtracks = 0
+  var choices = List<Choice>(), backtracks = 0
   loop {
     invariant forced.is_prefix_of(pairing.pairs)
     invariant every choice in choices { choice.size >= forced.size }
     invariant if is_parallel(sides, before) {
-      is_ready(sides, pairing.pairs, settled) and can_resume(sides, pairing.pairs, choices)
+      can_resume(sides, pairing.pairs, choices) and are_lined_up(sides, pairing.pairs)
     }
 
-    match next_step(pairing, sides, settled) {
+    proof stays_settled(sides, before, pairing.pairs, start)
+    match next_step(pairing, sides, start) {
       :done => return true
       :dead_end => backtracks += 1
       :needs(choice) => choices.push(choice)
     }
 
-    resumed = guess_again(edit pairing, sides, edit choices, edit backtracks)
-    if resumed is some(at) and backtracks <= max_backtracks {
-      settled = at
-    } else {
+    has_guessed = guess_again(edit pairing, sides, edit choices, edit backtracks)
+    if not has_guessed or backtracks > max_backtracks {
       pairing.truncate(start)
       return false
     }
@@ -63,9 +62,7 @@ pub fn align(edit pairing: Pairing, sides: Sides, pair: Pair, max_backtracks: Si
 fn add_forced(edit pairing: Pairing, sides: Sides, pair: Pair) -> Bool {
   claim (old pairing.pairs).is_prefix_of(pairing.pairs)
   claim if result { pairing.pairs.has(pair) } else { pairing.pairs == old pairing.pairs }
-  claim if result and lined_up_to(sides, old pairing.pairs, old pairing.pairs.size) {
-    lined_up_to(sides, pairing.pairs, pairing.pairs.size)
-  }
+  claim if result and are_lined_up(sides, old pairing.pairs) { are_lined_up(sides, pairing.pairs) }
 
   spec before = pairing.pairs
   start = pairing.pairs.size
@@ -128,29 +125,42 @@ fn fit_so_far(pairing: Pairing, bases: [NodeId], targets: [NodeId]) -> Bool {
   paired == targets.count(id => pairing.has_target(id))
 }
 
-// Finds the first symmetric pair, from `settled` on, whose arguments aren't paired with each other.
-fn next_step(pairing: Pairing, sides: Sides, settled: Size) -> Progress {
+// Says what the symmetric pairs from `start` on need next. The latest one is finished first, so
+// that a wrong guess at an outer fact's argument shows up before more guesses are built on it.
+fn next_step(pairing: Pairing, sides: Sides, start: Size) -> Progress {
   claim if result is :needs(choice) { choice.size == pairing.pairs.size }
-  claim if is_ready(sides, pairing.pairs, settled) {
-    match result {
-      :done => is_parallel(sides, pairing.pairs)
-      :needs(choice) => is_ready(sides, pairing.pairs, choice.at)
-      :dead_end => true
+  claim if result is :done
+      and are_lined_up(sides, pairing.pairs)
+      and settled_to(sides, pairing.pairs, start) {
+    is_parallel(sides, pairing.pairs)
+  }
+
+  size = pairing.pairs.size
+  var next: Choice? = none
+  for at in reverse start..size {
+    invariant if next is some(choice) { choice.size == size }
+
+    (bases, targets) = symmetric_arguments(sides, pairing.pairs[at]) else continue
+    if not fit_so_far(pairing, bases, targets) { return :dead_end }
+    if next is none and most_constrained(pairing, sides, bases) is some(argument) {
+      next = Choice { at, size, argument }
     }
   }
 
-  for at in settled..pairing.pairs.size {
-    base = sides.base.nodes[pairing.pairs[at].base]
-    if base.label is not :symmetric(_) { continue }
-    targets = sides.target.nodes[pairing.pairs[at].target].arguments
-    if most_constrained(pairing, sides, base.arguments) is some(argument) {
-      return :needs(Choice { at, size: pairing.pairs.size, argument })
-    }
-
-    if not are_partners(pairing, base.arguments, targets) { return :dead_end }
+  if next is some(choice) { return :needs(choice) }
+  for at in start..size {
+    (bases, targets) = symmetric_arguments(sides, pairing.pairs[at]) else continue
+    if not are_partners(pairing, bases, targets) { return :dead_end }
   }
 
   :done
+}
+
+// Returns the arguments of a pair's two nodes, if they're symmetric.
+fn symmetric_arguments(sides: Sides, pair: Pair) -> ([NodeId], [NodeId])? {
+  base = sides.base.nodes[pair.base]
+  if base.label is not :symmetric(_) { return none }
+  (base.arguments[..], sides.target.nodes[pair.target].arguments[..])
 }
 
 fn are_partners(pairing: Pairing, bases: [NodeId], targets: [NodeId]) -> Bool {
@@ -180,17 +190,17 @@ fn is_anchored(pairing: Pairing, sides: Sides, id: NodeId) -> Bool {
 }
 
 // Moves the latest choice on to its next partner, or drops it and does so for the one before.
-// Returns that choice's position, or none if they've all run out.
+// Returns false if they've all run out.
 fn guess_again(
   edit pairing: Pairing,
   sides: Sides,
   edit choices: List<Choice>,
   edit backtracks: Int,
-) -> Size? {
+) -> Bool {
   spec was_resumable = can_resume(sides, old pairing.pairs, old choices)
 
-  claim if was_resumable and result is some(at) {
-    is_ready(sides, pairing.pairs, at) and can_resume(sides, pairing.pairs, choices)
+  claim if was_resumable and result {
+    are_lined_up(sides, pairing.pairs) and can_resume(sides, pairing.pairs, choices)
   }
 
   claim every size: Size {
@@ -216,16 +226,15 @@ fn guess_again(
       invariant pairing.pairs == before
 
       if add_forced(edit pairing, sides, Pair { base: choice.argument, target: partners[next] }) {
-        proof stays_settled(sides, before, pairing.pairs, choice.at)
         choices.push(Choice { ..choice, tried: next + 1 })
-        return choice.at
+        return true
       }
     }
 
     backtracks += 1
   }
 
-  none
+  false
 }
 
 // Returns the target's arguments that a choice could pick, the likeliest first.

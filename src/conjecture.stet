@@ -93,7 +93,7 @@ fn Bridge.conjecture(self, id: NodeId) -> Conjecture? {
   support = @support_for(id)
   if support.is_empty() { return none }
 
-  // The target can have the fact already if the search gave up on its symmetric arguments.
+  // The search pairs any fact that the target has already, but that's only tested.
   proposal = @carry_over(id)
   if @target.mentions(proposal) { return none }
   Conjecture {

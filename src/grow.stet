@@ -28,7 +28,7 @@ type Agenda {
   turn: Int = 0,
 }
 
-// Returns a mapping to which no more facts can be added.
+// Returns a mapping that has every fact whose things and measures are paired so that it fits.
 pub fn grow(sides: Sides, seed: Pair, strategy: Strategy, max_backtracks: Size) -> Pairing {
   claim is_mapping(sides, result.pairs) and result.pairs.has(seed)
 
@@ -43,7 +43,31 @@ pub fn grow(sides: Sides, seed: Pair, strategy: Strategy, max_backtracks: Size) 
     next = next_pair(edit pairing, sides, edit agenda, max_backtracks)
   }
 
+  add_implied(edit pairing, sides)
   pairing
+}
+
+// Adds the facts that `align` gave up on, but whose things and measures were all paired in the end.
+// Going from the inside out, no guess can be wrong.
+fn add_implied(edit pairing: Pairing, sides: Sides) {
+  claim if is_parallel(sides, old pairing.pairs) { is_parallel(sides, pairing.pairs) }
+  claim (old pairing.pairs).is_prefix_of(pairing.pairs)
+
+  var is_decided = List<Bool>()
+  for id, node in sides.base.nodes {
+    is_paired = pairing.has_base(id)
+    is_decided.push(
+      if node.label.is_leaf() {
+        is_paired
+      } else {
+        node.arguments.all(argument => is_decided[argument])
+      }
+    )
+
+    if is_paired or not is_decided[id] or not node.label.is_fact() { continue }
+    [only] = candidates(edit pairing, sides, id, 0) else continue
+    if not align(edit pairing, sides, only.pair, 0) { panic("a candidate has fit before") }
+  }
 }
 
 // Returns each way to pair a base fact that fits the pairing, which is left as it was.
@@ -71,7 +95,7 @@ pub fn candidates(
 }
 
 // Takes facts off the agenda until one has a partner. One that has none never will, since the
-// pairing only grows.
+// pairing only grows, unless `align` ran out of backtracks on it.
 fn next_pair(
   edit pairing: Pairing,
   sides: Sides,

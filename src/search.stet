@@ -13,7 +13,7 @@ pub data Effort {
   // How many pairs of facts to grow mappings from. Each gives one mapping or two.
   starts: Starts = 16,
   // How many guesses at the order of symmetric arguments can be taken back, for one pair of facts,
-  // before those facts are left unpaired.
+  // before those facts are left unpaired. They're still paired if other facts decide how.
   backtracks: Size = 1000,
 }
 

@@ -10,16 +10,14 @@ spec fn settled_to(sides: Sides, pairs: [Pair], end: Int) -> Bool {
   end <= pairs.size and every at in 0..end { is_settled(sides, pairs, pairs[at]) }
 }
 
-// All that's left to pair is the arguments of symmetric pairs from `settled` on.
-spec fn is_ready(sides: Sides, pairs: [Pair], settled: Int) -> Bool {
-  lined_up_to(sides, pairs, pairs.size) and settled_to(sides, pairs, settled)
-}
+// All that's left to pair is the arguments of symmetric pairs.
+spec fn are_lined_up(sides: Sides, pairs: [Pair]) -> Bool { lined_up_to(sides, pairs, pairs.size) }
 
 // Going back to any of the choices gives a pairing that's ready for it.
 spec fn can_resume(sides: Sides, pairs: [Pair], choices: [Choice]) -> Bool {
   every j, choice in choices {
     choice.size <= pairs.size
-      and is_ready(sides, pairs[..choice.size], choice.at)
+      and are_lined_up(sides, pairs[..choice.size])
       and every i in 0..j { choices[i].size <= choice.size }
   }
 }
