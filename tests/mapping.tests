@@ -82,3 +82,9 @@ test "a symmetric fact about symmetric facts is paired, whatever their order" {
   mapping = best_mapping(base, target) else panic("no mapping")
   expect mapping.terms.last()?.base == base.facts()[0] and mapping.counterpart("j") == "z"
 }
+
+test "a target that's matched whole is covered, even by another measure" {
+  base = Situation.parse("greater(pressure[tank], pressure[tub])")
+  target = Situation.parse("greater(temperature[oven], temperature[room])")
+  expect best_mapping(base, target)?.coverage == 1.0
+}
