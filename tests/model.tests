@@ -71,6 +71,16 @@ pub fn score(paired: Map<Text, Term>, names: Map<Text, Text>) -> Int {
   total + same_measures.size
 }
 
+// The score of pairing each of the terms with itself.
+pub fn own_score(terms: Map<Text, Term>) -> Int {
+  var names = Map<Text, Text>()
+  for _, term in terms {
+    if term is :quantity(name, _) { names[name] = name }
+  }
+
+  score(terms, names)
+}
+
 // Returns every way to swap these names among themselves.
 pub fn renamings(names: [Text]) -> List<List<(Text, Text)>> {
   var all: List<List<(Text, Text)>> = [[]]

@@ -34,7 +34,8 @@ test "a mapping is one to one, pairs arguments, and leaves out nothing that fits
     paired = matched(parts_of(base), parts_of(target), names)
     listed = mapping.things.map(pair => pair.base) + mapping.terms.map(pair => key(pair.base))
     expect listed.sorted() == paired.keys().sorted()
-    expect mapping.score == model.score(paired, names) and 0.0 < mapping.coverage <= 1.0
+    expect mapping.score == model.score(paired, names)
+    expect_coverage(target, mapping)
   }
 }
 
@@ -82,8 +83,16 @@ fn expect_rules(trial: Trial, mapping: Mapping) {
   // However little the effort, no fact is left out that the paired things and measures make fit.
   fitting = matched(parts_of(trial.base), parts_of(trial.target), names)
   expect listed.sorted() == fitting.keys().sorted()
-  expect mapping.score == model.score(paired, names) and 0.0 < mapping.coverage <= 1.0
+  expect mapping.score == model.score(paired, names)
+  expect_coverage(trial.target, mapping)
   expect_conjectures(trial.base, trial.target, mapping)
+}
+
+// Coverage depends only on which parts of the target are matched, and not on what they stand for.
+fn expect_coverage(target: [Term], mapping: Mapping) {
+  (all, covered) = (parts_of(target), parts_of(mapping.terms.map(pair => pair.target)))
+  expect 0.0 < mapping.coverage <= 1.0 and (mapping.coverage == 1.0) == (covered.size == all.size)
+  expect mapping.coverage == F64(model.own_score(covered)) / F64(model.own_score(all))
 }
 
 fn pairs_in(mapping: Mapping) -> Set<Text> {
