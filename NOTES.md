@@ -26,6 +26,8 @@
 - A conjecture is a whole stated fact of the base, and never a part of one, which might be denied
   there. One that the target mentions anywhere, even inside another fact, isn't proposed.
 - A proposal lists the arguments of an unpaired symmetric fact in the order that the base has them.
+- Coverage is the share of the target's score against itself that its matched parts earn. It makes
+  no difference there whether a measure is paired with its own name.
 - A fact that's given twice counts once.
 - Two situations are equal if they have the same facts, written in the same order.
 - Of two mappings with the same score, the one that touches more of the base's unpaired

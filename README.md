@@ -48,7 +48,7 @@ The *base* is the situation that you understand, and the *target* is the one to 
 | `mappings(base, target, limit)` | rival mappings, best first |
 | `library.rank(target, limit)` | the best cases, each with its `name` and `mapping`. A library also has `add`, `remove`, `get` and `names` |
 
-A mapping has a `score`, a `coverage` of the target from 0 to 1, and lists of paired `things`, `measures` and `terms`. `mapping.counterpart("tank")` looks up one thing.
+A mapping has a `score`, a `coverage` from 0 to 1, which is 1 if all the target is matched, and lists of paired `things`, `measures` and `terms`. `mapping.counterpart("tank")` looks up one thing.
 
 Each of its `conjectures` has a `proposal` in the target's words, its `source` in the base, and the paired terms that `support` it. A thing or a measure with no counterpart is an unknown, such as `?valve`. Nothing is added to the target unless you call `target.add(conjecture.proposal)`, which refuses unknowns.
 

@@ -7,7 +7,7 @@ import ./glossary {
   pairs_all_arguments, spells_it_once,
 }
 import ./rules { has_a_fact }
-import ./score { full_score }
+import ./score { coverage_of }
 import ./search { Effort, Found, search, top_score }
 import ./situation { Situation }
 import ./structure { Sides, Structure }
@@ -16,7 +16,8 @@ import ./term { Term }
 // The correspondences are in the base's order, with a fact's parts before the fact.
 pub type Mapping {
   pub readonly score: Int,
-  // The score as a share of the target's score against itself. It's 1 if all the target is matched.
+  // The share of the target's score against itself that its matched parts earn. It's 1 if all the
+  // target is matched.
   pub readonly coverage: F64,
   pub readonly things: List<Correspondence<Text>>,
   // The names of quantities, such as pressure and temperature.
@@ -144,10 +145,9 @@ pub fn describe(base: Situation, target: Situation, sides: Sides, found: Found) 
   proof pairs_all_arguments(link, sides, glossary)
   proof finds_every_partner(link, sides, glossary)
   proof draws_from_both(link, sides, glossary)
-  coverage = F64(found.score) / F64(full_score(sides.target))
   Mapping {
     score: found.score,
-    coverage,
+    coverage: coverage_of(sides.target, found.pairing.pairs),
     things,
     measures,
     terms,

@@ -61,6 +61,11 @@ pub fn score_of(sides: Sides, pairs: [Pair]) -> Int {
 // The score of pairing all of a situation with itself.
 pub fn full_score(structure: Structure) -> Int { best_case(structure, structure) }
 
+// The share of the target's full score that its paired nodes earn, whatever they're paired with.
+pub fn coverage_of(target: Structure, pairs: [Pair]) -> F64 {
+  F64(own_score(target, pairs.map(pair => pair.target))) / F64(full_score(target))
+}
+
 // No mapping scores more than this, since a node can only be paired with one of its own shape.
 pub fn ceiling(sides: Sides) -> Int {
   claim every pairs: List<Pair> {
@@ -83,6 +88,11 @@ fn best_case(structure: Structure, other: Structure) -> Int {
     if other.by_shape.has(node.shape) { ids.push(id) }
   }
 
+  own_score(structure, ids)
+}
+
+// The score of pairing each of these nodes with itself.
+fn own_score(structure: Structure, ids: [NodeId]) -> Int {
   points(structure, ids) + ids.count(id => structure.nodes[id].label is :measure(_))
 }
 

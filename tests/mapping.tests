@@ -3,7 +3,7 @@ import ./classics { atom, heat, solar_system, water }
 
 test "water stands for heat, though it looks more like coffee" {
   mapping = best_mapping(water(), heat()) else panic("no mapping")
-  expect mapping.score == 13 and mapping.coverage == 13.0 / 16.0
+  expect mapping.score == 13 and mapping.coverage == 14.0 / 16.0
   expect mapping.counterpart("water") == "heat" and mapping.counterpart("heat") is none
   expect mapping.measures.map(pair => "{pair.base} {pair.target}") == ["pressure temperature"]
   expect mapping.terms.map(pair => "{pair.base} {pair.target}") == [
