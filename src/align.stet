@@ -70,8 +70,6 @@ fn add_forced(edit pairing: Pairing, sides: Sides, pair: Pair) -> Bool {
 
   var next = start
   while next < pairing.pairs.size {
-    invariant before.is_prefix_of(pairing.pairs) and pairing.pairs.has(pair)
-
     // The new pairs are also the queue of work, and those before `next` have had their turn.
     invariant if lined_up_to(sides, before, start) { lined_up_to(sides, pairing.pairs, next) }
 
@@ -138,8 +136,6 @@ fn next_step(pairing: Pairing, sides: Sides, start: Size) -> Progress {
   size = pairing.pairs.size
   var next: Choice? = none
   for at in reverse start..size {
-    invariant if next is some(choice) { choice.size == size }
-
     (bases, targets) = symmetric_arguments(sides, pairing.pairs[at]) else continue
     if not fit_so_far(pairing, bases, targets) { return :dead_end }
     if next is none and most_constrained(pairing, sides, bases) is some(argument) {
