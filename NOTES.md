@@ -3,6 +3,14 @@
 ## Open questions
 - **Must the best mapping always be found?** That problem is NP-hard, and SPEC.md only says that
   pairings are merged. The search is greedy, from several starts, so it can miss the best score.
+  It can even miss a reordered copy, if the facts are all of one relation: of 5 overlapping teams of
+  8, it matches all 5 about one time in four. Looking further around each thing before pairing it
+  should find most copies, at some cost to every call.
+- **Should a conjecture ever contradict the target?** It can, since `not` has no meaning here. From
+  `not(safe(bridge))`, a target that states `safe(road)` gets the conjecture `not(safe(road))`. The
+  alternative is to build in `not`, or to let callers name the relations that deny.
+- **Should each order of a symmetric fact be a rival?** Only one is returned. `joined(a & b)` maps
+  onto `joined(x & y)` with `a` as `x`, and a conjecture about `a` is never offered about `y`.
 - **Which relations match?** Only those with the same name and the same number of arguments. A
   quantity may match one of another name, or pressure could never stand for temperature.
 - **What connects a conjecture to the matched structure?** It has to contain a paired fact or
@@ -16,6 +24,7 @@
 5. Every conjecture is built on something that was matched.
 6. Cases come back best first, and asking for only a few never loses a better one.
 7. Of the rival mappings that I get, none is just a part of another.
+8. If a mapping's things and measures turn one of my facts into one of the target's, they're paired.
 
 ## Other rules
 - Measures are paired one to one, as things are. In one mapping, pressure can't stand for both
@@ -30,8 +39,9 @@
   no difference there whether a measure is paired with its own name.
 - A fact that's given twice counts once.
 - Two situations are equal if they have the same facts, written in the same order.
-- Of two mappings with the same score, the one that touches more of the base's unpaired
-  explanations comes first. Of two cases, the one that was added first does.
+- Of two mappings with the same score, the one with more links from its paired terms up to the
+  base's unpaired ones comes first, even if they all lead to one explanation. Of two cases, the one
+  that was added first does.
 - A case that has no mapping is left out of a ranking.
 - Adding a case under a name that's in use is refused.
 - Names are compared exactly, so `Flow` isn't `flow`.

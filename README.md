@@ -54,9 +54,13 @@ Each of its `conjectures` has a `proposal` in the target's words, its `source` i
 
 **The score.** Each paired relation or quantity earns (order + uses)². Its order is how many levels it stands above the things, and its uses are its mentions as an argument of the other paired ones. So a loose fact earns 1, and `cause(p(a), q(a))` earns 12. A measure that's paired with its own name earns 1.
 
-**The search is greedy,** and can miss the best mapping, so the order of the facts can matter. It found the best score for all but 6 of 12,000 small random pairs. On 200 pairs of 30 to 100 facts that share about three quarters of them, it scored at least as much as the planted analogy on 198, and 99% of that on the other two. It does worst on large, flat networks of a single relation that match only in part. To look harder, pass `Effort { starts: 200 }` as a call's last argument.
+**The search is greedy,** and can miss the best mapping, so the order of the facts can matter. It found the best score for all but 6 of 12,000 small random pairs. On 200 pairs of 30 to 100 facts that share about three quarters of them, it scored at least as much as the planted analogy on 198, and 99% of that on the other two. To look harder, pass `Effort { starts: 200 }` as a call's last argument.
 
-bench/main.stet maps 1,000 varied facts in about 20 ms and 10,000 in about a second, and ranks 10,000 cases of 40 facts in under a second. Time grows with the square of the number of facts that look alike, and 1,000 of those take up to 2 seconds.
+It does worst where many facts are the same relation, even if the target is just the base in another order:
+- With nothing above the facts to tell them apart, it usually matches only part of such a copy. It can miss a third of 100 links like `joined(a & b)`, and most of 20 overlapping teams like `team(a & b & …)`.
+- It may give up on one symmetric fact that has 20 or more such links inside it. A higher `backtracks` in the `Effort` makes it try for longer.
+
+bench/main.stet maps 1,000 varied facts in about 20 ms and 10,000 in about a second, and ranks 10,000 cases of 40 facts in a second or two. Time grows with the square of the number of facts that look alike, and 1,000 of those take about 2 seconds at worst if they have one or two arguments. Wide symmetric facts cost more: 1,000 separate teams of 8 take half a minute.
 
 ## What's proved and what's tested
 
@@ -73,7 +77,8 @@ It's also proved that a situation states just the facts that it was given, that 
 The proofs start from terms, and cover the calls that return. They don't rule out a panic or a call that never ends, and indexes and arithmetic are checked at run time. The proof about renaming assumes that code can't see a Set's hash table.
 
 These are only tested, mostly against a plain model in tests/:
-- That the search finds a mapping when there is one, how good it is, and that it leaves out no fact that fits. A search that found nothing would satisfy the proofs.
+- That the search finds a mapping when there is one, and how good it is. A search that found nothing would satisfy the proofs.
+- That a mapping has every fact that fits its paired things and measures, and pairs no thing, measure or quantity outside a paired fact.
 - Reading and printing text, JSON, and which facts `add` accepts.
 - `coverage`, `counterpart`, the order of a mapping's lists and of rivals that tie, and that `support` lists all the outermost paired terms.
 - A library's `add`, `remove`, `get` and `names`.
