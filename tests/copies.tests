@@ -1,0 +1,54 @@
+// A copy has the same facts, with other names for the things, and in another order.
+
+import analogy { CaseLibrary, Situation, best_mapping }
+
+const org_chart = """
+  manages(a, b) manages(a, c) manages(c, d) manages(d, e) manages(b, f) manages(a, g) manages(f, h)
+  manages(g, i) manages(e, j)
+  """
+
+const copied_chart = """
+  manages(s, r) manages(u, y) manages(y, q) manages(s, t) manages(v, w) manages(t, v) manages(w, x)
+  manages(s, u) manages(r, z)
+  """
+
+test "an org chart is matched with its copy" {
+  mapping =
+    best_mapping(Situation.parse(org_chart), Situation.parse(copied_chart)) else panic("no mapping")
+
+  expect mapping.score == 9 and mapping.coverage == 1.0
+  expect mapping.things.map(pair => "{pair.base}={pair.target}").join(" ")
+    == "a=s b=u c=t d=v e=w f=y g=r h=q i=z j=x"
+}
+
+test "an explanation is carried over to the right person in a copy" {
+  base = Situation.parse("{org_chart} cause(manages(b, f), busy(b))")
+  mapping = best_mapping(base, Situation.parse(copied_chart)) else panic("no mapping")
+  expect mapping.score == 9
+  expect mapping.conjectures.map(each => "{each.proposal}") == ["cause(manages(u, y), busy(u))"]
+}
+
+test "the very same network outranks one that lacks a pipe" {
+  whole = """
+    joined(a & b) joined(a & c) joined(b & c) joined(c & d) joined(c & e) joined(c & f)
+    joined(d & e) joined(f & g)
+    """
+
+  target = Situation.parse("""
+    joined(r & q) joined(q & u) joined(r & v) joined(s & t) joined(t & r) joined(w & v)
+    joined(u & r) joined(r & s)
+    """)
+
+  var library = CaseLibrary.new()
+  library.add("whole", Situation.parse(whole))
+  library.add("less", Situation.parse(whole.replace("joined(a & c)", "")))
+  best = library.rank(target, each(1, 2))[0]
+  expect best.name == "whole" and best.mapping.score == 8 and best.mapping.coverage == 1.0
+}
+
+test "overlapping teams are matched with their copy" {
+  base = Situation.parse("team(a & e & f & i) team(c & f & b & e) team(a & b & h & i)")
+  target = Situation.parse("team(t & q & u & r) team(r & t & s & w) team(v & u & s & w)")
+  mapping = best_mapping(base, target) else panic("no mapping")
+  expect mapping.score == 3 and mapping.coverage == 1.0
+}
