@@ -1,6 +1,10 @@
 // A copy has the same facts, with other names for the things, and in another order.
 
-import analogy { CaseLibrary, Situation, best_mapping }
+import analogy { CaseLibrary, Situation, Term, best_mapping, mappings }
+import random { Rng }
+import ./model { own_score, parts_of }
+import ./networks { Network, copy_of, explained, network }
+import ./samples { situation_of }
 
 const org_chart = """
   manages(a, b) manages(a, c) manages(c, d) manages(d, e) manages(b, f) manages(a, g) manages(f, h)
@@ -51,4 +55,32 @@ test "overlapping teams are matched with their copy" {
   target = Situation.parse("team(t & q & u & r) team(r & t & s & w) team(v & u & s & w)")
   mapping = best_mapping(base, target) else panic("no mapping")
   expect mapping.score == 3 and mapping.coverage == 1.0
+}
+
+// Draws a network, and checks that every call matches all of its copy.
+fn expect_whole(edit rng: Rng, kind: Network, size: Size, is_explained: Bool) {
+  facts = network(edit rng, kind, size)
+  base = situation_of(if is_explained { explained(edit rng, facts) } else { facts })
+  target = situation_of(copy_of(edit rng, facts))
+  best = best_mapping(base, target) else panic("no mapping")
+  expect best.coverage == 1.0 and best.score == own_score(parts_of(facts))
+  expect mappings(base, target, 3)[0] == best
+
+  var library = CaseLibrary.new()
+  library.add("less", situation_of(facts[1..]))
+  library.add("whole", base)
+  first = library.rank(target, 1)[0]
+  expect first.mapping.score == best.score and first.mapping.coverage == 1.0
+}
+
+test "a copy is matched whole" (seed: u64, kind: Network, is_explained: Bool) {
+  set_time_limit(120s)
+  var rng = random.new(seed)
+  expect_whole(edit rng, kind, 1 + rng.below(60), is_explained)
+}
+
+test "a copy of 300 facts, or of 60 links in one fact, is matched whole" {
+  set_time_limit(120s)
+  var rng = random.new(u64(each(0..4)))
+  expect_whole(edit rng, each(Network.all), 300, is_explained: each(false, true))
 }

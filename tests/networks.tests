@@ -1,0 +1,100 @@
+// Random situations whose facts all look alike, and their copies.
+
+import analogy { Term }
+import random { Rng }
+import ./model { parts_of }
+import ./samples { story }
+
+pub type Network = tree | scattered | rings | regular | teams | measured | one_fact | varied
+
+// Returns about `size` facts, or one fact with a fifth as many links inside it.
+pub fn network(edit rng: Rng, kind: Network, size: Size) -> List<Term> {
+  is_symmetric = rng.below(2) == 0
+  groups: List<List<Int>> = match kind {
+    :tree => List.filled_by(size, n => [rng.below(n + 1), n + 1])
+    :scattered | :measured => groups_of(edit rng, 2, size)
+    :teams => groups_of(edit rng, 3 + rng.below(9), size)
+    :rings => rings(edit rng, size)
+    :regular => regular(edit rng, size)
+    :varied => return story(edit rng, size)
+    :one_fact => {
+      inner = [Network.tree, :scattered, :rings, :regular][rng.below(4)]
+      return [:symmetric("all", network(edit rng, inner, max(size / 5, 2)))]
+    }
+  }
+
+  groups.map(group => {
+    ends = group.map(number => {
+      thing = Term.thing("t{number}")
+      if kind is :measured { Term.quantity("m{rng.below(2)}", [thing]) } else { thing }
+    })
+
+    if is_symmetric or kind is :teams { :symmetric("link", ends) } else { :relation("link", ends) }
+  })
+}
+
+// These may be crowded together, or so sparse that they fall into many pieces.
+fn groups_of(edit rng: Rng, width: Size, count: Size) -> List<List<Int>> {
+  crowd = 2 * width + count * width / [20, 6, 3, 1][rng.below(4)] * (1 + rng.below(3))
+  List.filled_by(count, _ => {
+    var members = Set<Int>()
+    while members.size < width { members.add(rng.below(crowd)) }
+    members.keys()
+  })
+}
+
+// Everything in these has the same surroundings, though the rings differ in length.
+fn rings(edit rng: Rng, size: Size) -> List<List<Int>> {
+  longest = [2, 6, size][rng.below(3)]
+  var links = List<List<Int>>()
+  while links.size < size {
+    (first, length) = (links.size, min(3 + rng.below(longest), size - links.size))
+    for n in 0..length { links.push([first + n, first + (n + 1) % length]) }
+  }
+
+  links
+}
+
+// Everything in these has three links, unless two of them happen to be the same.
+fn regular(edit rng: Rng, size: Size) -> List<List<Int>> {
+  var ends = List.filled_by(2 * max(size / 3, 1), number => number), links = List<List<Int>>()
+  for _ in 0..3 {
+    rng.shuffle(edit ends)
+    for two in ends.chunks(2) { links.push(copy two) }
+  }
+
+  links
+}
+
+// Returns the facts with other names for their things, and with all that has no order shuffled.
+pub fn copy_of(edit rng: Rng, facts: [Term]) -> List<Term> {
+  var copies = facts.map(fact => copied(edit rng, fact))
+  rng.shuffle(edit copies)
+  copies
+}
+
+fn copied(edit rng: Rng, term: Term) -> Term {
+  match term {
+    :thing(name) => :thing("other_{name}")
+    :relation(name, inner) => :relation(name, inner.map(each => copied(edit rng, each)))
+    :quantity(name, inner) => :quantity(name, inner.map(each => copied(edit rng, each)))
+    :symmetric(name, inner) => :symmetric(name, copy_of(edit rng, inner))
+    :unknown_thing(_) | :unknown_quantity(_, _) => term
+  }
+}
+
+// Returns the facts among explanations in other relations, which are about any of their parts, and
+// about new things and quantities too.
+pub fn explained(edit rng: Rng, facts: [Term]) -> List<Term> {
+  parts = parts_of(facts).values()
+  var all = copy facts
+  for _ in 0..1 + rng.below(parts.size / 2 + 1) {
+    thing = Term.thing("t{rng.below(parts.size)}")
+    about = if rng.below(2) == 0 { thing } else { Term.quantity("m{rng.below(4)}", [thing]) }
+    both: List<Term> = [parts[rng.below(parts.size)], :relation("busy", [about])]
+    all.push(if rng.below(3) == 0 { :symmetric("along", both) } else { :relation("because", both) })
+  }
+
+  rng.shuffle(edit all)
+  all
+}
