@@ -186,4 +186,4 @@ fn roles_of(nodes: [Vertex]) -> List<List<Role>> {
   roles
 }
 
-fn combine(hash: u64, next: u64) -> u64 { splitmix.mix(splitmix.mix(hash) ^ next) }
+pub fn combine(hash: u64, next: u64) -> u64 { splitmix.mix(splitmix.mix(hash) ^ next) }

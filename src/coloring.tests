@@ -1,0 +1,51 @@
+import ./helpers { id_of, structure_of }
+import ./situation { Situation }
+
+fn colored(base: Str, target: Str) -> Coloring? {
+  (left, right) = (structure_of(base), structure_of(target))
+  Coloring.of(Sides { base: left, target: right }, List.filled_by(left.nodes.size, id => id))
+}
+
+// Lists the base's things that a thing of the target could stand for.
+fn partners(coloring: Coloring, base: Str, target: Str, thing: Str) -> Text {
+  situation = Situation.parse(base)
+  ids = coloring.partners(id_of(target, thing))
+  expect ids.size == coloring.partner_count(id_of(target, thing))
+  ids.map(id => situation.name(id)).join(" ")
+}
+
+test "things are told apart by what's far from them" {
+  base = "j(a & b) j(b & c) j(c & d) j(d & e) j(e & f) j(f & g)"
+  target = "j(w & x) j(t & u) j(z & y) j(v & u) j(y & x) j(v & w)"
+  coloring = colored(base, target) else panic("no coloring")
+  expect ["t", "u", "v", "w"].map(thing => partners(coloring, base, target, thing))
+    == ["a g", "b f", "c e", "d"]
+}
+
+test "a position, a repeated argument and a measure's name each tell things apart" {
+  (base, target) = each(
+    ("p(b, a)", "p(y, x)"),
+    ("s(b & a & a)", "s(x & y & x)"),
+    ("s(size[b] & heat[a])", "s(heat[x] & size[y])"),
+  )
+
+  expect partners(colored(base, target) else panic("no coloring"), base, target, "x") == "a"
+}
+
+test "situations whose surroundings differ have no coloring" {
+  expect colored("p(a, b) p(b, c)", each("p(x, y) p(x, z)", "p(x, y) p(y, x)", "p(x, y)")) is none
+}
+
+test "a guess settles its own piece, and a wrong one can be undone" {
+  base = "p(a, b) p(b, a) p(c, d) p(d, e) p(e, c)"
+  target = "p(x, y) p(y, z) p(z, x) p(v, w) p(w, v)"
+  var coloring = colored(base, target) else panic("no coloring")
+  (start, x) = (coloring.splits.size, id_of(target, "x"))
+  expect coloring.piece_around(x).size == 6
+  expect not coloring.guess(Pair { base: id_of(base, "a"), target: x })
+
+  coloring.truncate(start)
+  expect partners(coloring, base, target, "y") == "a b c d e"
+  expect coloring.guess(Pair { base: id_of(base, "c"), target: x })
+  expect ["y", "z", "v"].map(thing => partners(coloring, base, target, thing)) == ["d", "e", "a b"]
+}
