@@ -1,9 +1,11 @@
-// Finds the best few mappings, by growing one from each of the most promising pairs of facts.
+// Finds the best few mappings, by growing one from each of the most promising pairs of facts, and
+// by checking whether the target is a copy.
 
+import ./copies { find_copy }
 import ./grow { Strategy, candidates, grow }
 import ./pairing { Pair, Pairing, is_part_of }
 import ./rules { has_a_fact, is_fact, is_mapping }
-import ./score { score_of, worth }
+import ./score { full_score, score_of, worth }
 import ./structure { Sides }
 
 pub type Starts = Int where it >= 1
@@ -13,7 +15,8 @@ pub data Effort {
   // How many pairs of facts to grow mappings from. Each gives one mapping or two.
   starts: Starts = 16,
   // How many guesses at the order of symmetric arguments can be taken back, for one pair of facts,
-  // before those facts are left unpaired. They're still paired if other facts decide how.
+  // before those facts are left unpaired. They're still paired if other facts decide how. As many
+  // can be taken back for each piece of a copy, before it's searched like any other target.
   backtracks: Size = 1000,
 }
 
@@ -48,7 +51,15 @@ pub fn search(sides: Sides, effort: Effort) -> List<Found> {
     }
   }
 
+  if find_copy(sides, effort.backtracks) is some(whole) {
+    best = full_score(sides.target)
+    if found.all(each => each.score < best) { keep_if_new(edit found, sides, whole) }
+  }
+
   found.sort_by(each => (-each.score, -loose_ends(sides, each.pairing)))
+
+  // A start gives two mappings at most, so a copy may have to take the place of the worst.
+  if found.size - effort.starts > effort.starts { _ = found.pop() }
   found
 }
 
