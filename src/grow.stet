@@ -13,6 +13,10 @@ pub type Strategy =
   // The heaviest, so that a trivial fact can't take a thing that a deep one needs.
   | deepest_first
 
+// For one base fact, how many guesses can be taken back on each partner, and how many partners that
+// fit are compared.
+pub data Limits { backtracks: Size, partners: Int = Int.max_value() }
+
 // A pair of facts that fits a pairing, and how promising the pairs are that it would add.
 pub data Candidate { pair: Pair, affinity: Affinity }
 
@@ -29,7 +33,7 @@ type Agenda {
 }
 
 // Returns a mapping that has every fact whose things and measures are paired so that it fits.
-pub fn grow(sides: Sides, seed: Pair, strategy: Strategy, max_backtracks: Size) -> Pairing {
+pub fn grow(sides: Sides, seed: Pair, strategy: Strategy, limits: Limits) -> Pairing {
   claim is_mapping(sides, result.pairs) and result.pairs.has(seed)
 
   var pairing = Pairing.new(sides.base.nodes.size, sides.target.nodes.size)
@@ -38,9 +42,12 @@ pub fn grow(sides: Sides, seed: Pair, strategy: Strategy, max_backtracks: Size) 
     invariant is_parallel(sides, pairing.pairs) and (next == seed or pairing.pairs.has(seed))
 
     start = pairing.pairs.size
-    if not align(edit pairing, sides, pair, max_backtracks) { panic("a candidate has fit before") }
+    if not align(edit pairing, sides, pair, limits.backtracks) {
+      panic("a candidate has fit before")
+    }
+
     for added in pairing.pairs[start..] { agenda.anchor(sides, added.base) }
-    next = next_pair(edit pairing, sides, edit agenda, max_backtracks)
+    next = next_pair(edit pairing, sides, edit agenda, limits)
   }
 
   add_implied(edit pairing, sides)
@@ -65,17 +72,17 @@ fn add_implied(edit pairing: Pairing, sides: Sides) {
     )
 
     if is_paired or not is_decided[id] or not node.label.is_fact() { continue }
-    [only] = candidates(edit pairing, sides, id, 0) else continue
+    [only] = candidates(edit pairing, sides, id, Limits { backtracks: 0 }) else continue
     if not align(edit pairing, sides, only.pair, 0) { panic("a candidate has fit before") }
   }
 }
 
-// Returns each way to pair a base fact that fits the pairing, which is left as it was.
+// Returns the ways to pair a base fact that fit the pairing, which is left as it was.
 pub fn candidates(
   edit pairing: Pairing,
   sides: Sides,
   base: NodeId,
-  max_backtracks: Size,
+  limits: Limits,
 ) -> List<Candidate> {
   claim every candidate in result { candidate.pair.base == base }
   claim pairing.pairs == old pairing.pairs
@@ -85,9 +92,10 @@ pub fn candidates(
   same_shape = sides.target.by_shape.get(sides.base.nodes[base].shape) else return found
   for target in nearby_targets(pairing, sides, base) else same_shape {
     pair = Pair { base, target }
-    if align(edit pairing, sides, pair, max_backtracks) {
+    if align(edit pairing, sides, pair, limits.backtracks) {
       found.push(Candidate { pair, affinity: affinity_of(sides, pairing.pairs[start..]) })
       pairing.truncate(start)
+      if found.size >= limits.partners { break }
     }
   }
 
@@ -96,17 +104,12 @@ pub fn candidates(
 
 // Takes facts off the agenda until one has a partner. One that has none never will, since the
 // pairing only grows, unless `align` ran out of backtracks on it.
-fn next_pair(
-  edit pairing: Pairing,
-  sides: Sides,
-  edit agenda: Agenda,
-  max_backtracks: Size,
-) -> Pair? {
+fn next_pair(edit pairing: Pairing, sides: Sides, edit agenda: Agenda, limits: Limits) -> Pair? {
   claim pairing.pairs == old pairing.pairs
 
   while agenda.pop() is some(id) {
     if pairing.has_base(id) { continue }
-    found = candidates(edit pairing, sides, id, max_backtracks)
+    found = candidates(edit pairing, sides, id, limits)
     if found.max_by(candidate => candidate.affinity) is some(best) { return best.pair }
   }
 

@@ -2,7 +2,7 @@
 // by checking whether the target is a copy.
 
 import ./copies { find_copy }
-import ./grow { Strategy, candidates, grow }
+import ./grow { Limits, Strategy, candidates, grow }
 import ./pairing { Pair, Pairing, is_part_of }
 import ./rules { has_a_fact, is_fact, is_mapping }
 import ./score { full_score, score_of, worth }
@@ -37,7 +37,12 @@ pub fn search(sides: Sides, effort: Effort) -> List<Found> {
   claim every at in 1..result.size { result[at - 1].score >= result[at].score }
   claim are_rivals(result)
 
-  var seeds = ranked_seeds(sides, effort), found = List<Found>()
+  // Nothing can beat a copy, so its rivals aren't worth comparing each fact with all its like.
+  whole = find_copy(sides, effort.backtracks)
+  var limits = Limits { backtracks: effort.backtracks }
+  if whole is not none { limits.partners = effort.starts }
+
+  var seeds = ranked_seeds(sides, effort.starts, limits), found = List<Found>()
   for _ in 0..min(effort.starts, seeds.size) {
     invariant are_rivals(found) and every seed in seeds { is_fact(sides, seed.base) }
     invariant every each in found { each.is_valid(sides) }
@@ -46,14 +51,14 @@ pub fn search(sides: Sides, effort: Effort) -> List<Found> {
     fresh = seeds.find_where(seed => not found.any(earlier => earlier.pairing.has(seed)))
     seed = seeds.remove(fresh else 0)
     for strategy in Strategy.all {
-      pairing = grow(sides, seed, strategy, effort.backtracks)
+      pairing = grow(sides, seed, strategy, limits)
       keep_if_new(edit found, sides, pairing)
     }
   }
 
-  if find_copy(sides, effort.backtracks) is some(whole) {
+  if whole is some(pairing) {
     best = full_score(sides.target)
-    if found.all(each => each.score < best) { keep_if_new(edit found, sides, whole) }
+    if found.all(each => each.score < best) { keep_if_new(edit found, sides, pairing) }
   }
 
   found.sort_by(each => (-each.score, -loose_ends(sides, each.pairing)))
@@ -86,7 +91,7 @@ fn keep_if_new(edit found: List<Found>, sides: Sides, take pairing: Pairing) {
 
 // Returns the pairs of facts to start from. A pair comes early if it's heavy, if much more could be
 // paired around it, and if its base fact has few other partners that look as good.
-fn ranked_seeds(sides: Sides, effort: Effort) -> List<Pair> {
+fn ranked_seeds(sides: Sides, starts: Starts, limits: Limits) -> List<Pair> {
   claim every seed in result { is_fact(sides, seed.base) }
 
   var empty = Pairing.new(sides.base.nodes.size, sides.target.nodes.size)
@@ -95,9 +100,9 @@ fn ranked_seeds(sides: Sides, effort: Effort) -> List<Pair> {
     invariant every (_, seed) in seeds { is_fact(sides, seed.base) }
 
     if not node.label.is_fact() { continue }
-    var found = candidates(edit empty, sides, id, effort.backtracks)
+    var found = candidates(edit empty, sides, id, limits)
     found.sort_with((a, b) => a.affinity > b.affinity)
-    for candidate in found.first_items(effort.starts) {
+    for candidate in found.first_items(starts) {
       rivals = found.partition_point(other => other.affinity >= candidate.affinity)
       seeds.push((F64(node.weight + candidate.affinity.shared) / F64(rivals), candidate.pair))
     }

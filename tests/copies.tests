@@ -84,3 +84,8 @@ test "a copy of 300 facts, or of 60 links in one fact, is matched whole" {
   var rng = random.new(u64(each(0..4)))
   expect_whole(edit rng, each(Network.all), 300, is_explained: each(false, true))
 }
+
+test "a copy with more like facts than starts still has rivals" {
+  chain = Situation.parse(List.filled_by(40, n => "next(t{n}, t{n + 1})").join(" "))
+  expect mappings(chain, chain, 3).map(rival => rival.score) == [40, 39, 39]
+}

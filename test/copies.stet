@@ -1,0 +1,46 @@
+// Checks that the largest copies are matched whole in under a second each, rivals and all.
+
+import analogy { Situation, mappings }
+import random { Rng }
+
+// Makes symmetric facts, each about `width` things that are drawn from a crowd.
+fn groups(edit rng: Rng, count: Size, width: Size, crowd: Size) -> List<Text> {
+  List.filled_by(count, _ => {
+    var members = Set<Text>()
+    while members.size < width { members.add("t{rng.below(crowd)}") }
+    "group({members.keys().join(" & ")})"
+  })
+}
+
+fn is_quick(edit rng: Rng, title: Str, take facts: List<Text>, is_one_fact: Bool = false) -> Bool {
+  situations = List.filled_by(2, _ => {
+    rng.shuffle(edit facts)
+    Situation.parse(if is_one_fact { "all({facts.join(" & ")})" } else { facts.join(" ") })
+  })
+
+  // A busy machine can hold up one call, so it gets three tries.
+  for _ in 0..3 {
+    start = Clock.monotonic()
+    coverage = mappings(situations[0], situations[1], 5)[0].coverage
+    elapsed = Clock.monotonic() - start
+    Console.print("{title}: {elapsed.ms()} ms, coverage {coverage}")
+    if coverage == 1.0 and elapsed < 1s { return true }
+  }
+
+  false
+}
+
+fn main() -> u8 {
+  var rng = random.new(1)
+  tree = List.filled_by(300, n => "manages(t{rng.below(n + 1)}, t{n + 1})")
+  passed = [
+    is_quick(edit rng, "an org chart", tree),
+    is_quick(edit rng, "a network", groups(edit rng, 300, 2, 200)),
+    is_quick(edit rng, "a network in pieces", groups(edit rng, 300, 2, 2000)),
+    is_quick(edit rng, "overlapping teams", groups(edit rng, 300, 20, 900)),
+    is_quick(edit rng, "teams that seldom overlap", groups(edit rng, 300, 5, 25_000)),
+    is_quick(edit rng, "links in one fact", groups(edit rng, 60, 2, 60), is_one_fact: true),
+  ]
+
+  if passed.has(false) { 1 } else { 0 }
+}
