@@ -1,6 +1,6 @@
 // A copy has the same facts, with other names for the things, and in another order.
 
-import analogy { CaseLibrary, Situation, Term, best_mapping, mappings }
+import analogy { CaseLibrary, Effort, Situation, best_mapping, mappings }
 import random { Rng }
 import ./model { own_score, parts_of }
 import ./networks { Network, copy_of, explained, network }
@@ -88,4 +88,44 @@ test "a copy of 300 facts, or of 60 links in one fact, is matched whole" {
 test "a copy with more like facts than starts still has rivals" {
   chain = Situation.parse(List.filled_by(40, n => "next(t{n}, t{n + 1})").join(" "))
   expect mappings(chain, chain, 3).map(rival => rival.score) == [40, 39, 39]
+}
+
+fn coverage(base: Str, target: Str, backtracks: Size = 1000) -> F64? {
+  best_mapping(Situation.parse(base), Situation.parse(target), Effort { backtracks })?.coverage
+}
+
+fn rings(name: Str, count: Size, length: Size) -> Text {
+  links = List.filled_by(count * length, n => {
+    "j({name}{n} & {name}{n - n % length + (n + 1) % length})"
+  })
+
+  links.join(" ")
+}
+
+// Each short ring is tried on all the long ones first, which makes 7,500 wrong guesses in all.
+test "each piece of a copy has its own backtracks" {
+  (short, long) = (rings("s", 50, 3), rings("l", 25, 6))
+  expect coverage("{long} {short}", "{short} {long}", backtracks: 150) == 1.0
+}
+
+test "pieces that fit aren't tried in every order for the sake of one that can't" {
+  (base, target) = ("{rings("a", 18, 3)} {rings("b", 1, 6)}", rings("c", 20, 3))
+  expect coverage(base, target, backtracks: 1_000_000_000_000) == 58.0 / 60.0
+}
+
+// Links each square of a board of 4 by 4, whose edges wrap around, to those that are a step away.
+fn board(name: Str, steps: [(Int, Int)]) -> Text {
+  links = List.filled_by(16, n => {
+    steps.map(((x, y)) => "j({name}{n} & {name}{(n + x) % 4 + (n / 4 + y) % 4 * 4})").join(" ")
+  })
+
+  links.join(" ")
+}
+
+// On both boards a square has six neighbors, and any two squares have two in common. So one guess
+// can't tell them apart, and it takes a second to show that the first was wrong.
+test "a wrong guess is taken back even after others were built on it" {
+  rook = board("r", [(1, 0), (2, 0), (0, 1), (0, 2)])
+  slanted = board("s", [(1, 0), (0, 1), (1, 1)])
+  expect coverage("{rook} {slanted}", "{slanted} {rook}") == 1.0
 }

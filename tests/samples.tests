@@ -2,6 +2,7 @@
 
 import analogy { Effort, Situation, Term }
 import random { Rng }
+import ./networks { Network, copy_of, explained, network }
 
 pub const things: List<Text> = ["a", "b", "c", "d"]
 pub const measures: List<Text> = ["size", "heat"]
@@ -133,7 +134,7 @@ pub fn retold(edit rng: Rng, facts: [Term]) -> List<Term> {
   reordered(edit rng, kept + added)
 }
 
-pub type Kind = small | tangled | nested | ordinary
+pub type Kind = small | tangled | nested | ordinary | copied
 
 pub data Trial { base: List<Term>, target: List<Term>, effort: Effort }
 
@@ -143,6 +144,7 @@ pub fn random_trial(edit rng: Rng, kind: Kind) -> Trial {
     :tangled => tangled_facts(edit rng)
     :nested => List.filled_by(1 + rng.below(2), _ => nested_fact(edit rng))
     :ordinary => story(edit rng, 30 + rng.below(71))
+    :copied => network(edit rng, Network.all[rng.below(Network.all.size)], 1 + rng.below(30))
   }
 
   target = match kind {
@@ -150,7 +152,12 @@ pub fn random_trial(edit rng: Rng, kind: Kind) -> Trial {
     :tangled if rng.below(3) == 0 => tangled_facts(edit rng)
     :tangled | :nested => reordered(edit rng, base)
     :ordinary => retold(edit rng, base)
+    :copied => copy_of(edit rng, base)
   }
 
-  Trial { base, target, effort: random_effort(edit rng) }
+  Trial {
+    base: if kind is :copied { explained(edit rng, base) } else { base },
+    target,
+    effort: random_effort(edit rng),
+  }
 }
