@@ -50,6 +50,33 @@ test "what the target denies isn't proposed" {
   expect proposals("cause(p(a), q(a))", "not(cause(p(x), q(x)))").is_empty()
 }
 
+// Returns the best mapping's score and its proposals.
+fn outcome(base: Str, target: Str) -> (Int?, List<Text>) {
+  (best_mapping(Situation.parse(base), Situation.parse(target))?.score, proposals(base, target))
+}
+
+test "what the target states isn't denied, and the other conjectures stay" {
+  base = "not(safe(bridge)) old(bridge) cause(old(bridge), rusty(bridge))"
+  expect outcome(base, "safe(road) old(road)") == (2, ["cause(old(road), rusty(road))"])
+}
+
+test "what the target states isn't denied in another order" {
+  expect outcome("not(joined(a & b)) feeds(a, b)", "joined(y & x) feeds(x, y)") == (2, [])
+}
+
+test "what the target has only inside another fact can be denied" {
+  expect outcome("not(safe(bridge))", "hopes(ann, safe(road))") == (1, ["not(safe(road))"])
+}
+
+test "only a whole proposal of `not` with one argument is a denial" {
+  base = "not(safe(bridge)) never(safe(bridge)) implies(old(bridge), not(safe(bridge)))"
+  expect outcome(base, "safe(road)")
+    == (1, ["never(safe(road))", "implies(old(road), not(safe(road)))"])
+
+  other = each("Not(p(a))", "not(p(a), a)", "not(p(a) & p(a))", "not(not(p(a)))")
+  expect proposals(other, "p(x)") == [other.replace("a", "x")]
+}
+
 test "the best supported conjecture comes first" {
   expect proposals("f(p(a), p(a)) g(p(a), q(a))", "p(x) q(x)") == ["g(p(x), q(x))", "f(p(x), p(x))"]
 }
