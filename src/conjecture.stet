@@ -37,6 +37,11 @@ pub spec fn Conjecture.follows_from(self, glossary: Glossary) -> Bool {
     and every pair in @support { glossary.ties(pair, @source, @proposal) }
 }
 
+// Whether a proposal is `not(F)`, where the target states F.
+pub spec fn denies(proposal: Term, target: Situation) -> Bool {
+  proposal is :relation("not", [fact]) and target.has_stated(fact)
+}
+
 // Whether a fact isn't paired, but is built on something that is, and would be news to the target.
 pub spec fn is_suggested(fact: Term, glossary: Glossary, target: Situation) -> Bool {
   partner(glossary.terms, fact) is none

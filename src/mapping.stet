@@ -1,6 +1,6 @@
 // An analogy as callers see it, with names and terms in place of node ids.
 
-import ./conjecture { Conjecture, conjectures, is_suggested }
+import ./conjecture { Conjecture, conjectures, denies, is_suggested }
 import ./correspondence { Correspondence, names_of, terms_of }
 import ./glossary {
   Glossary, Link, draws_from_both, finds_every_partner, parts_have_fewer_pairs, has_no_repeats,
@@ -70,6 +70,7 @@ pub spec fn Mapping.is_between(self, base: Situation, target: Situation) -> Bool
     and every conjecture in @conjectures {
       base.stated_terms().has(conjecture.source) and not target.has(conjecture.proposal)
     }
+    and every conjecture in @conjectures { not denies(conjecture.proposal, target) }
     and is_permutation(
       sources,
       base.stated_terms().filter(fact => is_suggested(fact, @glossary(), target)),

@@ -3,7 +3,10 @@
 import analogy { Effort, Mapping, Term, best_mapping, mappings }
 import random
 import ./model { key, matched, parts_of, renamings, translated }
-import ./samples { Kind, Trial, measures, random_facts, random_trial, situation_of, teams, things }
+import ./networks { copy_of }
+import ./samples {
+  Kind, Trial, measures, random_facts, random_trial, situation_of, teams, things, with_denials,
+}
 
 fn sample(seed: u64) -> (List<Term>, List<Term>) {
   var rng = random.new(seed)
@@ -56,11 +59,26 @@ test "the conjectures are the new facts that are built on something paired" (see
   for mapping in all_mappings(base, target) { expect_conjectures(base, target, mapping) }
 }
 
+test "no conjecture denies what the target states, and no other is lost" (seed: u64) {
+  var rng = random.new(seed)
+  facts = random_facts(edit rng)
+  base = with_denials(edit rng, facts)
+  target = match rng.below(3) {
+    0 => random_facts(edit rng)
+    1 => copy_of(edit rng, facts)
+    else => copy_of(edit rng, with_denials(edit rng, facts))
+  }
+
+  for mapping in all_mappings(base, target) { expect_conjectures(base, target, mapping) }
+}
+
 fn expect_conjectures(base: [Term], target: [Term], mapping: Mapping) {
   (names, known) = (names_in(mapping), parts_of(target))
   paired = Set.of(mapping.terms.map(pair => key(pair.base)))
   connected = base.filter(fact => parts_of([fact]).any((text, _) => paired.has(text)))
-  expected = connected.map(fact => key(translated(fact, names))).filter(text => not known.has(text))
+  denials = target.map(fact => key(:relation("not", [fact])))
+  proposed = connected.map(fact => key(translated(fact, names)))
+  expected = proposed.filter(text => not known.has(text) and not denials.has(text))
   expect mapping.conjectures.map(each => key(each.proposal)).sorted()
     == Set.of(expected).keys().sorted()
 

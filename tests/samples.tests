@@ -2,6 +2,7 @@
 
 import analogy { Effort, Situation, Term }
 import random { Rng }
+import ./model { parts_of }
 import ./networks { Network, copy_of, explained, network }
 
 pub const things: List<Text> = ["a", "b", "c", "d"]
@@ -132,6 +133,23 @@ pub fn retold(edit rng: Rng, facts: [Term]) -> List<Term> {
   kept = facts.filter(_ => rng.below(4) > 0)
   added = story(edit rng, facts.size).first_items(facts.size - kept.size)
   reordered(edit rng, kept + added)
+}
+
+// Returns the facts, and others that deny or merely suppose some of their parts.
+pub fn with_denials(edit rng: Rng, facts: [Term]) -> List<Term> {
+  var all = copy facts
+  for _, part in parts_of(facts) {
+    denial = Term.relation("not", [part])
+    match rng.below(8) {
+      0..=2 => all.push(denial)
+      3 => all.push(:relation(["not", "never", "hopes"][rng.below(3)], [denial]))
+      4 => all.push(:relation("never", [part]))
+      5 => all.push(:relation("not", [part, part]))
+      else => {}
+    }
+  }
+
+  all
 }
 
 pub type Kind = small | tangled | nested | ordinary | copied
