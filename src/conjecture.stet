@@ -42,15 +42,18 @@ pub spec fn denies(proposal: Term, target: Situation) -> Bool {
   proposal is :relation("not", [fact]) and target.has_stated(fact)
 }
 
-// Whether a fact isn't paired, but is built on something that is, and would be news to the target.
+// Whether a fact isn't paired, but is built on something that is, and would be news to the target
+// without denying what it states.
 pub spec fn is_suggested(fact: Term, glossary: Glossary, target: Situation) -> Bool {
   partner(glossary.terms, fact) is none
     and glossary.touches(fact)
     and not target.has(glossary.translation(fact))
+    and not denies(glossary.translation(fact), target)
 }
 
 // Returns a conjecture for each stated fact of the base that isn't paired, but is built on
-// something that is. Those with the most support come first.
+// something that is, unless it would deny one of the target's. Those with the most support come
+// first.
 pub fn conjectures(
   base: Situation,
   target: Situation,
@@ -101,6 +104,7 @@ fn Bridge.conjecture(self, id: NodeId) -> Conjecture? {
   // The search pairs any fact that the target has already, but that's only tested.
   proposal = @carry_over(id)
   if @target.mentions(proposal) { return none }
+  if proposal is :relation("not", [denied]) and @target.states(denied) { return none }
   Conjecture {
     proposal,
     source: @base.term(id),
