@@ -42,9 +42,9 @@ pub fn find_copy(sides: Sides, max_backtracks: Size) -> Pairing? {
 
 // This is quick, and rules out most of a library's cases.
 fn has_as_many_of_each_shape(sides: Sides) -> Bool {
-  sides.target.by_shape.all((shape, ids) => {
-    not sides.target.nodes[ids[0]].label.is_fact()
-      or sides.base.by_shape.get(shape)?.size == ids.size
+  sides.target.nodes.all(node => {
+    not node.label.is_fact()
+      or sides.base.by_shape.get(node.shape)?.size == sides.target.by_shape[node.shape].size
   })
 }
 

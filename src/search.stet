@@ -37,13 +37,29 @@ pub fn search(sides: Sides, effort: Effort) -> List<Found> {
   claim every at in 1..result.size { result[at - 1].score >= result[at].score }
   claim are_rivals(result)
 
-  // Nothing can beat a copy, so its rivals aren't worth comparing each fact with all its like.
+  // Nothing can beat a copy, and its rivals aren't worth the time to compare every pair of facts.
   whole = find_copy(sides, effort.backtracks)
   var limits = Limits { backtracks: effort.backtracks }
   if whole is not none { limits.partners = effort.starts }
 
-  var seeds = ranked_seeds(sides, effort.starts, limits), found = List<Found>()
-  for _ in 0..min(effort.starts, seeds.size) {
+  var found = grow_rivals(sides, effort.starts, limits)
+  if whole is some(pairing) {
+    best = full_score(sides.target)
+    if found.all(each => each.score < best) { keep_if_new(edit found, sides, pairing) }
+  }
+
+  found.sort_by(each => (-each.score, -loose_ends(sides, each.pairing)))
+
+  // A start gives two mappings at most, so a copy may have to take the place of the worst.
+  if found.size - effort.starts > effort.starts { _ = found.pop() }
+  found
+}
+
+fn grow_rivals(sides: Sides, starts: Starts, limits: Limits) -> List<Found> {
+  claim are_rivals(result) and every each in result { each.is_valid(sides) }
+
+  var seeds = ranked_seeds(sides, starts, limits), found = List<Found>()
+  for _ in 0..min(starts, seeds.size) {
     invariant are_rivals(found) and every seed in seeds { is_fact(sides, seed.base) }
     invariant every each in found { each.is_valid(sides) }
 
@@ -56,15 +72,6 @@ pub fn search(sides: Sides, effort: Effort) -> List<Found> {
     }
   }
 
-  if whole is some(pairing) {
-    best = full_score(sides.target)
-    if found.all(each => each.score < best) { keep_if_new(edit found, sides, pairing) }
-  }
-
-  found.sort_by(each => (-each.score, -loose_ends(sides, each.pairing)))
-
-  // A start gives two mappings at most, so a copy may have to take the place of the worst.
-  if found.size - effort.starts > effort.starts { _ = found.pop() }
   found
 }
 
@@ -84,6 +91,10 @@ pub spec fn are_rivals(found: [Found]) -> Bool {
 // Adds a mapping, unless it's part of one that was found before. An earlier one can also be part of
 // it, if that one ran out of backtracks on a fact, and is then dropped.
 fn keep_if_new(edit found: List<Found>, sides: Sides, take pairing: Pairing) {
+  proved require is_mapping(sides, pairing.pairs) and has_a_fact(sides, pairing.pairs)
+  proved require are_rivals(found) and every each in found { each.is_valid(sides) }
+  claim are_rivals(found) and every each in found { each.is_valid(sides) }
+
   if found.any(earlier => earlier.pairing.has_all(pairing)) { return }
   found.retain(earlier => not pairing.has_all(earlier.pairing))
   found.push(Found { score: score_of(sides, pairing.pairs), pairing })
