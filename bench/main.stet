@@ -28,17 +28,23 @@ fn teams(edit rng: Rng, size: Size) -> List<Text> {
   })
 }
 
-// Maps some facts onto the same ones in another order, so the best coverage is 1.
+// Maps some facts onto the same ones in another order, and then does so with one more fact on each
+// side. Those two can't be paired, so that target is no copy, and gets the full greedy search.
 fn time_mapping(edit rng: Rng, title: Str, take facts: List<Text>, is_one_fact: Bool = false) {
-  situations = List.filled_by(2, _ => {
+  texts = List.filled_by(2, _ => {
     rng.shuffle(edit facts)
-    Situation.parse(if is_one_fact { "all({facts.join(" & ")})" } else { facts.join(" ") })
+    if is_one_fact { "all({facts.join(" & ")})" } else { facts.join(" ") }
   })
 
+  Console.print("{facts.size} {title}: {timed(texts[0], texts[1])}")
+  Console.print("  not quite a copy: {timed("{texts[0]} early()", "{texts[1]} late()")}")
+}
+
+fn timed(base_text: Str, target_text: Str) -> Text {
+  (base, target) = (Situation.parse(base_text), Situation.parse(target_text))
   start = Clock.monotonic()
-  mapping = best_mapping(situations[0], situations[1]) else panic("the facts match themselves")
-  elapsed = Clock.monotonic() - start
-  Console.print("{facts.size} {title}: {elapsed.ms()} ms, coverage {mapping.coverage.to_fixed(2)}")
+  mapping = best_mapping(base, target) else panic("the facts match themselves")
+  "{(Clock.monotonic() - start).ms()} ms, coverage {mapping.coverage.to_fixed(2)}"
 }
 
 fn time_ranking(edit rng: Rng, cases: Size) {
