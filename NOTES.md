@@ -1,20 +1,7 @@
 # Notes
 
 ## Open questions
-- **Must the best mapping always be found?** That problem is NP-hard, and SPEC.md only says that
-  pairings are merged. The search is greedy, from several starts, so it can miss the best score.
-  It can even miss a reordered copy, if the facts are all of one relation: of 5 overlapping teams of
-  8, it matches all 5 about one time in four. Looking further around each thing before pairing it
-  should find most copies, at some cost to every call.
-- **Should a conjecture ever contradict the target?** It can, since `not` has no meaning here. From
-  `not(safe(bridge))`, a target that states `safe(road)` gets the conjecture `not(safe(road))`. The
-  alternative is to build in `not`, or to let callers name the relations that deny.
-- **Should each order of a symmetric fact be a rival?** Only one is returned. `joined(a & b)` maps
-  onto `joined(x & y)` with `a` as `x`, and a conjecture about `a` is never offered about `y`.
-- **Which relations match?** Only those with the same name and the same number of arguments. A
-  quantity may match one of another name, or pressure could never stand for temperature.
-- **What connects a conjecture to the matched structure?** It has to contain a paired fact or
-  quantity. Sharing a thing isn't enough, or "the beaker is clear" would make the coffee clear.
+None.
 
 ## Rules that always hold
 1. Nothing in either of my situations is paired with two parts of the other.
@@ -25,13 +12,25 @@
 6. Cases come back best first, and asking for only a few never loses a better one.
 7. Of the rival mappings that I get, none is just a part of another.
 8. If a mapping's things and measures turn one of my facts into one of the target's, they're paired.
+9. If my new situation is a stored one with other names and in another order, all of it is matched,
+   even if the stored one has explanations on top in other relations. The search may only give up
+   where a very regular network needs more guesses than the `Effort` allows.
+10. I'm never offered `not(F)` when I've stated F.
 
 ## Other rules
+- The best mapping needn't always be found, except for a copy.
+- Relations match only if they have the same name and the same number of arguments. A quantity may
+  match one of another name, or pressure could never stand for temperature.
+- A conjecture has to contain a paired fact or quantity. Sharing a thing isn't enough, or "the
+  beaker is clear" would make the coffee clear.
 - Measures are paired one to one, as things are. In one mapping, pressure can't stand for both
   temperature and voltage.
 - A property, such as `red(ball)`, is a relation like any other, and earns 1 by itself.
-- No relation has a built-in meaning, not even `not` or `cause`. So a fact inside another can be
+- No relation has a built-in meaning, except for `not` in rule 10. So a fact inside another can be
   paired by itself, and the `p(a)` in `not(p(a))` can match a stated `p(x)`.
+- The other orders of a symmetric fact needn't be offered as rivals.
+- When the target is a copy, the search for its rivals compares each fact with no more partners
+  than the `Effort` has `starts`.
 - A conjecture is a whole stated fact of the base, and never a part of one, which might be denied
   there. One that the target mentions anywhere, even inside another fact, isn't proposed.
 - A proposal lists the arguments of an unpaired symmetric fact in the order that the base has them.

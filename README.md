@@ -52,15 +52,23 @@ A mapping has a `score`, a `coverage` from 0 to 1, which is 1 if all the target 
 
 Each of its `conjectures` has a `proposal` in the target's words, its `source` in the base, and the paired terms that `support` it. A thing or a measure with no counterpart is an unknown, such as `?valve`. Nothing is added to the target unless you call `target.add(conjecture.proposal)`, which refuses unknowns.
 
+**Denials.** `not(F)` is never proposed where the target states F as a whole fact, in any order of its symmetric arguments. That only goes for a whole proposal of the relation named exactly `not`, with one argument. An F that's only inside another of the target's facts doesn't count as stated. A `not` deeper in a proposal may be a mere supposition, so `implies(old(road), not(safe(road)))` can still be proposed, and so can other words, such as `never(safe(road))`.
+
+**Rivals** needn't include the other orders of a symmetric fact. `joined(a & b)` maps onto `joined(x & y)` with `a` as `x`, and a conjecture about `a` isn't offered about `y` too.
+
 **The score.** Each paired relation or quantity earns (order + uses)². Its order is how many levels it stands above the things, and its uses are its mentions as an argument of the other paired ones. So a loose fact earns 1, and `cause(p(a), q(a))` earns 12. A measure that's paired with its own name earns 1.
 
-**The search is greedy,** and can miss the best mapping, so the order of the facts can matter. It found the best score for all but 6 of 12,000 small random pairs. On 200 pairs of 30 to 100 facts that share about three quarters of them, it scored at least as much as the planted analogy on 198, and 99% of that on the other two. To look harder, pass `Effort { starts: 200 }` as a call's last argument.
+**A copy is matched whole.** A copy has the same facts, with the things renamed one to one, and with the facts and their symmetric arguments in any order. Its best mapping has a coverage of 1, and the score of the situation paired with itself. That also holds if the base has explanations on top, in relations that the target doesn't use. It takes under a second for 300 facts of up to 20 arguments, or for one symmetric fact with 60 links inside.
 
-It does worst where many facts are the same relation, even if the target is just the base in another order:
-- With nothing above the facts to tell them apart, it usually matches only part of such a copy. It can miss a third of 100 links like `joined(a & b)`, and most of 20 overlapping teams like `team(a & b & …)`.
+The limit is on guesses, which are needed where things have the same surroundings however far you look. If more than the `Effort`'s `backtracks` are wrong in one connected piece of the network, the copy is treated like any other target. The default of 1,000 is too few only for a very regular network, such as a random Latin square of 6 by 6 or more that's written as `cell(row & column & symbol)`, or thousands of things with exactly three links each.
+
+**Otherwise the search is greedy,** and can miss the best mapping, so the order of the facts can matter. It found the best score for all but 6 of 12,000 small random pairs. On 200 pairs of 30 to 100 facts that share about three quarters of them, it scored at least as much as the planted analogy on 198, and 99% of that on the other two. To look harder, pass `Effort { starts: 200 }` as a call's last argument.
+
+It does worst where many facts are the same relation, even if the target is only one fact away from a copy:
+- With nothing above the facts to tell them apart, it usually matches only part of what they share. It can miss a third of 100 links like `joined(a & b)`, and most of 20 overlapping teams like `team(a & b & …)`.
 - It may give up on one symmetric fact that has 20 or more such links inside it. A higher `backtracks` in the `Effort` makes it try for longer.
 
-bench/main.stet maps 1,000 varied facts in about 20 ms and 10,000 in about a second, and ranks 10,000 cases of 40 facts in a second or two. Time grows with the square of the number of facts that look alike, and 1,000 of those take about 2 seconds at worst if they have one or two arguments. Wide symmetric facts cost more: 1,000 separate teams of 8 take half a minute.
+bench/main.stet maps 1,000 varied facts in about 20 ms and 10,000 in about a second, and ranks 10,000 cases of 40 facts in a second or two. Time grows with the square of the number of facts that look alike, and 1,000 of those take about 2 seconds at worst if they have one or two arguments. Wide symmetric facts cost more: 1,000 separate teams of 8 take half a minute, or a second if the target is a copy.
 
 ## What's proved and what's tested
 
@@ -68,7 +76,7 @@ These are proved of what `best_mapping`, `mappings` and `rank` return, for any s
 - **One to one.** No thing, measure or term, on either side, has two partners. The paired things and terms are the situations' own, and at least one is a fact.
 - **Paired arguments.** Paired facts are the same relation, paired quantities have paired measures, and the arguments of both are paired too.
 - **Renaming.** If two situations were built from the same facts in the same order, but for a one-to-one change of the things' names, they give the same scores. That holds even if a thing takes the name of a relation or a measure.
-- **Conjectures.** Each `proposal` is a stated fact of the base in the target's words, with an unknown for whatever has no counterpart. The target doesn't mention it, in any order of its symmetric arguments. It has some `support`, all of which is in the mapping and is inside both the source and the proposal. Every unpaired stated fact that could give such a conjecture gives just one, and its text begins with `conjecture: `.
+- **Conjectures.** Each `proposal` is a stated fact of the base in the target's words, with an unknown for whatever has no counterpart. The target doesn't mention it, and it isn't `not(F)` for an F that the target states, in any order of their symmetric arguments. It has some `support`, all of which is in the mapping and is inside both the source and the proposal. Every unpaired stated fact that could give such a conjecture gives just one, and its text begins with `conjecture: `.
 - **Rivals** come best first, and none is part of another.
 - **Rankings** come best first, with a tie going to the earlier case. Each case has the score that `best_mapping` gives it, and one that has a mapping is only left out if the list is full of cases that outrank it.
 
@@ -77,7 +85,7 @@ It's also proved that a situation states just the facts that it was given, that 
 The proofs start from terms, and cover the calls that return. They don't rule out a panic or a call that never ends, and indexes and arithmetic are checked at run time. The proof about renaming assumes that code can't see a Set's hash table.
 
 These are only tested, mostly against a plain model in tests/:
-- That the search finds a mapping when there is one, and how good it is. A search that found nothing would satisfy the proofs.
+- That the search finds a mapping when there is one, how good it is, and that a copy is matched whole and quickly. A search that found nothing would satisfy the proofs.
 - That a mapping has every fact that fits its paired things and measures, and pairs no thing, measure or quantity outside a paired fact.
 - Reading and printing text, JSON, and which facts `add` accepts.
 - `coverage`, `counterpart`, the order of a mapping's lists and of rivals that tie, and that `support` lists all the outermost paired terms.
