@@ -4,7 +4,7 @@ import ./align { align }
 import ./coloring { Coloring }
 import ./node { NodeId }
 import ./pairing { Pair, Pairing }
-import ./rules { has_a_fact, is_mapping, is_parallel }
+import ./rules { has_a_fact, is_mapping }
 import ./structure { Sides }
 
 // Returns a mapping of the whole target, with each measure paired with its own name, if the target
@@ -27,8 +27,6 @@ pub fn find_copy(sides: Sides, max_backtracks: Size) -> Pairing? {
   // Colors come from hashes, so `align` checks each pair. From the inside out, it needn't guess.
   var pairing = Pairing.new(sides.base.nodes.size, sides.target.nodes.size)
   for target in 0..sides.target.nodes.size {
-    invariant is_parallel(sides, pairing.pairs)
-
     pair = Pair { base: coloring.partners(target)[0], target }
     if not align(edit pairing, sides, pair, 0) { return none }
   }

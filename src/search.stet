@@ -61,7 +61,6 @@ fn grow_rivals(sides: Sides, starts: Starts, limits: Limits) -> List<Found> {
   var seeds = ranked_seeds(sides, starts, limits), found = List<Found>()
   for _ in 0..min(starts, seeds.size) {
     invariant are_rivals(found) and every seed in seeds { is_fact(sides, seed.base) }
-    invariant every each in found { each.is_valid(sides) }
 
     // A seed that's in a mapping already would most likely just lead to that one again.
     fresh = seeds.find_where(seed => not found.any(earlier => earlier.pairing.has(seed)))

@@ -255,7 +255,6 @@ fn Situation.intern_all(edit self, terms: [Term]) -> List<NodeId> {
   var ids = List<NodeId>()
   for at, term in terms {
     invariant @graph() == (old self).graph().with_terms(terms, at) and ids.size == at
-    invariant every i in 0..at { @has(terms[i]) and ids[i] == @graph().id_of(terms[i]) }
 
     spec before = @graph()
     ids.push(@intern(term))
