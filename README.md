@@ -58,7 +58,7 @@ Each of its `conjectures` has a `proposal` in the target's words, its `source` i
 
 **The score.** Each paired relation or quantity earns (order + uses)². Its order is how many levels it stands above the things, and its uses are its mentions as an argument of the other paired ones. So a loose fact earns 1, and `cause(p(a), q(a))` earns 12. A measure that's paired with its own name earns 1.
 
-**A copy is matched whole.** A copy has the same facts, with the things renamed one to one, and with the facts and their symmetric arguments in any order. Its best mapping has a coverage of 1, and the score of the situation paired with itself. That also holds if the base has explanations on top, in relations that the target doesn't use. It takes under a second for 300 facts of up to 20 arguments, or for one symmetric fact with 60 links inside.
+**A copy is matched whole.** A copy has the same facts, with the things renamed one to one, and with the facts and their symmetric arguments in any order. Its best mapping has a coverage of 1, and the score of the situation paired with itself. That also holds if the base has explanations on top, in relations that the target doesn't use. It takes under a second for a tree, a network or overlapping teams of 300 facts, and for one symmetric fact with 60 links inside. Wide teams that hardly overlap take longest: 300 separate teams of 11 take half a second, and teams of 20 three times that.
 
 The limit is on guesses, which are needed where things have the same surroundings however far you look. If more than the `Effort`'s `backtracks` are wrong in one connected piece of the network, the copy is treated like any other target. The default of 1,000 is too few only for a very regular network, such as a random Latin square of 6 by 6 or more that's written as `cell(row & column & symbol)`, or thousands of things with exactly three links each.
 
