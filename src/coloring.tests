@@ -1,25 +1,27 @@
 import ./helpers { id_of, structure_of }
-import ./situation { Situation }
 
 fn colored(base: Str, target: Str) -> Coloring? {
   (left, right) = (structure_of(base), structure_of(target))
   Coloring.of(Sides { base: left, target: right }, List.filled_by(left.nodes.size, id => id))
 }
 
-// Lists the base's things that a thing of the target could stand for.
-fn partners(coloring: Coloring, base: Str, target: Str, thing: Str) -> Text {
-  situation = Situation.parse(base)
+// Returns the base's nodes that a thing of the target could stand for.
+fn partners(coloring: Coloring, target: Str, thing: Str) -> List<NodeId> {
   ids = coloring.partners(id_of(target, thing))
   expect ids.size == coloring.partner_count(id_of(target, thing))
-  ids.map(id => situation.name(id)).join(" ")
+  ids
+}
+
+fn ids_of(text: Str, things: Str) -> List<NodeId> {
+  things.words().map(thing => id_of(text, thing))
 }
 
 test "things are told apart by what's far from them" {
   base = "j(a & b) j(b & c) j(c & d) j(d & e) j(e & f) j(f & g)"
   target = "j(w & x) j(t & u) j(z & y) j(v & u) j(y & x) j(v & w)"
   coloring = colored(base, target) else panic("no coloring")
-  expect ["t", "u", "v", "w"].map(thing => partners(coloring, base, target, thing))
-    == ["a g", "b f", "c e", "d"]
+  expect ["t", "u", "v", "w"].map(thing => partners(coloring, target, thing))
+    == ["a g", "b f", "c e", "d"].map(things => ids_of(base, things))
 }
 
 test "a position, a repeated argument and a measure's name each tell things apart" {
@@ -29,7 +31,8 @@ test "a position, a repeated argument and a measure's name each tell things apar
     ("s(size[b] & heat[a])", "s(heat[x] & size[y])"),
   )
 
-  expect partners(colored(base, target) else panic("no coloring"), base, target, "x") == "a"
+  coloring = colored(base, target) else panic("no coloring")
+  expect partners(coloring, target, "x") == ids_of(base, "a")
 }
 
 test "situations whose surroundings differ have no coloring" {
@@ -45,7 +48,8 @@ test "a guess settles its own piece, and a wrong one can be undone" {
   expect not coloring.guess(Pair { base: id_of(base, "a"), target: x })
 
   coloring.truncate(start)
-  expect partners(coloring, base, target, "y") == "a b c d e"
+  expect partners(coloring, target, "y") == ids_of(base, "a b c d e")
   expect coloring.guess(Pair { base: id_of(base, "c"), target: x })
-  expect ["y", "z", "v"].map(thing => partners(coloring, base, target, thing)) == ["d", "e", "a b"]
+  expect ["y", "z", "v"].map(thing => partners(coloring, target, thing))
+    == ["d", "e", "a b"].map(things => ids_of(base, things))
 }
