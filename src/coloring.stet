@@ -54,6 +54,8 @@ pub fn Coloring.of(sides: Sides, bases: [NodeId]) -> Coloring? {
 // Gives two nodes of one color a color of their own, and works out what follows. Returns false if
 // they can't stand for each other, and then the splits that it made have to be undone.
 pub fn Coloring.guess(edit self, pair: Pair) -> Bool {
+  require pair.base < @base_size, @base_size + pair.target < @colors.size
+
   @refine(Map<Index, u64>.of_pairs([(pair.base, 0), (@base_size + pair.target, 0)]))
 }
 
@@ -69,6 +71,8 @@ pub fn Coloring.truncate(edit self, size: Size) {
 
 // Returns the base's nodes that have a target node's color.
 pub fn Coloring.partners(self, target: NodeId) -> List<NodeId> {
+  require @base_size + target < @colors.size
+
   var partners = List<NodeId>()
   for id, color in @colors[..@base_size] {
     if color == @colors[@base_size + target] { partners.push(id) }
@@ -78,11 +82,15 @@ pub fn Coloring.partners(self, target: NodeId) -> List<NodeId> {
 }
 
 pub fn Coloring.partner_count(self, target: NodeId) -> Size {
+  require @base_size + target < @colors.size
+
   @counts[@colors[@base_size + target]] / 2
 }
 
 // Returns a target node, and all those that it's linked to through nodes with several partners.
 pub fn Coloring.piece_around(self, target: NodeId) -> List<NodeId> {
+  require @base_size + target < @colors.size
+
   var piece = Set<NodeId>.of([target]), next = 0
   while next < piece.size {
     for edge in @edges[@base_size + piece.key_at(next)] {
