@@ -1,7 +1,10 @@
 # Notes
 
 ## Open questions
-None.
+- Does `touch(a & b) = joined(b & a)` make `joined(y & x)` a rewording of `touch(x & y)`, whose score
+  can't differ? I took it that a symmetric rule changes only the name, since it covers any width.
+  The two count as one term, but reordering symmetric arguments can still sway the greedy search, as
+  it always could.
 
 ## Rules that always hold
 1. Nothing in either of my situations is paired with two parts of the other.
@@ -15,12 +18,17 @@ None.
 9. If my new situation is a stored one with other names and in another order, all of it is matched,
    even if the stored one has explanations on top in other relations. The search may only give up
    where a very regular network needs more guesses than the `Effort` allows.
-10. I'm never offered `not(F)` when I've stated F.
+10. I'm never offered F or `not(F)` when I've stated F, in any wording of F or of `not`.
+11. With a vocabulary, all the wordings of a term count as that one term, in every rule here.
+12. Rewording any of my facts by the vocabulary's rules never changes a score, or the order of a
+    ranking.
+13. Every paired term and source is one that I wrote, and a stored case comes back as I wrote it.
 
 ## Other rules
 - The best mapping needn't always be found, except for a copy.
-- Relations match only if they have the same name and the same number of arguments. A quantity may
-  match one of another name, or pressure could never stand for temperature.
+- Relations match only if they have the same number of arguments, and the same name or names that
+  the vocabulary equates. A quantity may match one of another name, or pressure could never stand
+  for temperature.
 - A conjecture has to contain a paired fact or quantity. Sharing a thing isn't enough, or "the
   beaker is clear" would make the coffee clear.
 - Measures are paired one to one, as things are. In one mapping, pressure can't stand for both
@@ -44,3 +52,14 @@ None.
 - A case that has no mapping is left out of a ranking.
 - Adding a case under a name that's in use is refused.
 - Names are compared exactly, so `Flow` isn't `flow`.
+- A vocabulary prints its rules in the order they were given, repeats included, without comments.
+  Two are equal if they print the same. The order of the rules, and of their sides, changes no answer.
+- `touch(a & b) = touch(b & a)` is accepted, since a symmetric relation has no order to contradict.
+- `==` in a rule is refused. A name that begins with `=` needs a space before it.
+- A symmetric fact that's built in code with fewer than two arguments is a plain one to the rules.
+- In reading order, a relation comes before those inside it.
+- The target's first wording of a symmetric relation is used in proposals of any width.
+- A symmetric relation is unfamiliar unless a case has it with just as many arguments. A name that
+  the target uses in several ways is listed where it's first unfamiliar.
+- A situation prints a symmetric term in one order wherever it's mentioned. So if one fact has it in
+  two orders, printing and reading it back is a reordering, which can sway a search with a vocabulary.
