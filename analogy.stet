@@ -12,6 +12,7 @@ import ./src/mapping
 import ./src/search
 import ./src/situation
 import ./src/term
+import ./src/vocabulary
 import ./src/glossary
 
 pub type Glossary = glossary.Glossary
@@ -28,6 +29,7 @@ pub type Conjecture = conjecture.Conjecture
 pub type CaseLibrary = library.CaseLibrary
 pub type Match = library.Match
 pub type DuplicateCase = library.DuplicateCase
+pub type Vocabulary = vocabulary.Vocabulary
 pub type Effort = search.Effort
 
 // Returns the best mapping that it finds of the base onto the target, or none if no facts can be

@@ -31,7 +31,7 @@ pub fn parse_facts(text: Str) -> List<Term> fails ParseError {
   facts
 }
 
-fn parse_term(edit input: Scanner) -> Term {
+pub fn parse_term(edit input: Scanner) -> Term {
   max_depth max_nesting
   claim if succeeds { input.remaining() < (old input).remaining() }
 

@@ -22,6 +22,14 @@ pub Term is Shown {
   }
 }
 
+internal fn Term.arguments(self) -> [Term] {
+  match self {
+    :thing(_) | :unknown_thing(_) => []
+    :relation(_, terms) | :symmetric(_, terms) => terms
+    :quantity(_, terms) | :unknown_quantity(_, terms) => terms
+  }
+}
+
 // Whether a term is this one, or is somewhere inside it.
 internal spec fn Term.contains(self, inner: Term) -> Bool {
   if self == inner { return true }

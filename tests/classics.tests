@@ -1,6 +1,6 @@
 // The textbook analogies, which the other tests share.
 
-import analogy { Situation }
+import analogy { Situation, Vocabulary }
 
 pub fn water() -> Situation {
   Situation.parse("""
@@ -32,3 +32,15 @@ pub fn atom() -> Situation {
     greater(mass[nucleus], mass[electron])
     """)
 }
+
+pub const everyday_rules = """
+  less(a, b) = greater(b, a)
+  higher(a, b) = greater(a, b)
+  because(a, b) = cause(b, a)
+  conducts(from, to, stuff) = flow(stuff, from, to)
+  touch(a & b) = joined(a & b)
+  false(a) = not(a)
+  reports_to(a, b) = manages(b, a)
+  """
+
+pub fn everyday() -> Vocabulary { Vocabulary.parse(everyday_rules) }
