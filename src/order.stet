@@ -1,35 +1,51 @@
 // A way to rearrange a relation's arguments.
 
+import ./term { Term }
+
 pub type Order {
   // For each new position, the old one that its argument comes from.
-  pub readonly sources: List<Size>,
+  sources: List<Size>,
+  // For each old position, the new one that its argument goes to.
+  places: List<Size>,
 }
+  claim @sources.size == @places.size
+  claim every at, source in @sources { source < @places.size and @places[source] == at }
+  claim every at, place in @places { place < @sources.size and @sources[place] == at }
 
 // Returns the order that leaves everything where it is.
-pub fn Order.same(size: Size) -> Order { Order { sources: List.filled_by(size, at => at) } }
+pub fn Order.same(size: Size) -> Order {
+  positions = List<Size>.filled_by(size, at => at)
+  Order { sources: positions, places: positions }
+}
 
 // Returns the order that turns one list of names into the other, if they have the same ones.
 pub fn Order.between(from: Set<Text>, to: Set<Text>) -> Order? {
   if from != to { return none }
-  Order { sources: to.map(name => from.position(name) else panic("the names are the same")) }
+  Order { sources: positions_in(from, to), places: positions_in(to, from) }
 }
 
 // Returns the order that undoes this one.
-pub fn Order.inverse(self) -> Order {
-  var sources = List<Size>.filled(@sources.size, 0)
-  for at, source in @sources { sources[source] = at }
-  Order { sources }
-}
+pub fn Order.inverse(self) -> Order { Order { sources: @places, places: @sources } }
 
 // Returns the order that does this one, and then another.
 pub fn Order.then(self, next: Order) -> Order {
   require next.sources.size == @sources.size
 
-  Order { sources: next.sources.map(at => @sources[at]) }
+  Order {
+    sources: next.sources.map(at => @sources[at]),
+    places: @places.map(at => next.places[at]),
+  }
 }
 
-pub fn Order.apply<T: Copy>(self, items: [T]) -> List<T> {
-  require items.size == @sources.size
+// Moves the terms, since copying them at each level of a fact would take quadratic time.
+pub fn Order.apply(self, take terms: List<Term>) -> List<Term> {
+  require terms.size == @sources.size
 
-  @sources.map(at => items[at])
+  var arranged = List.filled(terms.size, Term.thing(""))
+  for at, term in take terms { arranged[@places[at]] = term }
+  arranged
+}
+
+fn positions_in(all: Set<Text>, names: Set<Text>) -> List<Size> {
+  names.map(name => all.position(name) else panic("both have the same names"))
 }

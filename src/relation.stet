@@ -35,8 +35,14 @@ pub fn Synonym.back_to(self, relation: Relation) -> Synonym {
   Synonym { relation, order: @order.inverse() }
 }
 
-// Returns the fact that says the same as the other relation does of these arguments.
-pub fn Synonym.fact(self, take arguments: List<Term>) -> Term {
-  if @relation.arity is none { return :symmetric(@relation.name, arguments) }
-  :relation(@relation.name, @order.apply(arguments))
+// Says a fact with this relation. What's inside its arguments isn't changed.
+pub fn Synonym.reword(self, take fact: Term) -> Term {
+  match take fact {
+    :relation(_, terms) | :symmetric(_, terms) => if @relation.arity is none {
+      :symmetric(@relation.name, terms)
+    } else {
+      :relation(@relation.name, @order.apply(terms))
+    }
+    else => panic("only a fact has a relation")
+  }
 }

@@ -19,6 +19,10 @@ pub type Situation {
   // Each symmetric node's arguments as they were first written. Printing them in another order
   // would renumber the nodes when the text is read back, and the search breaks ties by number.
   written_order: Map<NodeId, List<NodeId>> = Map(),
+  // How often a symmetric node has been mentioned in some other order, and the stated facts that
+  // did so, as they were given. A vocabulary can move such a mention ahead of the first one.
+  reorderings: Int = 0,
+  reordered_facts: Map<NodeId, Term> = Map(),
 }
   claim every id in 0..@nodes.size { is_well_formed(members(@nodes), id) }
   claim every node in members(@nodes) {
@@ -107,6 +111,11 @@ pub fn Situation.facts(self) -> List<Term> {
   @stated.map(id => @term(id))
 }
 
+// Returns the stated facts, with each mention of a symmetric term in the order that it was given.
+internal fn Situation.given_facts(self) -> List<Term> {
+  @stated.map(id => if @reordered_facts.get(id) is some(fact) { fact } else { @term(id) })
+}
+
 // Returns the things' names, in the order of their first mention.
 pub fn Situation.things(self) -> List<Text> { @thing_names.keys() }
 
@@ -188,8 +197,9 @@ fn Situation.state(edit self, fact: Term) {
     states_one_more(old self, self, facts, fact)
   }
 
+  reorderings = @reorderings
   id = @intern(fact)
-  @stated.add(id)
+  if @stated.add(id) and @reorderings > reorderings { @reordered_facts[id] = fact }
 }
 
 // Returns a term's node, after adding any nodes that it needs.
@@ -241,7 +251,13 @@ fn Situation.intern_symmetric(edit self, name: Str, terms: [Term]) -> NodeId {
   node = Node.symmetric(name, arguments)
   proof finds_its_entry(self, node)
   id = position_or_add(edit @nodes, node)
-  if node.label is :symmetric(_) and not @written_order.has(id) { @written_order[id] = arguments }
+  if node.label is :symmetric(_) {
+    match @written_order.get(id) {
+      some(first) => if first != arguments { @reorderings += 1 }
+      none => @written_order[id] = arguments
+    }
+  }
+
   proof finds_its_entry(self, node)
   id
 }

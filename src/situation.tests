@@ -63,3 +63,9 @@ test "a situation reads back from JSON" (facts: List<Term>) {
 
   expect json.decode<Situation>(json.encode(situation)) == situation
 }
+
+test "a fact that has a symmetric term in two orders is remembered as it was given" {
+  situation = Situation.parse("r(s(a & b), s(b & a)) r(s(b & a), s(a & b)) p(a)")
+  expect "{situation}" == "r(s(a & b), s(a & b))\np(a)"
+  expect "{situation.given_facts()}" == "[r(s(a & b), s(b & a)), p(a)]"
+}

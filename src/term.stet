@@ -30,6 +30,16 @@ internal fn Term.arguments(self) -> [Term] {
   }
 }
 
+internal fn Term.with_arguments(self, take terms: List<Term>) -> Term {
+  match self {
+    :thing(_) | :unknown_thing(_) => self
+    :relation(name, _) => :relation(name, terms)
+    :symmetric(name, _) => :symmetric(name, terms)
+    :quantity(name, _) => :quantity(name, terms)
+    :unknown_quantity(name, _) => :unknown_quantity(name, terms)
+  }
+}
+
 // Whether a term is this one, or is somewhere inside it.
 internal spec fn Term.contains(self, inner: Term) -> Bool {
   if self == inner { return true }

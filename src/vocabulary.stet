@@ -56,6 +56,20 @@ pub fn Vocabulary.parse(text: Str) -> Vocabulary fails ParseError {
   Vocabulary { rules, standards }
 }
 
+internal fn Vocabulary.is_empty(self) -> Bool { @standards.is_empty() }
+
+// Returns the standard way to say a fact's relation, if any rule names it.
+internal fn Vocabulary.standard_for(self, fact: Term) -> read Synonym? {
+  @standards.get(try Relation.of(fact))
+}
+
+// Returns the one wording of a term that all its wordings lead to.
+// allow(deep-input): a situation's nesting is limited.
+internal fn Vocabulary.standardize(self, term: Term) -> Term {
+  inside = term.with_arguments(term.arguments().map(argument => @standardize(argument)))
+  if @standard_for(term) is some(standard) { standard.reword(inside) } else { inside }
+}
+
 // Adds a rule's link, and returns the rule as it prints.
 fn read_rule(edit input: Scanner, edit links: Links) -> Text fails ParseError {
   start = input.offset()
