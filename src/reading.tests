@@ -1,4 +1,5 @@
 import ./situation { Situation }
+import ./term { Term }
 import ./vocabulary { Vocabulary }
 
 const rules = """
@@ -33,4 +34,26 @@ test "wordings get the same nodes, even with a symmetric term in two orders" {
   reworded = each("less(p(touch(b & a)), touch(a & b))", "less(p(joined(b & a)), touch(a & b))")
   expect standard("{reworded} q(a)").nodes.keys()
     == standard("greater(touch(a & b), p(touch(b & a))) q(a)").nodes.keys()
+}
+
+fn fact(text: Str) -> Term { Situation.parse(text).facts()[0] }
+
+test "a term is found in any wording, and comes back in its first one" {
+  (written, vocabulary) =
+    (Situation.parse("p(lower(a, b)) less(a, b) p(less(a, c))"), Vocabulary.parse(rules))
+  reading = Reading.of(written, vocabulary)
+  id = reading.find(fact("greater(b, a)")) else panic("it's there")
+  expect reading.term(id) == fact("lower(a, b)")
+  expect reading.statements[id].map(stated => written.term(stated)) == fact("less(a, b)")
+  expect reading.states(fact("greater(b, a)")) and not reading.mentions(fact("greater(a, b)"))
+  expect reading.mentions(fact("greater(c, a)")) and not reading.states(fact("greater(c, a)"))
+}
+
+test "a relation's first wording is the one that begins first, and not the one that ends first" {
+  (written, vocabulary) =
+    (Situation.parse("less(greater(a, b), c) touch(a & b)"), Vocabulary.parse(rules))
+  reading = Reading.of(written, vocabulary)
+  expect reading.phrase(fact("greater(x, lower(y, z))")) == fact("less(lower(y, z), x)")
+  expect reading.phrase(fact("joined(x & y & z)")) == fact("touch(x & y & z)")
+  expect reading.phrase(fact("flow(x, y, z)")) == fact("flow(x, y, z)")
 }

@@ -1,5 +1,6 @@
 // What a vocabulary's rules are about, and how to say one relation with another.
 
+import ./node { Label }
 import ./order { Order }
 import ./term { Term }
 
@@ -14,6 +15,15 @@ pub fn Relation.of(term: Term) -> Relation? {
       Relation { name, arity: arguments.size }
     }
     :thing(_) | :quantity(_, _) | :unknown_thing(_) | :unknown_quantity(_, _) => none
+  }
+}
+
+// Returns the relation of a node that has this many arguments, if it's a fact.
+pub fn Relation.labeled(label: Label, size: Size) -> Relation? {
+  match label {
+    :relation(name) => Relation { name, arity: size }
+    :symmetric(name) => Relation { name, arity: none }
+    :thing(_) | :measure(_) | :quantity => none
   }
 }
 

@@ -172,6 +172,16 @@ internal fn Situation.inner(self, id: NodeId) -> [NodeId] {
   }
 }
 
+// Returns the terms' nodes in the order that they begin in the text, so a fact is before its parts.
+internal fn Situation.reading_order(self) -> List<NodeId> {
+  var seen = Set<NodeId>(), waiting = @stated.keys().reversed()
+  while waiting.pop() is some(id) {
+    if seen.add(id) { waiting.append(@inner(id).reversed()) }
+  }
+
+  seen.into_list()
+}
+
 fn first_unknown(term: Term) -> Text? {
   max_depth max_nesting
 
@@ -281,7 +291,7 @@ fn Situation.intern_all(edit self, terms: [Term]) -> List<NodeId> {
 }
 
 // Returns a term's node, if it has one.
-fn Situation.find(self, term: Term) -> NodeId? {
+internal fn Situation.find(self, term: Term) -> NodeId? {
   claim if result is some(id) {
     @graph().has(term) and id == @graph().id_of(term)
   } else {

@@ -58,16 +58,22 @@ pub fn Vocabulary.parse(text: Str) -> Vocabulary fails ParseError {
 
 internal fn Vocabulary.is_empty(self) -> Bool { @standards.is_empty() }
 
-// Returns the standard way to say a fact's relation, if any rule names it.
-internal fn Vocabulary.standard_for(self, fact: Term) -> read Synonym? {
-  @standards.get(try Relation.of(fact))
+// Returns the standard way to say a relation, if any rule names it.
+internal fn Vocabulary.standard_for(self, relation: Relation) -> read Synonym? {
+  @standards.get(relation)
+}
+
+// Returns the relation that stands for this one, and for all that mean the same.
+internal fn Vocabulary.standard_relation(self, relation: Relation) -> Relation {
+  if @standard_for(relation) is some(standard) { standard.relation } else { relation }
 }
 
 // Returns the one wording of a term that all its wordings lead to.
 // allow(deep-input): a situation's nesting is limited.
 internal fn Vocabulary.standardize(self, term: Term) -> Term {
   inside = term.with_arguments(term.arguments().map(argument => @standardize(argument)))
-  if @standard_for(term) is some(standard) { standard.reword(inside) } else { inside }
+  relation = Relation.of(term) else return inside
+  if @standard_for(relation) is some(standard) { standard.reword(inside) } else { inside }
 }
 
 // Adds a rule's link, and returns the rule as it prints.
