@@ -12,7 +12,7 @@ import ./src/mapping
 import ./src/search
 import ./src/situation
 import ./src/term
-import ./src/vocabulary
+import ./src/vocabulary as rules
 import ./src/glossary
 
 pub type Glossary = glossary.Glossary
@@ -29,16 +29,21 @@ pub type Conjecture = conjecture.Conjecture
 pub type CaseLibrary = library.CaseLibrary
 pub type Match = library.Match
 pub type DuplicateCase = library.DuplicateCase
-pub type Vocabulary = vocabulary.Vocabulary
+pub type Vocabulary = rules.Vocabulary
 pub type Effort = search.Effort
 
 // Returns the best mapping that it finds of the base onto the target, or none if no facts can be
-// paired.
-pub fn best_mapping(base: Situation, target: Situation, effort: Effort = Effort {}) -> Mapping? {
-  claim if result is some(best) { best.is_between(base, target) }
-  claim result?.score == mapping.best_score(base, target, effort)
+// paired. All the wordings that a vocabulary gives a term count as that one term.
+pub fn best_mapping(
+  base: Situation,
+  target: Situation,
+  effort: Effort = Effort {},
+  vocabulary: Vocabulary = Vocabulary.new(),
+) -> Mapping? {
+  claim if result is some(best) { best.is_between_with(base, target, vocabulary) }
+  claim result?.score == mapping.best_score(base, target, effort, vocabulary)
 
-  var found = mappings(base, target, 1, effort)
+  var found = mappings(base, target, 1, effort, vocabulary)
   found.pop()
 }
 
@@ -48,11 +53,13 @@ pub fn mappings(
   target: Situation,
   limit: Size,
   effort: Effort = Effort {},
+  vocabulary: Vocabulary = Vocabulary.new(),
 ) -> List<Mapping> {
-  claim result.size <= limit and every each in result { each.is_between(base, target) }
+  claim result.size <= limit
+    and every each in result { each.is_between_with(base, target, vocabulary) }
   claim every at in 1..result.size { result[at - 1].score >= result[at].score }
-  claim limit == 0 or result.first()?.score == mapping.best_score(base, target, effort)
+  claim limit == 0 or result.first()?.score == mapping.best_score(base, target, effort, vocabulary)
   claim mapping.none_is_part_of_another(result)
 
-  mapping.mappings(base, target, limit, effort)
+  mapping.mappings(base, target, limit, effort, vocabulary)
 }

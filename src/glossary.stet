@@ -6,10 +6,10 @@ import ./correspondence { Correspondence }
 import ./lists { ascending }
 import ./node { NodeId }
 import ./pairing { Pair, is_one_to_one, is_part_of }
+import ./reading { Reading, is_found_again }
 import ./rules {
   are_alike, are_paired_in_any_order, has_a_fact, is_lined_up, is_mapping, is_settled,
 }
-import ./situation { Situation, has_inner_terms, is_found_again }
 import ./structure { Sides }
 import ./term { Term }
 
@@ -50,6 +50,13 @@ pub spec fn Glossary.is_parallel(self, base: Term, target: Term) -> Bool {
   }
 }
 
+// That goes for each pair of terms, once their wordings are set aside.
+internal spec fn Glossary.pairs_arguments(self, base: Reading, target: Reading) -> Bool {
+  every pair in @terms {
+    @is_parallel(base.outline(pair.base), target.outline(pair.target))
+  }
+}
+
 pub spec fn Glossary.has_in_order(self, bases: [Term], targets: [Term]) -> Bool {
   bases.size == targets.size and every at, base in bases { @has(base, targets[at]) }
 }
@@ -69,18 +76,20 @@ pub spec fn Glossary.is_part_of(self, other: Glossary) -> Bool {
     and every pair in @terms { other.terms.has(pair) }
 }
 
-// It pairs at least one fact, and its things and terms are the situations' own. No term is there
-// twice, even with its symmetric arguments in another order.
-pub spec fn Glossary.is_drawn_from(self, base: Situation, target: Situation) -> Bool {
-  (from, to) = (base.graph(), target.graph())
+// It pairs at least one fact, and its things and terms are the situations' own, in their first
+// wordings. No term is there twice, even reworded or with its symmetric arguments in another order.
+internal spec fn Glossary.is_drawn_from(self, base: Reading, target: Reading) -> Bool {
   any pair in @terms { pair.base is :relation(_, _) | :symmetric(_, _) }
     and every pair in @things {
-      base.has(:thing(pair.base)) and target.has(:thing(pair.target))
+      base.written.has(:thing(pair.base)) and target.written.has(:thing(pair.target))
     }
-    and every pair in @terms { base.has(pair.base) and target.has(pair.target) }
+    and every pair in @terms {
+      base.is_first_wording(pair.base) and target.is_first_wording(pair.target)
+    }
     and every a in @terms {
       every b in @terms {
-        if from.id_of(a.base) == from.id_of(b.base) or to.id_of(a.target) == to.id_of(b.target) {
+        if base.id_of(a.base) == base.id_of(b.base)
+            or target.id_of(a.target) == target.id_of(b.target) {
           a == b
         }
       }
@@ -92,40 +101,50 @@ pub spec fn partner<T: Equal>(pairs: [Correspondence<T>], base: T) -> T? {
 }
 
 // Puts a term of the base into the target's words. What has no counterpart becomes an unknown.
-pub spec fn Glossary.translation(self, term: Term) -> Term {
-  if partner(@terms, term) is some(paired) { return paired }
+internal spec fn Glossary.translation(self, term: Term, base: Reading, target: Reading) -> Term {
+  if partner(@terms, base.first_wording(term)) is some(paired) { return paired }
   match term {
     :thing(name) => if partner(@things, name) is some(other) {
       :thing(other)
     } else {
       :unknown_thing(name)
     }
-    :relation(name, terms) => :relation(name, terms.map(inner => @translation(inner)))
-    :symmetric(name, terms) => :symmetric(name, terms.map(inner => @translation(inner)))
+    :relation(name, terms) => {
+      target.phrased(:relation(name, terms.map(inner => @translation(inner, base, target))))
+    }
+    :symmetric(name, terms) => {
+      target.phrased(:symmetric(name, terms.map(inner => @translation(inner, base, target))))
+    }
     :quantity(name, terms) => match partner(@measures, name) {
-      some(other) => :quantity(other, terms.map(inner => @translation(inner)))
-      none => :unknown_quantity(name, terms.map(inner => @translation(inner)))
+      some(other) => :quantity(other, terms.map(inner => @translation(inner, base, target)))
+      none => :unknown_quantity(name, terms.map(inner => @translation(inner, base, target)))
     }
     :unknown_thing(_) | :unknown_quantity(_, _) => term
   }
 }
 
-// Whether a paired fact or quantity is in a term, and its partner is in another.
-pub spec fn Glossary.ties(self, pair: Correspondence<Term>, source: Term, proposal: Term) -> Bool {
-  @terms.has(pair) and source.contains(pair.base) and proposal.contains(pair.target)
+// Whether a paired fact or quantity is in a term, in some wording, and its partner is in another.
+internal spec fn Glossary.ties(
+  self,
+  pair: Correspondence<Term>,
+  source: Term,
+  proposal: Term,
+  base: Reading,
+) -> Bool {
+  @terms.has(pair) and base.contains(source, pair.base) and proposal.contains(pair.target)
 }
 
-// Whether a term is a paired fact or quantity, or has one inside it.
-pub spec fn Glossary.touches(self, term: Term) -> Bool {
-  any pair in @terms { term.contains(pair.base) }
+// Whether a term is a paired fact or quantity, or has one inside it, in some wording.
+internal spec fn Glossary.touches(self, term: Term, base: Reading) -> Bool {
+  any pair in @terms { base.contains(term, pair.base) }
 }
 
 // A pairing of nodes, with the situations that they belong to.
-pub spec data Link { base: Situation, target: Situation, pairs: List<Pair> }
+pub spec data Link { base: Reading, target: Reading, pairs: List<Pair> }
 
 pub spec fn Link.is_mapping(self, sides: Sides) -> Bool {
-  sides.base.mirrors(@base.nodes)
-    and sides.target.mirrors(@target.nodes)
+  sides.base.mirrors(@base.standard().nodes)
+    and sides.target.mirrors(@target.standard().nodes)
     and is_mapping(sides, @pairs)
 }
 
@@ -197,5 +216,5 @@ pub spec fn Link.looks_up(self, glossary: Glossary, id: Int) -> Bool {
 }
 
 pub spec fn Link.agrees_with(self, glossary: Glossary) -> Bool {
-  is_one_to_one(@pairs) and every id in 0..@base.nodes.size { @looks_up(glossary, id) }
+  is_one_to_one(@pairs) and every id in 0..@base.size() { @looks_up(glossary, id) }
 }

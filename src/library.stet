@@ -3,10 +3,12 @@
 part proofs/library
 
 import ./mapping { Mapping, best_score, describe }
+import ./reading { Reading }
 import ./score { ceiling }
 import ./search { Effort, Found, search, top_score }
 import ./situation { Situation }
 import ./structure { Sides, Structure }
+import ./vocabulary { Vocabulary }
 
 // A case's structure is worked out once, when it's stored.
 type Case { situation: Situation, structure: Structure }
@@ -59,7 +61,9 @@ pub fn CaseLibrary.rank(
   claim every each in result {
     @get(each.name) is some(case)
       and each.mapping.is_between(case, target)
-      and if best_score(case, target, effort) returns score { each.mapping.score == score }
+      and if best_score(case, target, effort, Vocabulary.new()) returns score {
+        each.mapping.score == score
+      }
   }
 
   claim every j, later in result {
@@ -68,12 +72,14 @@ pub fn CaseLibrary.rank(
 
   // A case that has a mapping is only left out if the list is full of better ones.
   claim every name, case in @cases {
-    if best_score(case.situation, target, effort) is some(score)
+    if best_score(case.situation, target, effort, Vocabulary.new()) is some(score)
         and not result.any(each => each.name == name) {
       result.size == limit and every each in result { @outranks(each, name, score) }
     }
   }
 
+  vocabulary = Vocabulary.new()
+  reading = Reading.of(target, vocabulary)
   structure = Structure.of(target.nodes)
   leaders = @leaders(structure, limit, effort)
   leaders.map(((standing, found)) => {
@@ -81,7 +87,7 @@ pub fn CaseLibrary.rank(
     sides = Sides { base: case.structure, target: structure }
     Match {
       name: @cases.key_at(standing.position),
-      mapping: describe(case.situation, target, sides, found),
+      mapping: describe(Reading.of(case.situation, vocabulary), reading, sides, found),
     }
   })
 }

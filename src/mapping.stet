@@ -6,12 +6,14 @@ import ./glossary {
   Glossary, Link, draws_from_both, finds_every_partner, parts_have_fewer_pairs, has_no_repeats,
   pairs_all_arguments, spells_it_once,
 }
+import ./reading { Reading, structure_of }
 import ./rules { has_a_fact }
 import ./score { coverage_of }
 import ./search { Effort, Found, search, top_score }
 import ./situation { Situation }
 import ./structure { Sides, Structure }
 import ./term { Term }
+import ./vocabulary { Vocabulary }
 
 // The correspondences are in the base's order, with a fact's parts before the fact.
 pub type Mapping {
@@ -22,25 +24,13 @@ pub type Mapping {
   pub readonly things: List<Correspondence<Text>>,
   // The names of quantities, such as pressure and temperature.
   pub readonly measures: List<Correspondence<Text>>,
-  // The relations and quantities, including those inside others.
+  // The relations and quantities, including those inside others, each in its first wording.
   pub readonly terms: List<Correspondence<Term>>,
   // What the analogy suggests that the target is missing, with the best supported first.
   pub readonly conjectures: List<Conjecture>,
 }
   // Nothing on either side has two partners.
   claim has_no_repeats(@things) and has_no_repeats(@measures) and has_no_repeats(@terms)
-
-  // Paired facts are the same relation, and their arguments are paired too.
-  claim every pair in @terms {
-    Glossary { things: @things, measures: @measures, terms: @terms }.is_parallel(
-      pair.base, pair.target,
-    )
-  }
-
-  // A conjecture is its source in the target's words, and is built on something that's paired.
-  claim every conjecture in @conjectures {
-    conjecture.follows_from(Glossary { things: @things, measures: @measures, terms: @terms })
-  }
 
 pub Mapping is Shown {
   fn text(self) -> Text {
@@ -65,16 +55,31 @@ internal spec fn Mapping.glossary(self) -> Glossary {
 
 // What a mapping has to do with the two situations that it was found for.
 pub spec fn Mapping.is_between(self, base: Situation, target: Situation) -> Bool {
+  @is_between_with(base, target, Vocabulary.new())
+}
+
+pub spec fn Mapping.is_between_with(
+  self,
+  base: Situation,
+  target: Situation,
+  vocabulary: Vocabulary,
+) -> Bool {
+  @fits(Reading.of(base, vocabulary), Reading.of(target, vocabulary))
+}
+
+internal spec fn Mapping.fits(self, base: Reading, target: Reading) -> Bool {
   sources = @conjectures.map(conjecture => conjecture.source)
+  facts = base.written.stated_terms()
   @glossary().is_drawn_from(base, target)
+    // Paired facts are the same relation, and their arguments are paired too.
+    and @glossary().pairs_arguments(base, target)
+    // A conjecture is its source in the target's words, and is built on something that's paired.
+    and every conjecture in @conjectures { conjecture.follows_from(@glossary(), base, target) }
     and every conjecture in @conjectures {
-      base.stated_terms().has(conjecture.source) and not target.has(conjecture.proposal)
+      facts.has(conjecture.source) and not target.has(conjecture.proposal)
     }
     and every conjecture in @conjectures { not denies(conjecture.proposal, target) }
-    and is_permutation(
-      sources,
-      base.stated_terms().filter(fact => is_suggested(fact, @glossary(), target)),
-    )
+    and is_permutation(sources, facts.filter(fact => is_suggested(fact, @glossary(), base, target)))
 }
 
 pub spec fn none_is_part_of_another(rivals: [Mapping]) -> Bool {
@@ -85,28 +90,37 @@ pub spec fn none_is_part_of_another(rivals: [Mapping]) -> Bool {
 
 // Returns up to `limit` different ways to map the base onto the target, best first. The list is
 // empty if no facts can be paired.
-pub fn mappings(base: Situation, target: Situation, limit: Size, effort: Effort) -> List<Mapping> {
+pub fn mappings(
+  base: Situation,
+  target: Situation,
+  limit: Size,
+  effort: Effort,
+  vocabulary: Vocabulary,
+) -> List<Mapping> {
   // The scores come from the nodes alone, which don't have the things' names.
-  spec nameless =
-    search(Sides { base: Structure.of(base.nodes), target: Structure.of(target.nodes) }, effort)
+  spec nameless = search(
+    Sides { base: structure_of(base, vocabulary), target: structure_of(target, vocabulary) },
+    effort,
+  )
   claim result.size == min(limit, nameless.size)
   claim every at, mapping in result { mapping.score == nameless[at].score }
   claim every at in 1..result.size { result[at - 1].score >= result[at].score }
-  claim every mapping in result { mapping.is_between(base, target) }
+  claim every mapping in result { mapping.is_between_with(base, target, vocabulary) }
   claim none_is_part_of_another(result)
 
-  (from, to) = (Structure.of(base.nodes), Structure.of(target.nodes))
-  sides = Sides { base: from, target: to }
+  (from, to) = (Reading.of(base, vocabulary), Reading.of(target, vocabulary))
+  structures = (Structure.of(from.standard().nodes), Structure.of(to.standard().nodes))
+  sides = Sides { base: structures.0, target: structures.1 }
   found = search(sides, effort)
-  described = found.first_items(limit).map(each => describe(base, target, sides, each))
+  described = found.first_items(limit).map(each => describe(from, to, sides, each))
   prove every i, first in described {
     every j, second in described {
       if i != j { not first.glossary().is_part_of(second.glossary()) }
     }
   } by {
     parts_have_fewer_pairs(
-      Link { base, target, pairs: found[i].pairing.pairs },
-      Link { base, target, pairs: found[j].pairing.pairs },
+      Link { base: from, target: to, pairs: found[i].pairing.pairs },
+      Link { base: from, target: to, pairs: found[j].pairing.pairs },
       sides,
       first.glossary(),
       second.glossary(),
@@ -117,24 +131,29 @@ pub fn mappings(base: Situation, target: Situation, limit: Size, effort: Effort)
 }
 
 // The score that `best_mapping` gives, for claims to compare with.
-pub fn best_score(base: Situation, target: Situation, effort: Effort) -> Int? {
-  (from, to) = (Structure.of(base.nodes), Structure.of(target.nodes))
+pub fn best_score(
+  base: Situation,
+  target: Situation,
+  effort: Effort,
+  vocabulary: Vocabulary,
+) -> Int? {
+  (from, to) = (structure_of(base, vocabulary), structure_of(target, vocabulary))
   top_score(Sides { base: from, target: to }, effort)
 }
 
-pub fn describe(base: Situation, target: Situation, sides: Sides, found: Found) -> Mapping {
+pub fn describe(base: Reading, target: Reading, sides: Sides, found: Found) -> Mapping {
   spec link = Link { base, target, pairs: found.pairing.pairs }
   proved require link.is_mapping(sides) and has_a_fact(sides, link.pairs)
   claim result.score == found.score and link.is_spelled_by(result.glossary())
-  claim result.is_between(base, target)
+  claim result.fits(base, target)
 
   var things = List<Correspondence<Text>>(), measures = List<Correspondence<Text>>()
   var terms = List<Correspondence<Term>>()
-  ordered = found.pairing.pairs.sorted_by(each => each.base)
+  ordered = found.pairing.pairs.sorted_by(each => base.wordings[each.base])
   for at, pair in ordered {
     invariant Glossary { things, measures, terms } == link.glossary(ordered[..at])
 
-    match base.nodes.key_at(pair.base).label {
+    match base.standard().nodes.key_at(pair.base).label {
       :thing(_) => things.push(names_of(base, target, pair))
       :measure(_) => measures.push(names_of(base, target, pair))
       :quantity | :relation(_) | :symmetric(_) => terms.push(terms_of(base, target, pair))

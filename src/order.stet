@@ -40,10 +40,17 @@ pub fn Order.then(self, next: Order) -> Order {
 // Moves the terms, since copying them at each level of a fact would take quadratic time.
 pub fn Order.apply(self, take terms: List<Term>) -> List<Term> {
   require terms.size == @sources.size
+  claim result == @arranged(old terms)
 
   var arranged = List.filled(terms.size, Term.thing(""))
   for at, term in take terms { arranged[@places[at]] = term }
   arranged
+}
+
+pub spec fn Order.arranged(self, terms: [Term]) -> [Term] {
+  claim result.size == terms.size
+
+  if terms.size == @sources.size { @sources.map(at => terms[at]) } else { terms }
 }
 
 fn positions_in(all: Set<Text>, names: Set<Text>) -> List<Size> {

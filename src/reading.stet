@@ -1,8 +1,12 @@
 // A situation as a vocabulary reads it, with one node for all the wordings of a term.
 
-import ./node { NodeId }
+part reading_words, proofs/reading
+
+import ./lists { members }
+import ./node { Node, NodeId }
 import ./relation { Relation, Synonym }
 import ./situation { Situation }
+import ./structure { Structure }
 import ./term { Term }
 import ./vocabulary { Vocabulary }
 
@@ -21,8 +25,24 @@ pub type Reading {
   // For each standard relation, the first way that it's written.
   habits: Map<Relation, Synonym>,
 }
+  claim (@reworded is none) == @vocabulary.is_empty()
+  claim if @vocabulary.is_empty() { @habits.is_empty() }
+  claim @meanings.size == @written.nodes.size
+  claim @wordings.size == (@reworded else @written).nodes.size
+    and @statements.size == @wordings.size
+  claim every id, meaning in @meanings {
+    means(@written, id, @vocabulary, @reworded else @written, meaning)
+  }
+  claim every id, wording in @wordings {
+    @meanings.get(wording) == id and every earlier in 0..wording { @meanings[earlier] != id }
+  }
+  claim every id, statement in @statements {
+    statement == members(@written.stated).first_where(fact => @meanings.get(fact) == id)
+  }
 
 pub fn Reading.of(written: Situation, vocabulary: Vocabulary) -> Reading {
+  claim identical(result.written, written) and identical(result.vocabulary, vocabulary)
+
   reworded = standardized(written, vocabulary)
   ids = List<NodeId>.filled_by(written.nodes.size, id => id)
   (meanings, size) = match reworded {
@@ -47,19 +67,31 @@ pub fn Reading.standard(self) -> read Situation {
 }
 
 // Returns the first wording of a node's term.
-pub fn Reading.term(self, id: NodeId) -> Term { @written.term(@wordings[id]) }
+pub fn Reading.term(self, id: NodeId) -> Term {
+  claim result == @term_at(id)
+
+  @written.term(@wordings[id])
+}
 
 // Whether some wording of a term is stated, or is inside a fact that is.
-pub fn Reading.mentions(self, term: Term) -> Bool { @find(term) is not none }
+pub fn Reading.mentions(self, term: Term) -> Bool {
+  claim result == @has(term)
+
+  @find(term) is not none
+}
 
 // Whether some wording of a term is one of the stated facts, and not just inside one.
 pub fn Reading.states(self, term: Term) -> Bool {
+  claim result == @has_stated(term)
+
   @find(term) is some(id) and @statements[id] is not none
 }
 
 // Says a fact with the situation's first wording of its relation, if it has one. What's inside its
 // arguments isn't changed.
 pub fn Reading.phrase(self, take fact: Term) -> Term {
+  claim result == @phrased(old fact)
+
   if @habits.is_empty() { return fact }
   relation = Relation.of(fact) else return fact
   standard = @vocabulary.standard_for(relation) else return fact
@@ -68,15 +100,23 @@ pub fn Reading.phrase(self, take fact: Term) -> Term {
 }
 
 fn Reading.find(self, term: Term) -> NodeId? {
+  claim if result is some(id) { @has(term) and id == @id_of(term) } else { not @has(term) }
+
   standard = @reworded else return @written.find(term)
   standard.find(@vocabulary.standardize(term))
+}
+
+// Returns what the search sees of a situation, without working out the way back to its words.
+pub fn structure_of(situation: Situation, vocabulary: Vocabulary) -> Structure {
+  standard = standardized(situation, vocabulary) else return Structure.of(situation.nodes)
+  Structure.of(standard.nodes)
 }
 
 // Returns the situation with every term in its standard wording, or none if there are no rules.
 //
 // The search breaks ties by the nodes' numbers. These come from the standard wordings alone, which
 // is why rewording a fact can't change a score.
-pub fn standardized(situation: Situation, vocabulary: Vocabulary) -> Situation? {
+fn standardized(situation: Situation, vocabulary: Vocabulary) -> Situation? {
   if vocabulary.is_empty() { return none }
   var standard = Situation.new()
   for fact in situation.given_facts() {

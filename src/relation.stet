@@ -47,6 +47,8 @@ pub fn Synonym.back_to(self, relation: Relation) -> Synonym {
 
 // Says a fact with this relation. What's inside its arguments isn't changed.
 pub fn Synonym.reword(self, take fact: Term) -> Term {
+  claim result == @reworded(old fact)
+
   match take fact {
     :relation(_, terms) | :symmetric(_, terms) => if @relation.arity is none {
       :symmetric(@relation.name, terms)
@@ -54,5 +56,16 @@ pub fn Synonym.reword(self, take fact: Term) -> Term {
       :relation(@relation.name, @order.apply(terms))
     }
     else => panic("only a fact has a relation")
+  }
+}
+
+pub spec fn Synonym.reworded(self, fact: Term) -> Term {
+  match fact {
+    :relation(_, terms) | :symmetric(_, terms) => if @relation.arity is none {
+      :symmetric(@relation.name, terms)
+    } else {
+      :relation(@relation.name, @order.arranged(terms))
+    }
+    else => fact
   }
 }

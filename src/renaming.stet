@@ -9,6 +9,7 @@ import ./lists { including, members, position }
 import ./search { Effort }
 import ./situation { Situation }
 import ./term { Term }
+import ./vocabulary { Vocabulary }
 
 // An old name and the new one.
 pub data Change { from: Text, to: Text }
@@ -93,7 +94,8 @@ pub proof fn keeps_the_best_score(
   effort: Effort,
 ) {
   require of_base.gives(base, new_base), of_target.gives(target, new_target)
-  claim best_score(base, target, effort) == best_score(new_base, new_target, effort)
+  claim best_score(base, target, effort, Vocabulary.new())
+    == best_score(new_base, new_target, effort, Vocabulary.new())
 
   keeps_the_nodes(of_base, base, new_base)
   keeps_the_nodes(of_target, target, new_target)

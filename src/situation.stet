@@ -126,13 +126,6 @@ pub fn Situation.mentions(self, term: Term) -> Bool {
   @find(term) is not none
 }
 
-// Whether a term is one of the stated facts, and not just inside one.
-internal fn Situation.states(self, term: Term) -> Bool {
-  claim result == @has_stated(term)
-
-  @find(term) is some(id) and @stated.has(id)
-}
-
 // Returns the name of a thing or a measure.
 internal fn Situation.name(self, id: NodeId) -> Text {
   claim result == @name_at(id)

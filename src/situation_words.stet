@@ -74,11 +74,6 @@ internal spec fn Situation.is_made_from(self, facts: [Term]) -> Bool {
 // Whether a term is stated or is inside a fact that is, with its symmetric arguments in any order.
 internal spec fn Situation.has(self, term: Term) -> Bool { @graph().has(term) }
 
-// Whether a term was given as a whole fact, with its symmetric arguments in any order.
-internal spec fn Situation.has_stated(self, term: Term) -> Bool {
-  @has(term) and @stated.has(@graph().id_of(term))
-}
-
 // Whether this just has more nodes and names.
 spec fn Situation.extends(self, earlier: Situation) -> Bool {
   members(earlier.nodes).is_prefix_of(members(@nodes))

@@ -68,12 +68,34 @@ internal fn Vocabulary.standard_relation(self, relation: Relation) -> Relation {
   if @standard_for(relation) is some(standard) { standard.relation } else { relation }
 }
 
+// Whether a relation of one argument is a wording of `not`.
+internal fn Vocabulary.means_not(self, name: Str) -> Bool {
+  @standard_relation(Relation { name, arity: 1 })
+    == @standard_relation(Relation { name: "not", arity: 1 })
+}
+
 // Returns the one wording of a term that all its wordings lead to.
 // allow(deep-input): a situation's nesting is limited.
 internal fn Vocabulary.standardize(self, term: Term) -> Term {
+  claim result == @standard_form(term)
+
   inside = term.with_arguments(term.arguments().map(argument => @standardize(argument)))
   relation = Relation.of(term) else return inside
   if @standard_for(relation) is some(standard) { standard.reword(inside) } else { inside }
+}
+
+internal spec fn Vocabulary.standard_form(self, term: Term) -> Term {
+  inside: Term = match term {
+    :thing(_) | :unknown_thing(_) => term
+    :relation(name, terms) => :relation(name, terms.map(inner => @standard_form(inner)))
+    :symmetric(name, terms) => :symmetric(name, terms.map(inner => @standard_form(inner)))
+    :quantity(name, terms) => :quantity(name, terms.map(inner => @standard_form(inner)))
+    :unknown_quantity(name, terms) =>
+      :unknown_quantity(name, terms.map(inner => @standard_form(inner)))
+  }
+
+  relation = Relation.of(term) else return inside
+  if @standard_for(relation) is some(standard) { standard.reworded(inside) } else { inside }
 }
 
 // Adds a rule's link, and returns the rule as it prints.

@@ -44,3 +44,8 @@ pub const everyday_rules = """
   """
 
 pub fn everyday() -> Vocabulary { Vocabulary.parse(everyday_rules) }
+
+// These say the same in different words.
+pub const tanks = "cause(greater(pressure[tank], pressure[tub]), flow(water, tank, tub))"
+pub const rooms = "less(temperature[room], temperature[oven]) conducts(oven, room, heat)"
+pub const rooms_explained = "{rooms} because(warm(room), lit(oven))"

@@ -4,13 +4,23 @@ part of conjecture
 
 spec fn Bridge.link(self) -> Link { Link { base: @base, target: @target, pairs: @pairing.pairs } }
 
+spec fn Bridge.is_paired(self, id: Int) -> Bool {
+  partner(@glossary.terms, @base.term_at(@base.meaning(id))) is not none
+}
+
 spec fn Bridge.is_touched(self, id: Int) -> Bool {
-  @base.is_term(id) and @glossary.touches(@base.term_at(id))
+  @base.written.is_term(id) and @glossary.touches(@base.written.term_at(id), @base)
 }
 
 spec fn Bridge.supports(self, pair: Pair, id: Int) -> Bool {
-  source = @base.term_at(id)
-  @base.is_term(id) and @glossary.ties(@link().terms(pair), source, @glossary.translation(source))
+  source = @base.written.term_at(id)
+  @base.written.is_term(id)
+    and @glossary.ties(
+      @link().terms(pair),
+      source,
+      @glossary.translation(source, @base, @target),
+      @base,
+    )
 }
 
 proof fn has_the_same_arguments(situation: Situation, id: NodeId) {
@@ -24,54 +34,56 @@ proof fn has_the_same_arguments(situation: Situation, id: NodeId) {
   claim every inner in situation.inner_ids(id) { arguments.has(inner) }
 }
 
-proof fn contains_through_arguments(situation: Situation, id: NodeId, term: Term) {
-  require situation.is_term(id)
-  claim situation.term_at(id).contains(term)
-    == (situation.term_at(id) == term
-      or any inner in situation.inner_ids(id) { situation.term_at(inner).contains(term) })
+proof fn contains_through_arguments(base: Reading, id: NodeId, term: Term) {
+  require base.written.is_term(id)
+  claim base.contains(base.written.term_at(id), term)
+    == (base.term_at(base.meaning(id)) == term or any inner in base.written.inner_ids(id) {
+      base.contains(base.written.term_at(inner), term)
+    })
 
-  has_inner_terms(situation, id, situation.inner_ids(id).size)
+  has_inner_terms(base.written, id, base.written.inner_ids(id).size)
 }
 
 proof fn is_touched_through_arguments(bridge: Bridge, id: NodeId) {
-  require id < bridge.base.nodes.size
+  require id < bridge.base.written.nodes.size
 
-  spec is_paired = partner(bridge.glossary.terms, bridge.base.term_at(id)) is not none
-  claim if bridge.base.is_term(id) {
+  claim if bridge.base.written.is_term(id) {
     bridge.is_touched(id)
-      == (is_paired
-        or any argument in bridge.base.node_at(id).arguments { bridge.is_touched(argument) })
+      == (bridge.is_paired(id) or any argument in bridge.base.written.node_at(id).arguments {
+        bridge.is_touched(argument)
+      })
   }
 
-  base = bridge.base
-  if base.is_term(id) {
-    has_the_same_arguments(base, id)
+  (base, written) = (bridge.base, bridge.base.written)
+  if written.is_term(id) {
+    has_the_same_arguments(written, id)
     prove every pair in bridge.glossary.terms {
-      base.term_at(id).contains(pair.base)
-        == (base.term_at(id) == pair.base
-          or any inner in base.inner_ids(id) { base.term_at(inner).contains(pair.base) })
+      base.contains(written.term_at(id), pair.base)
+        == (base.term_at(base.meaning(id)) == pair.base or any inner in written.inner_ids(id) {
+          base.contains(written.term_at(inner), pair.base)
+        })
     } by {
       contains_through_arguments(base, id, pair.base)
     }
   }
 }
 
-proof fn translates_its_parts(glossary: Glossary, term: Term, inner: Term, part: Term) {
-  require partner(glossary.terms, term) is none, glossary.translation(inner).contains(part)
+proof fn translates_its_parts(bridge: Bridge, term: Term, inner: Term, part: Term) {
+  require partner(bridge.glossary.terms, bridge.base.first_wording(term)) is none
+  require bridge.glossary.translation(inner, bridge.base, bridge.target).contains(part)
   require term is :relation(_, terms) | :symmetric(_, terms) | :quantity(_, terms)
     and terms.has(inner)
-  claim glossary.translation(term).contains(part)
+  claim bridge.glossary.translation(term, bridge.base, bridge.target).contains(part)
 }
 
 proof fn supports_its_parent(bridge: Bridge, pair: Pair, argument: NodeId, id: NodeId) {
-  require bridge.base.is_term(id), bridge.base.node_at(id).arguments.has(argument)
-  require bridge.supports(pair, argument),
-    partner(bridge.glossary.terms, bridge.base.term_at(id)) is none
+  require bridge.base.written.is_term(id), bridge.base.written.node_at(id).arguments.has(argument)
+  require bridge.supports(pair, argument), not bridge.is_paired(id)
   claim bridge.supports(pair, id)
 
-  (base, terms) = (bridge.base, bridge.link().terms(pair))
-  has_the_same_arguments(base, id)
-  has_inner_terms(base, id, base.inner_ids(id).size)
-  contains_through_arguments(base, id, terms.base)
-  translates_its_parts(bridge.glossary, base.term_at(id), base.term_at(argument), terms.target)
+  (written, terms) = (bridge.base.written, bridge.link().terms(pair))
+  has_the_same_arguments(written, id)
+  has_inner_terms(written, id, written.inner_ids(id).size)
+  contains_through_arguments(bridge.base, id, terms.base)
+  translates_its_parts(bridge, written.term_at(id), written.term_at(argument), terms.target)
 }

@@ -3,38 +3,34 @@
 part of glossary
 
 // No two nodes read the same.
-pub proof fn reads_as_one(situation: Situation, a: NodeId, b: NodeId) {
-  require a < situation.nodes.size, b < situation.nodes.size
+pub proof fn reads_as_one(reading: Reading, a: NodeId, b: NodeId) {
+  require a < reading.size(), b < reading.size()
 
-  spec (first, second) = (situation.node_at(a).label, situation.node_at(b).label)
-  claim if situation.is_term(a)
-      and situation.is_term(b)
-      and situation.term_at(a) == situation.term_at(b) {
+  spec (first, second) = (reading.node_at(a).label, reading.node_at(b).label)
+  claim if reading.is_term(a) and reading.is_term(b) and reading.term_at(a) == reading.term_at(b) {
     a == b
   }
 
-  claim if first is :thing(_)
-      and second is :thing(_)
-      and situation.name_at(a) == situation.name_at(b) {
+  claim if first is :thing(_) and second is :thing(_) and reading.name_at(a) == reading.name_at(b) {
     a == b
   }
 
   claim if first is :measure(_)
       and second is :measure(_)
-      and situation.name_at(a) == situation.name_at(b) {
+      and reading.name_at(a) == reading.name_at(b) {
     a == b
   }
 
   // Each term leads back to its own node, so equal terms lead to the same one.
-  if situation.is_term(a) and situation.is_term(b) {
-    is_found_again(situation, a)
-    is_found_again(situation, b)
+  if reading.is_term(a) and reading.is_term(b) {
+    is_found_again(reading, a)
+    is_found_again(reading, b)
   }
 }
 
 pub proof fn is_alike(link: Link, sides: Sides, pair: Pair) {
   require link.is_mapping(sides), link.pairs.has(pair)
-  claim pair.base < link.base.nodes.size and pair.target < link.target.nodes.size
+  claim pair.base < link.base.size() and pair.target < link.target.size()
   claim are_alike(link.base.node_at(pair.base).label, link.target.node_at(pair.target).label)
 }
 
@@ -92,13 +88,13 @@ pub proof fn spells_it_once(link: Link, sides: Sides, ordered: [Pair]) {
   kind_has_no_repeats(link, sides, ordered.filter(pair => link.kind(pair) is :term), :term)
 }
 
-proof fn counts_alike(situation: Situation, ids: [NodeId], id: NodeId) {
-  require situation.is_term(id), every each in ids { situation.is_term(each) }
-  claim ids.map(each => situation.term_at(each)).count_of(situation.term_at(id)) == ids.count_of(id)
+proof fn counts_alike(reading: Reading, ids: [NodeId], id: NodeId) {
+  require reading.is_term(id), every each in ids { reading.is_term(each) }
+  claim ids.map(each => reading.term_at(each)).count_of(reading.term_at(id)) == ids.count_of(id)
 
   if ids.last() is some(last) {
-    counts_alike(situation, ids[..ids.size - 1], id)
-    reads_as_one(situation, last, id)
+    counts_alike(reading, ids[..ids.size - 1], id)
+    reads_as_one(reading, last, id)
   }
 }
 
@@ -152,11 +148,11 @@ proof fn keeps_some_order(
   }
 }
 
-proof fn is_reordered(situation: Situation, id: NodeId) {
-  require situation.node_at(id).label is :symmetric(_)
-  claim is_permutation(situation.node_at(id).arguments, situation.inner_ids(id))
+proof fn is_reordered(reading: Reading, id: NodeId) {
+  require reading.node_at(id).label is :symmetric(_)
+  claim is_permutation(reading.node_at(id).arguments, reading.inner_ids(id))
 
-  prove situation.node_at(id).arguments == ascending(situation.inner_ids(id))
+  prove reading.node_at(id).arguments == ascending(reading.inner_ids(id))
 }
 
 proof fn reorders(pairs: [Pair], bases: [NodeId], targets: [NodeId], from: [NodeId], to: [NodeId]) {
@@ -168,13 +164,16 @@ proof fn reorders(pairs: [Pair], bases: [NodeId], targets: [NodeId], from: [Node
 proof fn pairs_its_arguments(link: Link, sides: Sides, glossary: Glossary, pair: Pair) {
   require link.is_mapping(sides), link.is_spelled_by(glossary)
   require link.pairs.has(pair), link.kind(pair) is :term
-  claim glossary.is_parallel(link.base.term_at(pair.base), link.target.term_at(pair.target))
+  claim glossary.is_parallel(
+    link.base.outline(link.terms(pair).base),
+    link.target.outline(link.terms(pair).target),
+  )
 
   is_alike(link, sides, pair)
   (base, target) = (link.base.node_at(pair.base), link.target.node_at(pair.target))
   (bases, targets) = (link.base.inner_ids(pair.base), link.target.inner_ids(pair.target))
-  has_inner_terms(link.base, pair.base, bases.size)
-  has_inner_terms(link.target, pair.target, targets.size)
+  is_found_again(link.base, pair.base)
+  is_found_again(link.target, pair.target)
   prove is_lined_up(sides, link.pairs, pair) and is_settled(sides, link.pairs, pair)
   if base.label is :symmetric(_) {
     // The nodes keep their arguments sorted, and the terms keep them as they were written.
@@ -196,11 +195,14 @@ proof fn pairs_its_arguments(link: Link, sides: Sides, glossary: Glossary, pair:
 
 pub proof fn pairs_all_arguments(link: Link, sides: Sides, glossary: Glossary) {
   require link.is_mapping(sides), link.is_spelled_by(glossary)
-  claim every each in glossary.terms { glossary.is_parallel(each.base, each.target) }
+  claim glossary.pairs_arguments(link.base, link.target)
 
   prove every pair in link.pairs {
     if link.kind(pair) is :term {
-      glossary.is_parallel(link.terms(pair).base, link.terms(pair).target)
+      glossary.is_parallel(
+        link.base.outline(link.terms(pair).base),
+        link.target.outline(link.terms(pair).target),
+      )
     }
   } by {
     pairs_its_arguments(link, sides, glossary, pair)
@@ -208,7 +210,7 @@ pub proof fn pairs_all_arguments(link: Link, sides: Sides, glossary: Glossary) {
 }
 
 proof fn finds_the_partner(link: Link, sides: Sides, glossary: Glossary, id: NodeId) {
-  require link.is_mapping(sides), link.is_spelled_by(glossary), id < link.base.nodes.size
+  require link.is_mapping(sides), link.is_spelled_by(glossary), id < link.base.size()
   claim link.looks_up(glossary, id)
 
   own = Pair { base: id, target: link.target_of(id) else 0 }
@@ -233,7 +235,7 @@ pub proof fn finds_every_partner(link: Link, sides: Sides, glossary: Glossary) {
   require link.is_mapping(sides), link.is_spelled_by(glossary)
   claim link.agrees_with(glossary)
 
-  prove every id in 0..link.base.nodes.size { link.looks_up(glossary, id) } by {
+  prove every id in 0..link.base.size() { link.looks_up(glossary, id) } by {
     finds_the_partner(link, sides, glossary, id)
   }
 }
@@ -245,9 +247,9 @@ pub proof fn draws_from_both(link: Link, sides: Sides, glossary: Glossary) {
   prove every pair in link.pairs {
     if link.kind(pair) is not :measure {
       link.base.has(link.terms(pair).base)
-        and link.base.graph().id_of(link.terms(pair).base) == pair.base
+        and link.base.id_of(link.terms(pair).base) == pair.base
         and link.target.has(link.terms(pair).target)
-        and link.target.graph().id_of(link.terms(pair).target) == pair.target
+        and link.target.id_of(link.terms(pair).target) == pair.target
     }
   } by {
     is_alike(link, sides, pair)

@@ -1,0 +1,109 @@
+// Examples of mapping with a vocabulary.
+
+import analogy { Mapping, Situation, Vocabulary, best_mapping, mappings }
+import ./classics { everyday, everyday_rules, rooms, rooms_explained, tanks }
+
+fn mapped(base: Str, target: Str, vocabulary: Vocabulary = everyday()) -> Mapping? {
+  best_mapping(Situation.parse(base), Situation.parse(target), vocabulary: vocabulary)
+}
+
+fn best(base: Str, target: Str) -> Mapping { mapped(base, target) else panic("no mapping") }
+
+fn names(mapping: Mapping) -> Text {
+  (mapping.things + mapping.measures).map(pair => "{pair.base}={pair.target}").join(" ")
+}
+
+fn terms(mapping: Mapping) -> List<Text> {
+  mapping.terms.map(pair => "{pair.base} = {pair.target}")
+}
+
+fn proposals(mapping: Mapping) -> List<Text> { mapping.conjectures.map(each => "{each.proposal}") }
+
+test "wordings are paired, and earn the full score" {
+  expect best_mapping(Situation.parse(tanks), Situation.parse(rooms)) is none
+  mapping = best(tanks, rooms)
+  expect mapping.score == 13 and mapping.coverage == 1.0
+  expect names(mapping) == "tank=oven tub=room water=heat pressure=temperature"
+  expect terms(mapping).has("flow(water, tank, tub) = conducts(oven, room, heat)")
+  expect proposals(mapping)
+    == ["cause(less(temperature[room], temperature[oven]), conducts(oven, room, heat))"]
+}
+
+test "a proposal takes the target's wording of a relation that isn't paired" {
+  mapping = best(tanks, rooms_explained)
+  expect mapping.score == 13
+  expect proposals(mapping)
+    == ["because(conducts(oven, room, heat), less(temperature[room], temperature[oven]))"]
+}
+
+test "two wordings count once, and the first is shown" {
+  mapping = best("higher(a, b) less(b, a) cause(less(b, a), wins(a))", "less(y, x) greater(x, y)")
+  expect mapping.score == 1 and mapping.coverage == 1.0
+  expect terms(mapping) == ["higher(a, b) = less(y, x)"]
+  expect proposals(mapping) == ["cause(less(y, x), wins(x))"]
+  expect "{mapping.conjectures[0].source}" == "cause(less(b, a), wins(a))"
+}
+
+test "a paired fact is shown whole, even if its parts were first written another way" {
+  expect terms(best("less(b, a) p(higher(a, b))", "greater(x, y) p(less(y, x))"))
+    == ["less(b, a) = greater(x, y)", "p(higher(a, b)) = p(less(y, x))"]
+}
+
+test "a source is the first wording that's stated whole, and its proposal follows that one" {
+  base = "hopes(z, cause(p(a), q(a))) because(q(a), p(a)) cause(p(a), q(a))"
+  mapping = best(base, "p(x)")
+  expect proposals(mapping) == ["hopes(?z, cause(p(x), q(x)))", "because(q(x), p(x))"]
+  expect "{mapping.conjectures[1].source}" == "because(q(a), p(a))"
+}
+
+test "what the target states isn't denied in any wording" {
+  base = "false(greater(a, b)) not(touch(a & b)) feeds(a, b) cause(feeds(a, b), not(greater(a, b)))"
+  mapping = best(base, "less(y, x) joined(y & x) feeds(x, y)")
+  expect mapping.score == 3 and proposals(mapping) == ["cause(feeds(x, y), not(less(y, x)))"]
+}
+
+test "a rule about `not` with two arguments makes no denial" {
+  mapping = mapped("never(p(a))", "p(x)", Vocabulary.parse("never(a, b) = not(a, b)"))
+  expect mapping.map(proposals) == ["never(p(x))"]
+}
+
+test "a reworded copy is matched whole" {
+  mapping = best(
+    """
+      manages(a, b) manages(a, c) manages(c, d) manages(d, e) manages(b, f) manages(a, g)
+      manages(f, h) manages(g, i) manages(e, j)
+      """,
+    """
+      reports_to(r, s) manages(u, y) reports_to(q, y) manages(s, t) reports_to(w, v) manages(t, v)
+      reports_to(x, w) manages(s, u) reports_to(z, r)
+      """,
+  )
+
+  expect mapping.score == 9 and mapping.coverage == 1.0
+  expect names(mapping) == "a=s b=u c=t d=v e=w f=y g=r h=q i=z j=x"
+}
+
+test "a rule covers only its own kind of relation" {
+  expect best("touch(a & b & c)", "joined(x & y & z)").score == 1
+  expect mapped("touch(a, b)", "joined(x & y)") is none
+  expect mapped("less(a, b, c)", "greater(x, y, z)") is none
+
+  mapping = best("p(less[a, b])", "p(greater[x, y])")
+  expect mapping.score == 8 and names(mapping) == "a=x b=y less=greater"
+}
+
+test "a rule that repeats what's known changes no answer" {
+  repeated = Vocabulary.parse("{everyday_rules}\nless(a, b) = higher(b, a)")
+  expect mapped(tanks, rooms_explained, repeated) == best(tanks, rooms_explained)
+}
+
+test "rivals are found in any wording, and are listed in the base's own order" {
+  (base, target) = (Situation.parse("less(b, a)"), Situation.parse("higher(x, y) less(w, z)"))
+  expect mappings(base, target, 9, vocabulary: everyday()).map(names) == ["b=y a=x", "b=w a=z"]
+}
+
+test "the deepest fact that's allowed is matched in another wording" {
+  inner = "not(".repeat(254) + "a" + ")".repeat(254)
+  reworded = inner.replace("a", "x").replace("not", "false")
+  expect proposals(best("q({inner})", reworded)) == ["q({reworded})"]
+}
