@@ -3,19 +3,20 @@
 part proofs/library
 
 import ./mapping { Mapping, best_score, describe }
-import ./reading { Reading }
+import ./reading { Reading, structure_of }
 import ./score { ceiling }
 import ./search { Effort, Found, search, top_score }
 import ./situation { Situation }
 import ./structure { Sides, Structure }
 import ./vocabulary { Vocabulary }
 
-// A case's structure is worked out once, when it's stored.
+// A case's structure is worked out when it's stored, and again when the vocabulary is replaced.
 type Case { situation: Situation, structure: Structure }
-  claim identical(@structure, Structure.of(@situation.nodes))
-    and @structure.mirrors(@situation.nodes)
 
-pub type CaseLibrary { cases: Map<Text, Case> }
+pub type CaseLibrary { cases: Map<Text, Case>, vocabulary: Vocabulary }
+  claim every _, case in @cases {
+    identical(case.structure, structure_of(case.situation, @vocabulary))
+  }
 
 // A stored case, with its mapping onto the new one.
 pub data Match { name: Text, mapping: Mapping }
@@ -26,12 +27,14 @@ pub DuplicateCase is Shown {
   fn text(self) -> Text { "the library already has a case named {@name}" }
 }
 
-pub fn CaseLibrary.new() -> CaseLibrary { CaseLibrary { cases: Map() } }
+pub fn CaseLibrary.new() -> CaseLibrary {
+  CaseLibrary { cases: Map(), vocabulary: Vocabulary.new() }
+}
 
 // Stores a case. To replace one, remove it first.
 pub fn CaseLibrary.add(edit self, name: Str, take situation: Situation) fails DuplicateCase {
   if @cases.has(name) { fail DuplicateCase { name } }
-  structure = Structure.of(situation.nodes)
+  structure = structure_of(situation, @vocabulary)
   @cases[name] = Case { situation, structure }
 }
 
@@ -47,6 +50,12 @@ pub fn CaseLibrary.get(self, name: Str) -> read Situation? { (try @cases.get(nam
 // Returns the cases' names, in the order they were added.
 pub fn CaseLibrary.names(self) -> List<Text> { @cases.keys() }
 
+// Replaces the vocabulary that rankings use, for the cases that are stored and those to come.
+pub fn CaseLibrary.set_vocabulary(edit self, take vocabulary: Vocabulary) {
+  for _, edit case in @cases { case.structure = structure_of(case.situation, vocabulary) }
+  @vocabulary = vocabulary
+}
+
 // Returns the `limit` cases that map best onto the target, best first. A tie goes to the case that
 // was added first, and a case with no mapping is left out.
 pub fn CaseLibrary.rank(
@@ -60,8 +69,8 @@ pub fn CaseLibrary.rank(
   // Each match is of a stored case, and has the score that `best_mapping` gives it.
   claim every each in result {
     @get(each.name) is some(case)
-      and each.mapping.is_between(case, target)
-      and if best_score(case, target, effort, Vocabulary.new()) returns score {
+      and each.mapping.is_between_with(case, target, @vocabulary)
+      and if best_score(case, target, effort, @vocabulary) returns score {
         each.mapping.score == score
       }
   }
@@ -72,22 +81,21 @@ pub fn CaseLibrary.rank(
 
   // A case that has a mapping is only left out if the list is full of better ones.
   claim every name, case in @cases {
-    if best_score(case.situation, target, effort, Vocabulary.new()) is some(score)
+    if best_score(case.situation, target, effort, @vocabulary) is some(score)
         and not result.any(each => each.name == name) {
       result.size == limit and every each in result { @outranks(each, name, score) }
     }
   }
 
-  vocabulary = Vocabulary.new()
-  reading = Reading.of(target, vocabulary)
-  structure = Structure.of(target.nodes)
+  reading = Reading.of(target, @vocabulary)
+  structure = Structure.of(reading.standard().nodes)
   leaders = @leaders(structure, limit, effort)
   leaders.map(((standing, found)) => {
     case = @cases.value_at(standing.position)
     sides = Sides { base: case.structure, target: structure }
     Match {
       name: @cases.key_at(standing.position),
-      mapping: describe(Reading.of(case.situation, vocabulary), reading, sides, found),
+      mapping: describe(Reading.of(case.situation, @vocabulary), reading, sides, found),
     }
   })
 }

@@ -1,6 +1,6 @@
-import analogy { CaseLibrary, DuplicateCase, Match, Situation, best_mapping }
+import analogy { CaseLibrary, DuplicateCase, Match, Situation, Vocabulary, best_mapping }
 import random
-import ./classics { heat, solar_system, water }
+import ./classics { everyday, heat, rooms_explained, solar_system, tanks, water }
 import ./samples { Kind, random_facts, random_trial, reordered, retold, situation_of }
 
 test "a case that shares structure outranks one that shares things and looks" {
@@ -74,4 +74,37 @@ test "a large library that has had cases removed loses no better case" (seed: u6
   for limit in [1, 2 + rng.below(20), 99] {
     expect library.rank(target, limit, trial.effort) == expected.first_items(limit)
   }
+}
+
+fn ranking(library: CaseLibrary, limit: Size) -> List<Text> {
+  library.rank(Situation.parse(rooms_explained), limit)
+    .map(each => "{each.name} {each.mapping.score}")
+}
+
+const sizes = "less(size[mouse], size[cat])"
+
+fn water_and_sizes() -> CaseLibrary {
+  var library = CaseLibrary.new()
+  library.add("water", Situation.parse(tanks))
+  library.add("sizes", Situation.parse(sizes))
+  library
+}
+
+test "rankings use the library's vocabulary until it's replaced, and cases stay as written" {
+  var library = water_and_sizes()
+  expect ranking(library, 9) == ["sizes 12"]
+
+  library.set_vocabulary(everyday())
+  expect ranking(library, 9) == ["water 13", "sizes 12"] and ranking(library, 1) == ["water 13"]
+  expect library.get("sizes").map(case => "{case}") == sizes
+
+  library.set_vocabulary(Vocabulary.new())
+  expect ranking(library, 9) == ["sizes 12"]
+}
+
+test "a case that's added after the vocabulary is read with it" {
+  var library = CaseLibrary.new()
+  library.set_vocabulary(everyday())
+  library.add("water", Situation.parse(tanks))
+  expect ranking(library, 9) == ["water 13"]
 }
