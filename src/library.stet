@@ -4,6 +4,7 @@ part proofs/library
 
 import ./mapping { Mapping, best_score, describe }
 import ./reading { Reading, structure_of }
+import ./relation { Relation }
 import ./score { ceiling }
 import ./search { Effort, Found, search, top_score }
 import ./situation { Situation }
@@ -98,6 +99,30 @@ pub fn CaseLibrary.rank(
       mapping: describe(Reading.of(case.situation, @vocabulary), reading, sides, found),
     }
   })
+}
+
+// Returns the names of the target's relations that no stored case has one to pair with, going by
+// name, number of arguments and symmetry under the vocabulary. Each is there once, in reading
+// order.
+pub fn CaseLibrary.unfamiliar(self, target: Situation) -> List<Text> {
+  // A symmetric relation is the same at any width, but only facts of one width can be paired.
+  var known = Set<(Relation, Size)>()
+  for _, case in @cases {
+    for node in case.structure.nodes {
+      width = node.arguments.size
+      if Relation.labeled(node.label, width) is some(standard) { known.put((standard, width)) }
+    }
+  }
+
+  var names = Set<Text>()
+  for id in target.reading_order() {
+    node = target.nodes.key_at(id)
+    width = node.arguments.size
+    relation = Relation.labeled(node.label, width) else continue
+    if not known.has((@vocabulary.standard_relation(relation), width)) { names.add(relation.name) }
+  }
+
+  names.into_list()
 }
 
 // Whether a match has a higher score than another case, or the same one and was added first.

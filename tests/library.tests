@@ -108,3 +108,29 @@ test "a case that's added after the vocabulary is read with it" {
   library.add("water", Situation.parse(tanks))
   expect ranking(library, 9) == ["water 13"]
 }
+
+test "which relations are unfamiliar depends on the vocabulary" {
+  var library = water_and_sizes()
+  target = Situation.parse(rooms_explained)
+  expect library.unfamiliar(target) == ["conducts", "because", "warm", "lit"]
+  library.set_vocabulary(everyday())
+  expect library.unfamiliar(target) == ["warm", "lit"]
+  library.set_vocabulary(Vocabulary.new())
+  expect library.unfamiliar(target) == ["conducts", "because", "warm", "lit"]
+  expect library.remove("sizes")
+  expect library.unfamiliar(target) == ["less", "conducts", "because", "warm", "lit"]
+}
+
+test "a relation is only familiar with the same width and symmetry" {
+  var library = CaseLibrary.new()
+  library.set_vocabulary(everyday())
+  library.add("case", Situation.parse("p(m[joined(a & b)], q)"))
+  (target, names) = each(
+    ("touch(x & y) p(x, n[y])", List<Text>()),
+    ("touch(x & y & z)", ["touch"]),
+    ("joined(x, y) p(x & y)", ["joined", "p"]),
+    ("p(x, y) m(n[q()]) p(x) p()", ["m", "q", "p"]),
+  )
+
+  expect library.unfamiliar(Situation.parse(target)) == names
+}
