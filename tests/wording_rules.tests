@@ -6,7 +6,7 @@ import ./classics { everyday }
 import ./model { arguments_of, own_score, parts_of }
 import ./networks { Network, copy_of, network }
 import ./rewording {
-  Rule, are_consistent, random_rule, random_rules, reworded, sense, vocabulary_of, with_arguments,
+  Rule, are_consistent, random_rule, random_rules, reworded, plain, vocabulary_of, with_arguments,
 }
 import ./samples { Kind, random_trial, situation_of }
 
@@ -92,7 +92,7 @@ test "a reworded copy is matched whole" (seed: u64, kind: Network) {
   copied = reworded(edit rng, rules, copy_of(edit rng, facts))
   best = all_mappings(facts, copied, Effort {}, rules)[0]
   expect best.coverage == 1.0
-  expect best.score == own_score(parts_of(facts.map(fact => rewording.plain(rules, fact))))
+  expect best.score == own_score(parts_of(facts.map(fact => plain(rules, fact))))
 }
 
 test "a ranking is the same in any wording, whenever its cases were added" (seed: u64, kind: Kind) {
