@@ -1,6 +1,6 @@
-// Times large situations, awkward ones and a large library.
+// Times large situations, awkward ones and a large library, without a vocabulary and with one.
 
-import analogy { CaseLibrary, Situation, best_mapping }
+import analogy { CaseLibrary, Situation, Vocabulary, best_mapping }
 import random { Rng }
 
 // Makes facts with 30 kinds of relation, of which a quarter are causes.
@@ -28,6 +28,22 @@ fn teams(edit rng: Rng, size: Size) -> List<Text> {
   })
 }
 
+// Makes 1,000 rules, which reword every relation here, each through a chain of 20 or so.
+fn thousand_rules() -> Vocabulary {
+  ordered = List.filled_by(30, number => "r{number}") + ["cause", "next"]
+  forms = ordered.map(name => (name, "a, b", "b, a"))
+    + ["joined", "all", "team"].map(name => (Text(name), "a & b", "a & b"))
+    + [("p", "a", "a")]
+
+  rules = List.filled_by(1000, number => {
+    (name, left, right) = forms[number % forms.size]
+    mark = "_".repeat(number / forms.size)
+    "{mark}{name}({left}) = _{mark}{name}({right})"
+  })
+
+  Vocabulary.parse(rules.join("\n"))
+}
+
 // Maps some facts onto the same ones in another order, and then does so with one more fact on each
 // side. Those two can't be paired, so that target is no copy, and gets the full greedy search.
 fn time_mapping(edit rng: Rng, title: Str, take facts: List<Text>, is_one_fact: Bool = false) {
@@ -42,9 +58,14 @@ fn time_mapping(edit rng: Rng, title: Str, take facts: List<Text>, is_one_fact: 
 
 fn timed(base_text: Str, target_text: Str) -> Text {
   (base, target) = (Situation.parse(base_text), Situation.parse(target_text))
-  start = Clock.monotonic()
-  mapping = best_mapping(base, target) else panic("the facts match themselves")
-  "{(Clock.monotonic() - start).ms()} ms, coverage {mapping.coverage.to_fixed(2)}"
+  times = [Vocabulary.new(), thousand_rules()].map(vocabulary => {
+    start = Clock.monotonic()
+    mapping =
+      best_mapping(base, target, vocabulary: vocabulary) else panic("the facts match themselves")
+    "{(Clock.monotonic() - start).ms()} ms, coverage {mapping.coverage.to_fixed(2)}"
+  })
+
+  times.join("; with rules, ")
 }
 
 fn time_ranking(edit rng: Rng, cases: Size) {
@@ -55,9 +76,18 @@ fn time_ranking(edit rng: Rng, cases: Size) {
 
   target = Situation.parse(story(edit rng, 40).join(" "))
 
+  Console.print("best of {cases} cases: {timed_ranking(library, target)}")
+
+  (vocabulary, start) = (thousand_rules(), Clock.monotonic())
+  library.set_vocabulary(vocabulary)
+  Console.print("  giving them rules: {(Clock.monotonic() - start).ms()} ms")
+  Console.print("  with rules: {timed_ranking(library, target)}")
+}
+
+fn timed_ranking(library: CaseLibrary, target: Situation) -> Text {
   start = Clock.monotonic()
   matches = library.rank(target, 5)
-  Console.print("best {matches.size} of {cases} cases: {(Clock.monotonic() - start).ms()} ms")
+  "{matches.size} in {(Clock.monotonic() - start).ms()} ms"
 }
 
 fn main() {
