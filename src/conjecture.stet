@@ -7,8 +7,8 @@ import ./glossary { Glossary, Link, partner }
 import ./lists { ascending }
 import ./node { Node, NodeId }
 import ./pairing { Pair, Pairing }
-import ./reading { Reading }
-import ./situation { Situation, has_inner_terms }
+import ./reading { Reading, keeps_its_kind, phrases_all_arguments }
+import ./situation { Situation, has_inner_terms, is_found_again }
 import ./term { Term }
 
 // A fact that an analogy suggests, and that may well be false.
@@ -112,6 +112,8 @@ fn Bridge.conjecture(self, id: NodeId) -> Conjecture? {
   }
 
   prove @link().looks_up(@glossary, @base.meaning(id))
+  proof keeps_its_kind(@base, id)
+  proof is_first_by_its_node(@base, id)
   meaning = @base.meanings[id]
   if @pairing.has_base(meaning) or @base.statements[meaning] != id { return none }
   support = @support_for(id)
@@ -142,6 +144,7 @@ fn Bridge.support_for(self, id: NodeId) -> List<Pair> {
 
   node = @base.written.nodes.key_at(id)
   prove @link().looks_up(@glossary, @base.meaning(id))
+  proof keeps_its_kind(@base, id)
   proof is_touched_through_arguments(self, id)
   if node.label.is_leaf() { return [] }
   base = @base.meanings[id]

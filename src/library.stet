@@ -3,7 +3,7 @@
 part proofs/library
 
 import ./mapping { Mapping, best_score, describe }
-import ./reading { Reading, structure_of }
+import ./reading { Reading, standardized, structure_of }
 import ./relation { Relation }
 import ./score { ceiling }
 import ./search { Effort, Found, search, top_score }
@@ -17,6 +17,9 @@ type Case { situation: Situation, structure: Structure }
 pub type CaseLibrary { cases: Map<Text, Case>, vocabulary: Vocabulary }
   claim every _, case in @cases {
     identical(case.structure, structure_of(case.situation, @vocabulary))
+      and case.structure.mirrors(
+        (standardized(case.situation, @vocabulary) else case.situation).nodes
+      )
   }
 
 // A stored case, with its mapping onto the new one.

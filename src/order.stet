@@ -48,7 +48,7 @@ pub fn Order.apply(self, take terms: List<Term>) -> List<Term> {
 }
 
 pub spec fn Order.arranged(self, terms: [Term]) -> [Term] {
-  claim result.size == terms.size
+  claim result.size == terms.size and every term in terms { result.has(term) }
 
   if terms.size == @sources.size { @sources.map(at => terms[at]) } else { terms }
 }

@@ -5,7 +5,7 @@ part reading_words, proofs/reading
 import ./lists { members }
 import ./node { Node, NodeId }
 import ./relation { Relation, Synonym }
-import ./situation { Situation }
+import ./situation { Situation, has_its_kind }
 import ./structure { Structure }
 import ./term { Term }
 import ./vocabulary { Vocabulary }
@@ -42,8 +42,15 @@ pub type Reading {
 
 pub fn Reading.of(written: Situation, vocabulary: Vocabulary) -> Reading {
   claim identical(result.written, written) and identical(result.vocabulary, vocabulary)
+  claim identical(result.standard(), standardized(written, vocabulary) else written)
 
   reworded = standardized(written, vocabulary)
+  prove every id in 0..written.nodes.size {
+    if vocabulary.is_empty() { means(written, id, vocabulary, written, id) }
+  } by {
+    if written.is_term(id) { situation.is_found_again(written, id) }
+  }
+
   ids = List<NodeId>.filled_by(written.nodes.size, id => id)
   (meanings, size) = match reworded {
     some(standard) =>
@@ -108,6 +115,8 @@ fn Reading.find(self, term: Term) -> NodeId? {
 
 // Returns what the search sees of a situation, without working out the way back to its words.
 pub fn structure_of(situation: Situation, vocabulary: Vocabulary) -> Structure {
+  claim result.mirrors((standardized(situation, vocabulary) else situation).nodes)
+
   standard = standardized(situation, vocabulary) else return Structure.of(situation.nodes)
   Structure.of(standard.nodes)
 }
@@ -116,7 +125,9 @@ pub fn structure_of(situation: Situation, vocabulary: Vocabulary) -> Structure {
 //
 // The search breaks ties by the nodes' numbers. These come from the standard wordings alone, which
 // is why rewording a fact can't change a score.
-fn standardized(situation: Situation, vocabulary: Vocabulary) -> Situation? {
+pub fn standardized(situation: Situation, vocabulary: Vocabulary) -> Situation? {
+  claim (result is none) == vocabulary.is_empty()
+
   if vocabulary.is_empty() { return none }
   var standard = Situation.new()
   for fact in situation.given_facts() {
@@ -132,6 +143,8 @@ fn meaning_of(
   vocabulary: Vocabulary,
   standard: Situation,
 ) -> NodeId {
+  claim means(written, id, vocabulary, standard, result)
+
   node = written.nodes.key_at(id)
   if node.label is :measure(_) {
     return standard.nodes.position(node) else panic("rules leave measures alone")
@@ -142,8 +155,17 @@ fn meaning_of(
 
 // Returns, for each standard node, the first of these written ones that means it.
 fn firsts(ids: [NodeId], meanings: [NodeId], size: Size) -> List<NodeId?> {
+  claim result.size == size
+  claim every meaning, first in result {
+    first == ids.first_where(id => meanings.get(id) == meaning)
+  }
+
   var found = List<NodeId?>.filled(size, none)
-  for id in ids {
+  for at, id in ids {
+    invariant found.size == size and every meaning, first in found {
+      first == ids[..at].first_where(each => meanings.get(each) == meaning)
+    }
+
     if found[meanings[id]] is none { found[meanings[id]] = id }
   }
 
@@ -151,6 +173,8 @@ fn firsts(ids: [NodeId], meanings: [NodeId], size: Size) -> List<NodeId?> {
 }
 
 fn habits_of(written: Situation, vocabulary: Vocabulary) -> Map<Relation, Synonym> {
+  claim if vocabulary.is_empty() { result.is_empty() }
+
   var habits = Map<Relation, Synonym>()
   if vocabulary.is_empty() { return habits }
   for id in written.reading_order() {

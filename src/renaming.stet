@@ -94,8 +94,10 @@ pub proof fn keeps_the_best_score(
   effort: Effort,
 ) {
   require of_base.gives(base, new_base), of_target.gives(target, new_target)
-  claim best_score(base, target, effort, Vocabulary.new())
-    == best_score(new_base, new_target, effort, Vocabulary.new())
+  claim if best_score(base, target, effort, Vocabulary.new()) returns before
+      and best_score(new_base, new_target, effort, Vocabulary.new()) returns after {
+    before == after
+  }
 
   keeps_the_nodes(of_base, base, new_base)
   keeps_the_nodes(of_target, target, new_target)

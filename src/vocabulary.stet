@@ -85,6 +85,8 @@ internal fn Vocabulary.standardize(self, term: Term) -> Term {
 }
 
 internal spec fn Vocabulary.standard_form(self, term: Term) -> Term {
+  claim if @is_empty() { result == term }
+
   inside: Term = match term {
     :thing(_) | :unknown_thing(_) => term
     :relation(name, terms) => :relation(name, terms.map(inner => @standard_form(inner)))

@@ -74,6 +74,33 @@ proof fn translates_its_parts(bridge: Bridge, term: Term, inner: Term, part: Ter
   require term is :relation(_, terms) | :symmetric(_, terms) | :quantity(_, terms)
     and terms.has(inner)
   claim bridge.glossary.translation(term, bridge.base, bridge.target).contains(part)
+
+  (glossary, base, target) = (bridge.glossary, bridge.base, bridge.target)
+  argument = glossary.translation(inner, base, target)
+  if term is :relation(name, terms) {
+    phrases_all_arguments(
+      target,
+      :relation(name, terms.map(each => glossary.translation(each, base, target))),
+      argument,
+    )
+  }
+
+  if term is :symmetric(name, terms) {
+    phrases_all_arguments(
+      target,
+      :symmetric(name, terms.map(each => glossary.translation(each, base, target))),
+      argument,
+    )
+  }
+}
+
+proof fn is_first_by_its_node(base: Reading, id: NodeId) {
+  require base.written.stated.has(id)
+  claim base.is_first_statement(base.written.term_at(id))
+    == (base.statements[base.meaning(id)] == id)
+
+  is_found_again(base.written, id)
+  if base.statements[base.meaning(id)] is some(first) { is_found_again(base.written, first) }
 }
 
 proof fn supports_its_parent(bridge: Bridge, pair: Pair, argument: NodeId, id: NodeId) {

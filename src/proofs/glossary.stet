@@ -98,6 +98,16 @@ proof fn counts_alike(reading: Reading, ids: [NodeId], id: NodeId) {
   }
 }
 
+proof fn spells_its_terms(link: Link, sides: Sides, glossary: Glossary, pair: Pair) {
+  require link.is_mapping(sides), link.is_spelled_by(glossary)
+  require link.pairs.has(pair), link.base.is_term(pair.base)
+  claim glossary.has(link.base.term_at(pair.base), link.target.term_at(pair.target))
+
+  is_alike(link, sides, pair)
+  is_found_again(link.base, pair.base)
+  is_found_again(link.target, pair.target)
+}
+
 proof fn keeps_the_order(
   link: Link,
   sides: Sides,
@@ -117,6 +127,8 @@ proof fn keeps_the_order(
 
   prove every at, base in bases {
     glossary.has(link.base.term_at(base), link.target.term_at(targets[at]))
+  } by {
+    spells_its_terms(link, sides, glossary, Pair { base, target: targets[at] })
   }
 }
 
@@ -145,6 +157,8 @@ proof fn keeps_some_order(
     }
   } by {
     counts_alike(link.base, bases, base)
+    counts_alike(link.target, targets, target)
+    spells_its_terms(link, sides, glossary, Pair { base, target })
   }
 }
 
@@ -246,9 +260,9 @@ pub proof fn draws_from_both(link: Link, sides: Sides, glossary: Glossary) {
 
   prove every pair in link.pairs {
     if link.kind(pair) is not :measure {
-      link.base.has(link.terms(pair).base)
+      link.base.is_first_wording(link.terms(pair).base)
         and link.base.id_of(link.terms(pair).base) == pair.base
-        and link.target.has(link.terms(pair).target)
+        and link.target.is_first_wording(link.terms(pair).target)
         and link.target.id_of(link.terms(pair).target) == pair.target
     }
   } by {
@@ -259,11 +273,21 @@ pub proof fn draws_from_both(link: Link, sides: Sides, glossary: Glossary) {
 
   prove every pair in link.pairs {
     if link.kind(pair) is :thing {
-      link.terms(pair).base == :thing(link.names(pair).base)
-        and link.terms(pair).target == :thing(link.names(pair).target)
+      link.base.written.has(:thing(link.names(pair).base))
+        and link.target.written.has(:thing(link.names(pair).target))
     }
   } by {
     is_alike(link, sides, pair)
+    is_found_again(link.base, pair.base)
+    is_found_again(link.target, pair.target)
+  }
+
+  prove every pair in link.pairs {
+    if link.base.node_at(pair.base).label.is_fact() {
+      link.terms(pair).base is :relation(_, _) | :symmetric(_, _)
+    }
+  } by {
+    is_found_again(link.base, pair.base)
   }
 }
 

@@ -53,3 +53,19 @@ proof fn states_one_more(before: Situation, after: Situation, facts: [Term], fac
     keep_their_ids(before.graph(), after.graph(), facts)
   }
 }
+
+// A term's node is of the same kind as the term.
+internal proof fn has_its_kind(situation: Situation, term: Term) {
+  require situation.has(term)
+
+  spec id = situation.graph().id_of(term)
+  spec label = situation.node_at(id).label
+  claim situation.is_term(id) and label.is_fact() == (term is :relation(_, _) | :symmetric(_, _))
+  claim if term is :thing(name) {
+    label is :thing(_) and situation.name_at(id) == name
+  } else {
+    label is not :thing(_)
+  }
+
+  prove entry_of(situation.node_at(id)) == situation.graph().entry_for(term)
+}
