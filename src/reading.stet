@@ -127,10 +127,13 @@ pub fn structure_of(situation: Situation, vocabulary: Vocabulary) -> Structure {
 // is why rewording a fact can't change a score.
 pub fn standardized(situation: Situation, vocabulary: Vocabulary) -> Situation? {
   claim (result is none) == vocabulary.is_empty()
+  claim if result is some(made) { made.is_made_from(standard_facts(situation, vocabulary)) }
 
   if vocabulary.is_empty() { return none }
   var standard = Situation.new()
-  for fact in situation.given_facts() {
+  for at, fact in situation.given_facts() {
+    invariant standard.is_made_from(standard_facts(situation, vocabulary)[..at])
+
     standard.add(vocabulary.standardize(fact)) catch _ { panic("a fact's wording is a fact too") }
   }
 

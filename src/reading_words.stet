@@ -81,6 +81,10 @@ internal spec fn Reading.phrased(self, fact: Term) -> Term {
   habit.reworded(standard.reworded(fact))
 }
 
+internal spec fn standard_facts(situation: Situation, vocabulary: Vocabulary) -> [Term] {
+  situation.given_terms().map(fact => vocabulary.standard_form(fact))
+}
+
 // Whether a written node's term has this node when it's in its standard wording.
 spec fn means(
   written: Situation,

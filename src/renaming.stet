@@ -1,4 +1,4 @@
-// Proves that renaming the things changes no score.
+// Proves that renaming the things changes no score, and nor does rewording the facts.
 
 part proofs/renaming
 
@@ -6,6 +6,8 @@ import ../analogy { mappings }
 import ./mapping { best_score }
 import ./numbering { Graph, measure }
 import ./lists { including, members, position }
+import ./reading { standard_facts, standardized }
+import ./relation { Relation, Synonym }
 import ./search { Effort }
 import ./situation { Situation }
 import ./term { Term }
@@ -101,4 +103,45 @@ pub proof fn keeps_the_best_score(
 
   keeps_the_nodes(of_base, base, new_base)
   keeps_the_nodes(of_target, target, new_target)
+}
+
+// With these rules, two situations say the same, fact for fact, but for their things' names or but
+// for their wordings.
+pub spec fn say_the_same(
+  situation: Situation,
+  other: Situation,
+  changes: [Change],
+  vocabulary: Vocabulary,
+) -> Bool {
+  (is_renaming(changes) and are_renamed(situation.given_terms(), other.given_terms(), changes))
+    or standard_facts(situation, vocabulary) == standard_facts(other, vocabulary)
+}
+
+pub proof fn keeps_the_scores_with_rules(
+  base_changes: [Change],
+  target_changes: [Change],
+  base: Situation,
+  target: Situation,
+  new_base: Situation,
+  new_target: Situation,
+  limit: Size,
+  effort: Effort,
+  vocabulary: Vocabulary,
+) {
+  require not vocabulary.is_empty()
+  require say_the_same(base, new_base, base_changes, vocabulary)
+  require say_the_same(target, new_target, target_changes, vocabulary)
+
+  claim if mappings(base, target, limit, effort, vocabulary) returns before
+      and mappings(new_base, new_target, limit, effort, vocabulary) returns after {
+    after.size == before.size and every at, mapping in before { after[at].score == mapping.score }
+  }
+
+  claim if best_score(base, target, effort, vocabulary) returns before
+      and best_score(new_base, new_target, effort, vocabulary) returns after {
+    before == after
+  }
+
+  keeps_the_standard_nodes(base, new_base, base_changes, vocabulary)
+  keeps_the_standard_nodes(target, new_target, target_changes, vocabulary)
 }

@@ -113,6 +113,8 @@ pub fn Situation.facts(self) -> List<Term> {
 
 // Returns the stated facts, with each mention of a symmetric term in the order that it was given.
 internal fn Situation.given_facts(self) -> List<Term> {
+  claim result == @given_terms()
+
   @stated.map(id => if @reordered_facts.get(id) is some(fact) { fact } else { @term(id) })
 }
 

@@ -52,6 +52,10 @@ internal spec fn Situation.inner_terms(self, id: Int, count: Int) -> [Term] {
 
 internal spec fn Situation.stated_terms(self) -> [Term] { members(@stated).map(id => @term_at(id)) }
 
+internal spec fn Situation.given_terms(self) -> [Term] {
+  members(@stated).map(id => @reordered_facts.get(id) else @term_at(id))
+}
+
 // Whether there's such a node, and it isn't a measure.
 internal spec fn Situation.is_term(self, id: Int) -> Bool {
   members(@nodes).get(id) is some(node) and node.label is not :measure(_)

@@ -70,6 +70,8 @@ internal fn Vocabulary.standard_relation(self, relation: Relation) -> Relation {
 
 // Whether a relation of one argument is a wording of `not`.
 internal fn Vocabulary.means_not(self, name: Str) -> Bool {
+  claim if name == "not" or @is_empty() { result == (name == "not") }
+
   @standard_relation(Relation { name, arity: 1 })
     == @standard_relation(Relation { name: "not", arity: 1 })
 }

@@ -65,3 +65,68 @@ proof fn same_entries(situation: Situation, other: Situation) {
   maps_go_by_entries()
   prove situation.nodes.size == other.nodes.size
 }
+
+proof fn rewords_alike(synonym: Synonym, fact: Term, renamed: Term, changes: [Change]) {
+  require is_renamed(fact, renamed, changes)
+  claim is_renamed(synonym.reworded(fact), synonym.reworded(renamed), changes)
+}
+
+proof fn standardizes_alike(vocabulary: Vocabulary, term: Term, renamed: Term, changes: [Change]) {
+  require is_renamed(term, renamed, changes)
+  claim is_renamed(vocabulary.standard_form(term), vocabulary.standard_form(renamed), changes)
+
+  if term is :relation(_, terms) | :symmetric(_, terms) | :quantity(_, terms)
+      and renamed is :relation(_, others) | :symmetric(_, others) | :quantity(_, others) {
+    prove every at, inner in terms {
+      is_renamed(vocabulary.standard_form(inner), vocabulary.standard_form(others[at]), changes)
+    } by {
+      standardizes_alike(vocabulary, inner, others[at], changes)
+    }
+
+    left = terms.map(inner => vocabulary.standard_form(inner))
+    right = others.map(inner => vocabulary.standard_form(inner))
+    prove are_renamed(left, right, changes)
+    prove Relation.of(term) == Relation.of(renamed)
+    if Relation.of(term) is some(relation) and vocabulary.standard_for(relation) is some(standard) {
+      if term is :relation(name, _) {
+        rewords_alike(standard, :relation(name, left), :relation(name, right), changes)
+      }
+
+      if term is :symmetric(name, _) {
+        rewords_alike(standard, :symmetric(name, left), :symmetric(name, right), changes)
+      }
+    }
+  }
+}
+
+proof fn keeps_the_standard_nodes(
+  situation: Situation,
+  other: Situation,
+  changes: [Change],
+  vocabulary: Vocabulary,
+) {
+  require say_the_same(situation, other, changes, vocabulary)
+  claim if standardized(situation, vocabulary) is some(left)
+      and standardized(other, vocabulary) is some(right) {
+    identical(left.nodes, right.nodes)
+  }
+
+  (facts, renamed) = (standard_facts(situation, vocabulary), standard_facts(other, vocabulary))
+  if standardized(situation, vocabulary) is some(left)
+      and standardized(other, vocabulary) is some(right) {
+    if facts == renamed {
+      same_entries(left, right)
+    } else {
+      prove every at, fact in facts { is_renamed(fact, renamed[at], changes) } by {
+        standardizes_alike(
+          vocabulary,
+          situation.given_terms()[at],
+          other.given_terms()[at],
+          changes,
+        )
+      }
+
+      keeps_the_nodes(Renaming { facts, renamed, changes }, left, right)
+    }
+  }
+}
