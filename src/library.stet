@@ -15,12 +15,12 @@ import ./vocabulary { Vocabulary }
 type Case { situation: Situation, structure: Structure }
 
 pub type CaseLibrary { cases: Map<Text, Case>, vocabulary: Vocabulary }
-  claim every _, case in @cases {
-    identical(case.structure, structure_of(case.situation, @vocabulary))
-      and case.structure.mirrors(
-        (standardized(case.situation, @vocabulary) else case.situation).nodes
-      )
-  }
+  claim every _, case in @cases { case.is_read_with(@vocabulary) }
+
+spec fn Case.is_read_with(self, vocabulary: Vocabulary) -> Bool {
+  identical(@structure, structure_of(@situation, vocabulary))
+    and @structure.mirrors((standardized(@situation, vocabulary) else @situation).nodes)
+}
 
 // A stored case, with its mapping onto the new one.
 pub data Match { name: Text, mapping: Mapping }
@@ -56,7 +56,15 @@ pub fn CaseLibrary.names(self) -> List<Text> { @cases.keys() }
 
 // Replaces the vocabulary that rankings use, for the cases that are stored and those to come.
 pub fn CaseLibrary.set_vocabulary(edit self, take vocabulary: Vocabulary) {
-  for _, edit case in @cases { case.structure = structure_of(case.situation, vocabulary) }
+  for at in 0..@cases.size {
+    // The cases before this one are ready for the new vocabulary.
+    invariant @cases.size == old @cases.size
+      and every done in 0..at { @cases.value_at(done).is_read_with(vocabulary) }
+
+    edit case = @cases.value_at(at)
+    case.structure = structure_of(case.situation, vocabulary)
+  }
+
   @vocabulary = vocabulary
 }
 

@@ -164,11 +164,7 @@ fn firsts(ids: [NodeId], meanings: [NodeId], size: Size) -> List<NodeId?> {
   }
 
   var found = List<NodeId?>.filled(size, none)
-  for at, id in ids {
-    invariant found.size == size and every meaning, first in found {
-      first == ids[..at].first_where(each => meanings.get(each) == meaning)
-    }
-
+  for id in ids {
     if found[meanings[id]] is none { found[meanings[id]] = id }
   }
 

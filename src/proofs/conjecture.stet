@@ -100,7 +100,6 @@ proof fn is_first_by_its_node(base: Reading, id: NodeId) {
     == (base.statements[base.meaning(id)] == id)
 
   is_found_again(base.written, id)
-  if base.statements[base.meaning(id)] is some(first) { is_found_again(base.written, first) }
 }
 
 proof fn supports_its_parent(bridge: Bridge, pair: Pair, argument: NodeId, id: NodeId) {

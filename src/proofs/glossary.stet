@@ -157,7 +157,6 @@ proof fn keeps_some_order(
     }
   } by {
     counts_alike(link.base, bases, base)
-    counts_alike(link.target, targets, target)
     spells_its_terms(link, sides, glossary, Pair { base, target })
   }
 }
@@ -310,6 +309,26 @@ spec fn Link.reads_the_same(self, a: Pair, b: Pair) -> Bool {
     and if @kind(a) is :term { @terms(a) == @terms(b) } else { @names(a) == @names(b) }
 }
 
+proof fn is_spelled_by_both(
+  link: Link,
+  other: Link,
+  glossary: Glossary,
+  more: Glossary,
+  pair: Pair,
+) {
+  require identical(link.base, other.base), identical(link.target, other.target)
+  require link.is_spelled_by(glossary), other.is_spelled_by(more)
+  require glossary.is_part_of(more), link.pairs.has(pair)
+  claim any same in other.pairs { link.reads_the_same(pair, same) }
+
+  // Each kind of pair is in its own list.
+  match link.kind(pair) {
+    :thing => { prove more.things.has(link.names(pair)) }
+    :measure => { prove more.measures.has(link.names(pair)) }
+    :term => { prove more.terms.has(link.terms(pair)) }
+  }
+}
+
 pub proof fn parts_have_fewer_pairs(
   link: Link,
   other: Link,
@@ -334,7 +353,7 @@ pub proof fn parts_have_fewer_pairs(
     prove every pair in link.pairs {
       any same in other.pairs { link.reads_the_same(pair, same) }
     } by {
-      cases link.kind(pair)
+      is_spelled_by_both(link, other, glossary, more, pair)
     }
   }
 }

@@ -88,6 +88,7 @@ proof fn standardizes_alike(vocabulary: Vocabulary, term: Term, renamed: Term, c
     prove are_renamed(left, right, changes)
     prove Relation.of(term) == Relation.of(renamed)
     if Relation.of(term) is some(relation) and vocabulary.standard_for(relation) is some(standard) {
+      // Both facts get the same synonym, which moves their arguments in the same way.
       if term is :relation(name, _) {
         rewords_alike(standard, :relation(name, left), :relation(name, right), changes)
       }

@@ -66,6 +66,4 @@ internal proof fn has_its_kind(situation: Situation, term: Term) {
   } else {
     label is not :thing(_)
   }
-
-  prove entry_of(situation.node_at(id)) == situation.graph().entry_for(term)
 }
