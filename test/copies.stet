@@ -1,6 +1,7 @@
-// Checks that the largest copies are matched whole in under a second each, rivals and all.
+// Checks that the largest copies are matched whole in under a second each, rivals and all,
+// whether or not they're in other words.
 
-import analogy { Situation, mappings }
+import analogy { Situation, Vocabulary, mappings }
 import random { Rng }
 
 // Makes symmetric facts, each about `width` things that are drawn from a crowd.
@@ -13,15 +14,33 @@ fn groups(edit rng: Rng, count: Size, width: Size, crowd: Size) -> List<Text> {
 }
 
 fn is_quick(edit rng: Rng, title: Str, take facts: List<Text>, is_one_fact: Bool = false) -> Bool {
-  situations = List.filled_by(2, _ => {
+  texts = List.filled_by(2, _ => {
     rng.shuffle(edit facts)
-    Situation.parse(if is_one_fact { "all({facts.join(" & ")})" } else { facts.join(" ") })
+    if is_one_fact { "all({facts.join(" & ")})" } else { facts.join(" ") }
   })
+
+  reworded = texts[1].replace("group", "crew").replace("manages", "leads")
+  is_matched(title, texts[0], texts[1], Vocabulary.new())
+    and is_matched("{title}, reworded", texts[0], reworded, thousand_rules())
+}
+
+fn thousand_rules() -> Vocabulary {
+  chain = List.filled_by(997, n => "r{n}(a, b) = r{n + 1}(b, a)").join("\n")
+  Vocabulary.parse("""
+    group(a & b) = crew(a & b)
+    manages(a, b) = r0(a, b)
+    {chain}
+    r997(a, b) = leads(b, a)
+    """)
+}
+
+fn is_matched(title: Str, base_text: Str, target_text: Str, vocabulary: Vocabulary) -> Bool {
+  (base, target) = (Situation.parse(base_text), Situation.parse(target_text))
 
   // A busy machine can hold up one call, so it gets three tries.
   for _ in 0..3 {
     start = Clock.monotonic()
-    coverage = mappings(situations[0], situations[1], 5)[0].coverage
+    coverage = mappings(base, target, 5, vocabulary: vocabulary)[0].coverage
     elapsed = Clock.monotonic() - start
     Console.print("{title}: {elapsed.ms()} ms, coverage {coverage}")
     if coverage == 1.0 and elapsed < 1s { return true }
