@@ -46,13 +46,14 @@ The *base* is the situation that you understand, and the *target* is the one to 
 |-|-|
 | `best_mapping(base, target)` | the best `Mapping` found, or none if no facts can be paired |
 | `mappings(base, target, limit)` | rival mappings, best first |
-| `library.rank(target, limit)` | the best cases, each with its `name` and `mapping`. A library also has `add`, `remove`, `get` and `names` |
+| `library.rank(target, limit)` | the best cases, each with its `name` and `mapping`. A library also has `add`, `remove`, `get`, `names` and `set_vocabulary` |
+| `library.unfamiliar(target)` | the names of the target's relations that no case has |
 
 A mapping has a `score`, a `coverage` from 0 to 1, which is 1 if all the target is matched, and lists of paired `things`, `measures` and `terms`. `mapping.counterpart("tank")` looks up one thing.
 
 Each of its `conjectures` has a `proposal` in the target's words, its `source` in the base, and the paired terms that `support` it. A thing or a measure with no counterpart is an unknown, such as `?valve`. Nothing is added to the target unless you call `target.add(conjecture.proposal)`, which refuses unknowns.
 
-**Denials.** `not(F)` is never proposed where the target states F as a whole fact, in any order of its symmetric arguments. That only goes for a whole proposal of the relation named exactly `not`, with one argument. An F that's only inside another of the target's facts doesn't count as stated. A `not` deeper in a proposal may be a mere supposition, so `implies(old(road), not(safe(road)))` can still be proposed, and so can other words, such as `never(safe(road))`.
+**Denials.** `not(F)` is never proposed where the target states F as a whole fact, in any order of its symmetric arguments. That only goes for a whole proposal of the relation named exactly `not`, or a wording of it, with one argument. An F that's only inside another of the target's facts doesn't count as stated. A `not` deeper in a proposal may be a mere supposition, so `implies(old(road), not(safe(road)))` can still be proposed, and so can other words, such as `never(safe(road))`.
 
 **Rivals** needn't include the other orders of a symmetric fact. `joined(a & b)` maps onto `joined(x & y)` with `a` as `x`, and a conjecture about `a` isn't offered about `y` too.
 
@@ -62,31 +63,77 @@ Each of its `conjectures` has a `proposal` in the target's words, its `source` i
 
 The limit is on guesses, which are needed where things have the same surroundings however far you look. If more than the `Effort`'s `backtracks` are wrong in one connected piece of the network, the copy is treated like any other target. The default of 1,000 is too few only for a very regular network, such as a random Latin square of 6 by 6 or more that's written as `cell(row & column & symbol)`, or thousands of things with exactly three links each.
 
-**Otherwise the search is greedy,** and can miss the best mapping, so the order of the facts can matter. It found the best score for all but 6 of 12,000 small random pairs. On 200 pairs of 30 to 100 facts that share about three quarters of them, it scored at least as much as the planted analogy on 198, and 99% of that on the other two. To look harder, pass `Effort { starts: 200 }` as a call's last argument.
+**Otherwise the search is greedy,** and can miss the best mapping, so the order of the facts can matter. It found the best score for all but 6 of 12,000 small random pairs. On 200 pairs of 30 to 100 facts that share about three quarters of them, it scored at least as much as the planted analogy on 198, and 99% of that on the other two. To look harder, pass `effort: Effort { starts: 200 }` to a call.
 
 It does worst where many facts are the same relation, even if the target is only one fact away from a copy:
 - With nothing above the facts to tell them apart, it usually matches only part of what they share. It can miss a third of 100 links like `joined(a & b)`, and most of 20 overlapping teams like `team(a & b & …)`.
 - It may give up on one symmetric fact that has 20 or more such links inside it. A higher `backtracks` in the `Effort` makes it try for longer.
 
-bench/main.stet maps 1,000 varied facts in about 20 ms and 10,000 in about a second, and ranks 10,000 cases of 40 facts in a second or two. Time grows with the square of the number of facts that look alike, and 1,000 of those take about 2 seconds at worst if they have one or two arguments. Wide symmetric facts cost more: 1,000 separate teams of 8 take half a minute, or a second if the target is a copy.
+bench/main.stet maps 1,000 varied facts in about 20 ms and 10,000 in about a second, and ranks 10,000 cases of 40 facts in a second or two. Time grows with the square of the number of facts that look alike, and 1,000 of those take about 2 seconds at worst if they have one or two arguments. Wide symmetric facts cost more: 1,000 separate teams of 8 take half a minute, or a second if the target is a copy. A vocabulary of 1,000 rules adds about a tenth at most to the benchmark's times, and giving one to 10,000 stored cases takes a third of a second.
+
+## Relations that mean the same
+
+A *vocabulary* lets situations match when their authors used different words.
+
+```stet
+import local/analogy { Situation, Vocabulary, best_mapping }
+
+fn main() {
+  vocabulary = Vocabulary.parse("""
+    less(a, b) = greater(b, a)
+    because(a, b) = cause(b, a)  # The effect comes first.
+    conducts(from, to, stuff) = flow(stuff, from, to)
+    """)
+
+  water = Situation.parse("cause(greater(pressure[tank], pressure[tub]), flow(water, tank, tub))")
+  heat = Situation.parse("""
+    less(temperature[room], temperature[oven]) conducts(oven, room, heat)
+    because(warm(room), lit(oven))
+    """)
+
+  if best_mapping(water, heat, vocabulary: vocabulary) is some(mapping) { Console.print("{mapping}") }
+}
+```
+```text
+score 13
+tank -> oven
+tub -> room
+water -> heat
+pressure -> temperature
+conjecture: because(conducts(oven, room, heat), less(temperature[room], temperature[oven]))
+```
+
+**Rules.** Each line has one rule, with one relation on each side. Both sides have the same plain names as arguments, once each, and both are symmetric or neither is. A symmetric rule, such as `touch(a & b) = joined(a & b)`, covers any width, and any other covers only its own number of arguments. Rules work both ways, chain together and apply at any depth, and never touch things or measures. Anything else is refused with its line and the reason, and so is a rule that would equate a relation with itself in another order. A vocabulary prints as this text, and is saved as it in JSON.
+
+**A rule can't express opposites or mere likeness.** `unsafe(a) = not(safe(a))` is refused, and `hot(a) = warm(a)` makes the two the very same relation, with the full score.
+
+**Wordings.** Terms that the rules turn into one another are *wordings* of one term, and count as that one term in all that this page says. Rewording a fact never changes a score or a ranking. Reordering facts, or symmetric arguments, still can, since the search is greedy.
+
+**Answers keep your words.** A paired term is shown in the first wording that its own situation has of it, in reading order, and a conjecture's `source` is the first that the base states as a whole fact. In a `proposal`, the paired parts are shown as they are for the target. Each other relation takes the target's first wording of that relation, or else stays as in the source.
+
+**Libraries.** `library.set_vocabulary(vocabulary)` applies to the cases that are stored and to those added later, and `Vocabulary.new()` is one with no rules. `get` still returns a case as you wrote it. To find the rules that you still need, call `library.unfamiliar(target)`. It names the target's relations, at any depth, that no case has one to pair with, going by name, number of arguments and symmetry under the vocabulary.
 
 ## What's proved and what's tested
 
-These are proved of what `best_mapping`, `mappings` and `rank` return, for any situations and any `Effort`:
-- **One to one.** No thing, measure or term, on either side, has two partners. The paired things and terms are the situations' own, and at least one is a fact.
+These are proved of what `best_mapping`, `mappings` and `rank` return, for any situations, any `Effort` and any vocabulary. The proofs count two terms as one if the vocabulary gives them the same *standard* wording:
+- **One to one.** No thing, measure or term, on either side, has two partners. The paired things and terms are the situations' own, each term is in its first wording there, and at least one is a fact.
 - **Paired arguments.** Paired facts are the same relation, paired quantities have paired measures, and the arguments of both are paired too.
 - **Renaming.** If two situations were built from the same facts in the same order, but for a one-to-one change of the things' names, they give the same scores. That holds even if a thing takes the name of a relation or a measure.
-- **Conjectures.** Each `proposal` is a stated fact of the base in the target's words, with an unknown for whatever has no counterpart. The target doesn't mention it, and it isn't `not(F)` for an F that the target states, in any order of their symmetric arguments. It has some `support`, all of which is in the mapping and is inside both the source and the proposal. Every unpaired stated fact that could give such a conjecture gives just one, and its text begins with `conjecture: `.
+- **Rewording.** If two situations' facts have the same standard wordings, one for one, they give the same scores. With a vocabulary, this and the proof about renaming start from the facts that a situation has kept, without exact repeats.
+- **Conjectures.** Each `source` is a stated fact of the base, in the first wording that's stated, and its `proposal` is that fact in the target's words, with an unknown for whatever has no counterpart. The target doesn't mention it, and it isn't `not(F)` for an F that the target states, in any wording or any order of their symmetric arguments. It has some `support`, all of which is in the mapping and is inside both the proposal and, in some wording, the source. Every unpaired stated fact that could give such a conjecture gives just one, and its text begins with `conjecture: `.
 - **Rivals** come best first, and none is part of another.
-- **Rankings** come best first, with a tie going to the earlier case. Each case has the score that `best_mapping` gives it, and one that has a mapping is only left out if the list is full of cases that outrank it.
+- **Rankings** come best first, with a tie going to the earlier case. Each case has the score that `best_mapping` gives it with the library's present vocabulary, and one that has a mapping is only left out if the list is full of cases that outrank it.
 
 It's also proved that a situation states just the facts that it was given, that `mentions` finds each of them, and that a refused fact changes nothing. The score's formula is proved of the graph in which a situation is kept, and is only tested on the terms that you get back.
 
-The proofs start from terms, and cover the calls that return. They don't rule out a panic or a call that never ends, and indexes and arithmetic are checked at run time. The proof about renaming assumes that code can't see a Set's hash table.
+The proofs start from terms, and cover the calls that return. They don't rule out a panic or a call that never ends, and indexes and arithmetic are checked at run time. That a situation's standard wording has all its terms and no others is checked on each call that returns a mapping of it. The proofs about renaming and rewording assume that code can't see a Set's hash table.
 
 These are only tested, mostly against a plain model in tests/:
 - That the search finds a mapping when there is one, how good it is, and that a copy is matched whole and quickly. A search that found nothing would satisfy the proofs.
 - That a mapping has every fact that fits its paired things and measures, and pairs no thing, measure or quantity outside a paired fact.
+- That terms get the same standard wording just when the rules turn them into one another, which relations mean `not`, and which rules are refused.
+- That a proposal's unpaired relations take the target's first wording, and still mean what the source's do.
+- That a situation keeps each fact as it was given, that a repeated fact changes no score, and that rules about other relations change no answer.
 - Reading and printing text, JSON, and which facts `add` accepts.
 - `coverage`, `counterpart`, the order of a mapping's lists and of rivals that tie, and that `support` lists all the outermost paired terms.
-- A library's `add`, `remove`, `get` and `names`.
+- A library's `add`, `remove`, `get`, `names` and `unfamiliar`.

@@ -36,6 +36,17 @@ test "a proposal takes the target's wording of a relation that isn't paired" {
     == ["because(conducts(oven, room, heat), less(temperature[room], temperature[oven]))"]
 }
 
+test "a mapping prints as README.md shows" {
+  expect "{best(tanks, rooms_explained)}" == """
+    score 13
+    tank -> oven
+    tub -> room
+    water -> heat
+    pressure -> temperature
+    conjecture: because(conducts(oven, room, heat), less(temperature[room], temperature[oven]))
+    """
+}
+
 test "two wordings count once, and the first is shown" {
   mapping = best("higher(a, b) less(b, a) cause(less(b, a), wins(a))", "less(y, x) greater(x, y)")
   expect mapping.score == 1 and mapping.coverage == 1.0
