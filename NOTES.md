@@ -1,10 +1,10 @@
 # Notes
 
 ## Open questions
-- Does `touch(a & b) = joined(b & a)` make `joined(y & x)` a rewording of `touch(x & y)`, whose score
-  can't differ? I took it that a symmetric rule changes only the name, since it covers any width.
-  The two count as one term, but reordering symmetric arguments can still sway the greedy search, as
-  it always could.
+- When two things trade partners, may measures change partners along with them? I took it that they
+  don't, so a tie that needs both may be missed.
+- Pairing each shared fact with itself can score more than the best mapping that the greedy search
+  finds. I took it that rule 3 then rules it out, since only the names lead to it.
 
 ## Rules that always hold
 1. Nothing in either of my situations is paired with two parts of the other.
@@ -23,6 +23,9 @@
 12. Rewording any of my facts by the vocabulary's rules never changes a score, or the order of a
     ranking.
 13. Every paired term and source is one that I wrote, and a stored case comes back as I wrote it.
+14. Of two rivals with the same score, the one with fewer namesakes never comes first. A namesake is
+    a thing that's paired with a thing of exactly the same name.
+15. Where my two situations share no thing's name, the things' names have no say in any answer.
 
 ## Other rules
 - The best mapping needn't always be found, except for a copy.
@@ -46,15 +49,23 @@
   no difference there whether a measure is paired with its own name.
 - A fact that's given twice counts once.
 - Two situations are equal if they have the same facts, written in the same order.
-- Of two mappings with the same score, the one with more links from its paired terms up to the
-  base's unpaired ones comes first, even if they all lead to one explanation. Of two cases, the one
-  that was added first does.
+- Of two mappings with the same score and as many namesakes, the one with more links from its paired
+  terms up to the base's unpaired ones comes first, even if they all lead to one explanation. Of two
+  cases with the same score, the one that was added first does, whatever their namesakes.
+- The best mapping has at least as many namesakes as pairing each shared fact with itself, if that
+  scores the same. No two of its things could trade partners to give more, with the same score and
+  the same terms matched. Either may be missed where the search runs out of backtracks.
+- A best mapping that only the names lead to takes the place of the last rival with its score, so
+  renaming doesn't change how many rivals have each score.
+- A trade that would make one more fact fit isn't a tie, by rule 8, and isn't made.
 - A case that has no mapping is left out of a ranking.
 - Adding a case under a name that's in use is refused.
 - Names are compared exactly, so `Flow` isn't `flow`.
 - A vocabulary prints its rules in the order they were given, repeats included, without comments.
   Two are equal if they print the same. The order of the rules, and of their sides, changes no answer.
 - `touch(a & b) = touch(b & a)` is accepted, since a symmetric relation has no order to contradict.
+- A symmetric rule changes only the name, even if it's written `touch(a & b) = joined(b & a)`. So
+  `joined(y & x)` is a reordering of `touch(x & y)`, which can sway the greedy search.
 - `==` in a rule is refused. A name that begins with `=` needs a space before it.
 - A symmetric fact that's built in code with fewer than two arguments is a plain one to the rules.
 - In reading order, a relation comes before those inside it.
