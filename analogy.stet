@@ -47,7 +47,8 @@ pub fn best_mapping(
   found.pop()
 }
 
-// Returns up to `limit` rival mappings, best first. None of them is just a part of another.
+// Returns up to `limit` rival mappings, best first. None of them is just a part of another. Of two
+// that tie, the one that pairs more things with their own names comes first.
 pub fn mappings(
   base: Situation,
   target: Situation,

@@ -3,6 +3,7 @@
 part proofs/library
 
 import ./mapping { Mapping, best_score, describe }
+import ./namesakes { favor_namesakes }
 import ./reading { Reading, standardized, structure_of }
 import ./relation { Relation }
 import ./score { ceiling }
@@ -101,7 +102,7 @@ pub fn CaseLibrary.rank(
 
   reading = Reading.of(target, @vocabulary)
   structure = Structure.of(reading.standard().nodes)
-  leaders = @leaders(structure, limit, effort)
+  leaders = @leaders(reading.standard(), structure, limit, effort)
   leaders.map(((standing, found)) => {
     case = @cases.value_at(standing.position)
     sides = Sides { base: case.structure, target: structure }
@@ -144,6 +145,7 @@ spec fn CaseLibrary.outranks(self, first: Match, name: Text, score: Int) -> Bool
 
 fn CaseLibrary.leaders(
   self,
+  standard: Situation,
   target: Structure,
   limit: Size,
   effort: Effort,
@@ -177,11 +179,16 @@ fn CaseLibrary.leaders(
       break
     }
 
-    sides = Sides { base: @cases.value_at(hope.position).structure, target }
+    case = @cases.value_at(hope.position)
+    sides = Sides { base: case.structure, target }
     found = search(sides, effort)
     prove @score_at(hope.position, target, effort) == found.first()?.score
-    [best, ..] = found else continue
-    enter(edit leaders, limit, Standing { ..hope, minus_score: -best.score }, best)
+    standing = Standing { ..hope, minus_score: -(found.first()?.score else continue) }
+
+    // Names change no score, so they're only worth a look if the case makes the list.
+    if place_among(leaders, standing) >= limit { continue }
+    base = standardized(case.situation, @vocabulary) else case.situation
+    enter(edit leaders, limit, standing, favor_namesakes(base, standard, found)[0])
   }
 
   leaders

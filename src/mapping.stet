@@ -6,6 +6,7 @@ import ./glossary {
   Glossary, Link, draws_from_both, finds_every_partner, parts_have_fewer_pairs, has_no_repeats,
   pairs_all_arguments, spells_it_once,
 }
+import ./namesakes { favor_namesakes }
 import ./reading { Reading, structure_of }
 import ./rules { has_a_fact }
 import ./score { coverage_of }
@@ -111,7 +112,7 @@ pub fn mappings(
   (from, to) = (Reading.of(base, vocabulary), Reading.of(target, vocabulary))
   structures = (Structure.of(from.standard().nodes), Structure.of(to.standard().nodes))
   sides = Sides { base: structures.0, target: structures.1 }
-  found = search(sides, effort)
+  found = favor_namesakes(from.standard(), to.standard(), search(sides, effort))
   described = found.first_items(limit).map(each => describe(from, to, sides, each))
   prove every i, first in described {
     every j, second in described {

@@ -31,17 +31,24 @@ fn with_names(terms: [Term], names: Map<Text, Text>) -> List<Term> {
 
 // Gives each thing a different name: that of a relation, a measure or another thing, or one that
 // looks like notation, or one of the words.
-fn renamed(edit rng: Rng, facts: [Term], words: [Text]) -> Situation {
+fn confusing_names(edit rng: Rng, facts: [Term], words: [Text]) -> Map<Text, Text> {
   var spare = Set.of(names_in(facts) + like_notation + words).keys()
   rng.shuffle(edit spare)
-  names = Map.of(situation_of(facts).things(), thing => (thing, spare.pop() else panic("no name")))
+  Map.of(situation_of(facts).things(), thing => (thing, spare.pop() else panic("no name")))
+}
+
+fn named(edit rng: Rng, facts: [Term], names: Map<Text, Text>) -> Situation {
   situation = situation_of(with_names(facts, names))
   if rng.below(2) == 0 { situation } else { Situation.parse("{situation}") }
 }
 
-fn scores(base: Situation, target: Situation, effort: Effort) -> List<(Int, F64, Int)> {
-  mappings(base, target, 999, effort)
-    .map(each => (each.score, each.coverage, each.conjectures.size))
+fn renamed(edit rng: Rng, facts: [Term], words: [Text]) -> Situation {
+  names = confusing_names(edit rng, facts, words)
+  named(edit rng, facts, names)
+}
+
+fn scores(base: Situation, target: Situation, effort: Effort) -> List<Int> {
+  mappings(base, target, 999, effort).map(each => each.score)
 }
 
 test "confusing names change no mapping's score" (seed: u64, kind: Kind, words: [Text; 4]) {
@@ -51,6 +58,21 @@ test "confusing names change no mapping's score" (seed: u64, kind: Kind, words: 
   (base, target) = (renamed(edit rng, trial.base, words), renamed(edit rng, trial.target, words))
   expect scores(base, target, trial.effort)
     == scores(situation_of(trial.base), situation_of(trial.target), trial.effort)
+}
+
+fn outlines(base: Situation, target: Situation, effort: Effort) -> List<(Int, F64, Int)> {
+  mappings(base, target, 999, effort)
+    .map(each => (each.score, each.coverage, each.conjectures.size))
+}
+
+test "renaming both sides alike changes no tie either" (seed: u64, kind: Kind, words: [Text; 4]) {
+  set_time_limit(120s)
+  var rng = random.new(seed)
+  trial = random_trial(edit rng, kind)
+  names = confusing_names(edit rng, trial.base + trial.target, words)
+  (base, target) = (named(edit rng, trial.base, names), named(edit rng, trial.target, names))
+  expect outlines(base, target, trial.effort)
+    == outlines(situation_of(trial.base), situation_of(trial.target), trial.effort)
 }
 
 fn ranking(library: CaseLibrary, target: Situation, limit: Size, effort: Effort) -> List<Text> {

@@ -1,0 +1,66 @@
+// Examples of ties between situations that share the names of some things.
+
+import analogy { CaseLibrary, Mapping, Situation, Vocabulary, best_mapping, mappings }
+
+const farm = "feeds(sun, wheat) feeds(sun, corn) cause(feeds(sun, wheat), ripe(wheat))"
+
+// Shows a mapping as its score, its things and its conjectures.
+fn shown(mapping: Mapping) -> Text {
+  things = mapping.things.map(pair => "{pair.base}={pair.target}")
+  proposals = mapping.conjectures.map(each => "{each.proposal}")
+  "{mapping.score}: {(things + proposals).join(" ")}"
+}
+
+fn rivals(base_text: Str, target_text: Str) -> List<Text> {
+  (base, target) = (Situation.parse(base_text), Situation.parse(target_text))
+  found = mappings(base, target, 99)
+  expect best_mapping(base, target) == found[0]
+  found.map(shown)
+}
+
+test "wheat stands for wheat, and the exchange comes second" {
+  expect rivals(farm, "feeds(sun, corn) feeds(sun, wheat)") == [
+    "2: sun=sun wheat=wheat corn=corn cause(feeds(sun, wheat), ripe(wheat))",
+    "2: sun=sun wheat=corn corn=wheat cause(feeds(sun, corn), ripe(corn))",
+  ]
+}
+
+test "a namesake counts for more than an explanation to carry over" {
+  expect rivals(farm, "feeds(sun, corn)")
+    == ["1: sun=sun corn=corn", "1: sun=sun wheat=corn cause(feeds(sun, corn), ripe(corn))"]
+}
+
+test "a namesake has exactly the same name" {
+  expect rivals(farm, "feeds(Sun, Corn)")[0]
+    == "1: sun=Sun wheat=Corn cause(feeds(Sun, Corn), ripe(Corn))"
+}
+
+test "with as many namesakes, a tie goes to the mapping that touches an explanation" {
+  expect rivals("feeds(sun, corn) {farm}", "feeds(sun, oats)")
+    == ["1: sun=sun wheat=oats cause(feeds(sun, oats), ripe(oats))", "1: sun=sun corn=oats"]
+}
+
+test "a measure is no namesake" {
+  // The measure of its own name earns a point, which `r(b)` makes up for.
+  expect rivals("p(mass[a]) p(heat[b]) r(b) why(r(b))", "p(mass[x]) r(x)")
+    == ["9: b=x why(r(x))", "9: a=x"]
+}
+
+test "namesakes never outweigh the score" {
+  base = "cause(chases(cat, mouse), hides(mouse))"
+  found = rivals(base, "chases(cat, mouse) cause(chases(dog, cat), hides(cat))")
+  expect found[0] == "12: cat=dog mouse=cat"
+  expect found[1] == "1: cat=cat mouse=mouse cause(chases(cat, mouse), hides(mouse))"
+}
+
+test "a ranking shows the namesakes, but cases that tie stay in the order they were added" {
+  var library = CaseLibrary.new()
+  library.set_vocabulary(Vocabulary.parse("lives_on(a, b) = feeds(b, a)"))
+  library.add("paddy", Situation.parse("feeds(rain, rice) feeds(rain, oats)"))
+  library.add("farm", Situation.parse(farm))
+
+  ranked = library.rank(Situation.parse("lives_on(corn, sun) lives_on(wheat, sun)"), 9)
+  expect ranked.map(each => "{each.name} {each.mapping.score}") == ["paddy 2", "farm 2"]
+  expect shown(ranked[1].mapping)
+    == "2: sun=sun wheat=wheat corn=corn cause(lives_on(wheat, sun), ripe(wheat))"
+}
