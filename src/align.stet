@@ -4,7 +4,9 @@ part proofs/align
 
 import ./node { NodeId }
 import ./pairing { Pair, Pairing }
-import ./rules { are_alike, are_paired_in_any_order, is_lined_up, is_parallel, is_settled }
+import ./rules {
+  are_alike, are_paired_in_any_order, has_a_fact, is_lined_up, is_mapping, is_parallel, is_settled,
+}
 import ./structure { Affinity, Sides, Vertex }
 
 // An argument of a symmetric relation, whose partner had to be guessed.
@@ -54,6 +56,25 @@ pub fn align(edit pairing: Pairing, sides: Sides, pair: Pair, max_backtracks: Si
       pairing.truncate(start)
       return false
     }
+  }
+}
+
+// Returns these pairs as a mapping, or none if they don't fit or none of them is of facts. They
+// have to go from the inside out, so that nothing needs a guess.
+pub fn align_all(sides: Sides, pairs: [Pair]) -> Pairing? {
+  claim if result is some(pairing) {
+    is_mapping(sides, pairing.pairs) and has_a_fact(sides, pairing.pairs)
+  }
+
+  var pairing = Pairing.new(sides.base.nodes.size, sides.target.nodes.size)
+  for pair in pairs {
+    if not align(edit pairing, sides, pair, 0) { return none }
+  }
+
+  if pairing.pairs.any(pair => sides.base.nodes[pair.base].label.is_fact()) {
+    pairing
+  } else {
+    none
   }
 }
 

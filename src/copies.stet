@@ -1,6 +1,6 @@
 // Pairs all of a target that's a copy of the base, which growing a mapping greedily often can't.
 
-import ./align { align }
+import ./align { align_all }
 import ./coloring { Coloring }
 import ./node { NodeId }
 import ./pairing { Pair, Pairing }
@@ -24,18 +24,12 @@ pub fn find_copy(sides: Sides, max_backtracks: Size) -> Pairing? {
     if not settle(edit coloring, target, edit backtracks_left) { return none }
   }
 
-  // Colors come from hashes, so `align` checks each pair. From the inside out, it needn't guess.
-  var pairing = Pairing.new(sides.base.nodes.size, sides.target.nodes.size)
-  for target in 0..sides.target.nodes.size {
-    pair = Pair { base: coloring.partners(target)[0], target }
-    if not align(edit pairing, sides, pair, 0) { return none }
-  }
+  // Colors come from hashes, so each pair has to be checked.
+  pairs = List.filled_by(sides.target.nodes.size, target => {
+    Pair { base: coloring.partners(target)[0], target }
+  })
 
-  if pairing.pairs.any(pair => sides.base.nodes[pair.base].label.is_fact()) {
-    pairing
-  } else {
-    none
-  }
+  align_all(sides, pairs)
 }
 
 // This is quick, and rules out most of a library's cases.

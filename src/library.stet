@@ -188,7 +188,7 @@ fn CaseLibrary.leaders(
     // Names change no score, so they're only worth a look if the case makes the list.
     if place_among(leaders, standing) >= limit { continue }
     base = standardized(case.situation, @vocabulary) else case.situation
-    enter(edit leaders, limit, standing, favor_namesakes(base, standard, found)[0])
+    enter(edit leaders, limit, standing, favor_namesakes(base, standard, sides, found)[0])
   }
 
   leaders

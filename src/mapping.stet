@@ -112,7 +112,7 @@ pub fn mappings(
   (from, to) = (Reading.of(base, vocabulary), Reading.of(target, vocabulary))
   structures = (Structure.of(from.standard().nodes), Structure.of(to.standard().nodes))
   sides = Sides { base: structures.0, target: structures.1 }
-  found = favor_namesakes(from.standard(), to.standard(), search(sides, effort))
+  found = favor_namesakes(from.standard(), to.standard(), sides, search(sides, effort))
   described = found.first_items(limit).map(each => describe(from, to, sides, each))
   prove every i, first in described {
     every j, second in described {

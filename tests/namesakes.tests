@@ -1,6 +1,9 @@
 // Examples of ties between situations that share the names of some things.
 
 import analogy { CaseLibrary, Mapping, Situation, Vocabulary, best_mapping, mappings }
+import random
+import ./networks { Network, explained, network }
+import ./samples { reordered, situation_of }
 
 const farm = "feeds(sun, wheat) feeds(sun, corn) cause(feeds(sun, wheat), ripe(wheat))"
 
@@ -63,4 +66,22 @@ test "a ranking shows the namesakes, but cases that tie stay in the order they w
   expect ranked.map(each => "{each.name} {each.mapping.score}") == ["paddy 2", "farm 2"]
   expect shown(ranked[1].mapping)
     == "2: sun=sun wheat=wheat corn=corn cause(lives_on(wheat, sun), ripe(wheat))"
+}
+
+test "a whole branch of an org chart stands for itself" {
+  base = "leads(ann, bo) leads(ann, cy) leads(bo, di) leads(cy, ed) cause(leads(bo, di), busy(bo))"
+  expect rivals(base, "leads(ann, cy) leads(cy, ed) leads(ann, bo) leads(bo, di) new(flo)")[0]
+    == "4: ann=ann bo=bo cy=cy di=di ed=ed cause(leads(bo, di), busy(bo))"
+}
+
+test "a network that's only reordered is paired with itself" (seed: u64, kind: Network) {
+  set_time_limit(120s)
+  var rng = random.new(seed), library = CaseLibrary.new()
+  facts = network(edit rng, kind, 30)
+  (base, target) = (explained(edit rng, facts), situation_of(reordered(edit rng, facts)))
+  best = best_mapping(situation_of(base), target) else panic("no mapping")
+  expect best.coverage == 1.0 and best.things.all(pair => pair.base == pair.target)
+
+  library.add("same", situation_of(base))
+  expect library.rank(target, 1)[0].mapping == best
 }

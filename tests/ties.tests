@@ -2,18 +2,23 @@
 
 import analogy { Mapping, Term, mappings }
 import random { Rng }
-import ./model { parts_of, translated }
+import ./model { matched, own_score, parts_of, translated }
 import ./networks { Network, explained, network }
-import ./rewording { Rule, random_rules, reworded, vocabulary_of }
+import ./rewording { Rule, plain, random_rules, reworded, vocabulary_of }
 import ./samples { Kind, Trial, random_trial, reordered, situation_of }
 
-// Returns the facts with some of their things' names exchanged, and a few replaced by new ones.
-fn muddled(edit rng: Rng, facts: [Term]) -> List<Term> {
+fn own_names(facts: [Term]) -> Map<Text, Text> {
   var names = Map<Text, Text>()
   for _, term in parts_of(facts) {
     if term is :thing(name) | :quantity(name, _) { names[name] = name }
   }
 
+  names
+}
+
+// Returns the facts with some of their things' names exchanged, and a few replaced by new ones.
+fn muddled(edit rng: Rng, facts: [Term]) -> List<Term> {
+  var names = own_names(facts)
   chosen = situation_of(facts).things().filter(_ => rng.below(2) == 0)
   var others = chosen.map(name => if rng.below(4) == 0 { "new_{name}" } else { name })
   rng.shuffle(edit others)
@@ -50,4 +55,31 @@ test "of two rivals that tie, the one with fewer namesakes is never first" (seed
   trial = accounts(edit rng, kind)
   (found, _) = rivals_for(edit rng, trial)
   expect found.map(each => (-each.score, -namesakes(each))).is_sorted()
+}
+
+// The best mapping for two accounts, and all their terms in the model's one wording.
+data Best { mapping: Mapping, base: Map<Text, Term>, target: Map<Text, Term> }
+
+fn best_with_enough_backtracks(seed: u64, kind: Kind) -> Best? {
+  var rng = random.new(seed)
+  var trial = accounts(edit rng, kind)
+  trial.effort.backtracks = 1_000_000
+  (found, rules) = rivals_for(edit rng, trial)
+  Best {
+    mapping: try found.first(),
+    base: parts_of(trial.base.map(fact => plain(rules, fact))),
+    target: parts_of(trial.target.map(fact => plain(rules, fact))),
+  }
+}
+
+test "the best mapping has as many namesakes as the shared facts, if they tie" (
+  seed: u64,
+  kind: Kind,
+) {
+  set_time_limit(120s)
+  best = best_with_enough_backtracks(seed, kind) else return
+  shared_terms = matched(best.base, best.target, own_names(best.base.values()))
+  if own_score(shared_terms) == best.mapping.score {
+    expect namesakes(best.mapping) >= shared_terms.count((_, term) => term is :thing(_))
+  }
 }
