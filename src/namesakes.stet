@@ -27,6 +27,10 @@ pub fn favor_namesakes(
     offer(edit rivals, sides, same_names, pairing)
   }
 
+  if after_trades(target, sides, same_names, rivals[0].pairing) is some(pairing) {
+    offer(edit rivals, sides, same_names, pairing)
+  }
+
   rivals
 }
 
@@ -54,6 +58,35 @@ fn as_themselves(
   })
 
   Translation.of(sides, target.nodes, partners).pairing()
+}
+
+// Has each paired thing trade partners with the one that holds its name, wherever that leaves the
+// same facts of the base paired. That other thing was no namesake, so each trade is a gain.
+fn after_trades(
+  target: Situation,
+  sides: Sides,
+  same_names: [NodeId?],
+  pairing: Pairing,
+) -> Pairing? {
+  partners = List.filled_by(same_names.size, id => pairing.target_of(id))
+  var translation = Translation.of(sides, target.nodes, partners)
+  var holders = Map.of(pairing.pairs, pair => (pair.target, pair.base)), has_traded = true
+
+  // One trade can make way for another that was refused.
+  while replace(edit has_traded, false) {
+    for id, same_name in same_names {
+      wanted = same_name else continue
+      held = translation.images[id] else continue
+      other = holders.get(wanted) else continue
+      if other != id and translation.trade(id, other) {
+        holders[held] = other
+        holders[wanted] = id
+        has_traded = true
+      }
+    }
+  }
+
+  translation.pairing()
 }
 
 // Puts a mapping first if it ties with the best and has more namesakes, and then drops the last

@@ -10,7 +10,7 @@ pub type Translation {
   sides: Sides,
   target: read Set<Node>,
   // What each of the base's nodes turns into, if the target has that.
-  images: List<NodeId?>,
+  pub readonly images: List<NodeId?>,
 }
 
 // Takes a partner, or none, for each of the base's nodes. Only those of things and measures count,
@@ -47,6 +47,33 @@ pub fn Translation.pairing(self) -> Pairing? {
 
   align_all(@sides, pairs.reversed())
 }
+
+// Has two things trade partners if just the same facts would turn into ones of the target's, and
+// otherwise changes nothing. It only visits what's above the two, from the inside out.
+pub fn Translation.trade(edit self, first: NodeId, second: NodeId) -> Bool {
+  nodes = @sides.base.nodes
+  var replaced = [first, second].map(id => (id, @images[id]))
+  @images.swap(first, second)
+
+  var waiting = Heap.of(nodes[first].parents + nodes[second].parents, is_earlier)
+  while waiting.pop(is_earlier) is some(id) {
+    if waiting.peek() == id { continue }
+    (before, after) = (@images[id], @look_up(id))
+    if after == before { continue }
+    if nodes[id].label.is_fact() and (before is none or after is none) {
+      for (changed, image) in replaced { @images[changed] = image }
+      return false
+    }
+
+    replaced.push((id, before))
+    @images[id] = after
+    for parent in nodes[id].parents { waiting.push(parent, is_earlier) }
+  }
+
+  true
+}
+
+fn is_earlier(id: NodeId, other: NodeId) -> Bool { id < other }
 
 // Returns the target's node that a fact or a quantity turns into, given its arguments' images.
 fn Translation.look_up(self, id: NodeId) -> NodeId? {

@@ -85,3 +85,19 @@ test "a network that's only reordered is paired with itself" (seed: u64, kind: N
   library.add("same", situation_of(base))
   expect library.rank(target, 1)[0].mapping == best
 }
+
+test "the arguments of a symmetric fact trade partners, and the conjecture follows" {
+  expect rivals("cause(joined(pump & tank), full(tank))", "joined(tank & heater)")
+    == ["1: pump=heater tank=tank cause(joined(tank & heater), full(tank))"]
+}
+
+test "those who stay in a team stand for themselves" {
+  expect rivals("team(ann & bo & cy & di)", "team(cy & ed & ann & bo)")
+    == ["1: ann=ann bo=bo cy=cy di=ed"]
+}
+
+test "things trade partners along with their quantities, and the facts about those" {
+  base = "and(high(size[a]) & high(size[b]) & high(size[c]))"
+  target = "and(high(mass[c]) & high(mass[a]) & high(mass[d]))"
+  expect rivals(base, target)[0] == "48: a=a b=d c=c"
+}

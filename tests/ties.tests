@@ -2,7 +2,7 @@
 
 import analogy { Mapping, Term, mappings }
 import random { Rng }
-import ./model { matched, own_score, parts_of, translated }
+import ./model { key, matched, own_score, parts_of, translated }
 import ./networks { Network, explained, network }
 import ./rewording { Rule, plain, random_rules, reworded, vocabulary_of }
 import ./samples { Kind, Trial, random_trial, reordered, situation_of }
@@ -81,5 +81,31 @@ test "the best mapping has as many namesakes as the shared facts, if they tie" (
   shared_terms = matched(best.base, best.target, own_names(best.base.values()))
   if own_score(shared_terms) == best.mapping.score {
     expect namesakes(best.mapping) >= shared_terms.count((_, term) => term is :thing(_))
+  }
+}
+
+// Returns the terms that these names match, in the base and then in the target.
+fn Best.matched_by(self, names: Map<Text, Text>) -> (Set<Text>, Set<Text>) {
+  terms = matched(@base, @target, names).values()
+  (Set.of(terms.map(key)), Set.of(terms.map(term => key(translated(term, names)))))
+}
+
+test "no two things in the best mapping could trade partners for more namesakes" (
+  seed: u64,
+  kind: Kind,
+) {
+  set_time_limit(120s)
+  best = best_with_enough_backtracks(seed, kind) else return
+  names = Map.of(best.mapping.things + best.mapping.measures, pair => (pair.base, pair.target))
+  expect model.score(matched(best.base, best.target, names), names) == best.mapping.score
+
+  // A trade only gives more namesakes if one of the two gets its own name from the other.
+  for first in best.mapping.things {
+    second = best.mapping.things.first_where(pair => pair.target == first.base) else continue
+    if first == second { continue }
+    var traded = copy names
+    traded[first.base] = second.target
+    traded[second.base] = first.target
+    expect best.matched_by(traded) != best.matched_by(names)
   }
 }
