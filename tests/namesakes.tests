@@ -1,6 +1,6 @@
 // Examples of ties between situations that share the names of some things.
 
-import analogy { CaseLibrary, Mapping, Situation, Vocabulary, best_mapping, mappings }
+import analogy { CaseLibrary, Effort, Mapping, Situation, Vocabulary, best_mapping, mappings }
 import random
 import ./networks { Network, explained, network }
 import ./samples { reordered, situation_of }
@@ -14,10 +14,10 @@ fn shown(mapping: Mapping) -> Text {
   "{mapping.score}: {(things + proposals).join(" ")}"
 }
 
-fn rivals(base_text: Str, target_text: Str) -> List<Text> {
+fn rivals(base_text: Str, target_text: Str, effort: Effort = Effort {}) -> List<Text> {
   (base, target) = (Situation.parse(base_text), Situation.parse(target_text))
-  found = mappings(base, target, 99)
-  expect best_mapping(base, target) == found[0]
+  found = mappings(base, target, 99, effort)
+  expect best_mapping(base, target, effort) == found[0]
   found.map(shown)
 }
 
@@ -100,4 +100,24 @@ test "things trade partners along with their quantities, and the facts about tho
   base = "and(high(size[a]) & high(size[b]) & high(size[c]))"
   target = "and(high(mass[c]) & high(mass[a]) & high(mass[d]))"
   expect rivals(base, target)[0] == "48: a=a b=d c=c"
+}
+
+// The search misses the mapping that scores 2. Both the shared facts and a trade lead to it.
+test "names don't lead to a higher score than the search finds without them" {
+  (base, effort) = ("s(c & b) q(b)", Effort { starts: 1 })
+  expect rivals(base, "s(x & x) s(x & y) q(y)", effort) == ["1: c=y b=x"]
+  expect rivals(base, "s(c & c) s(c & b) q(b)", effort) == ["1: c=b b=c"]
+}
+
+// With no backtracks, the second rival gives up on a fact, and is a part of the shared facts.
+test "a tie is missed if another rival would be just a part of it" {
+  base = "s(c & c) s(b & e & e)"
+  target = "all(p(b, a) & p(a, a)) s(b & b) s(a & a & c) s(c & c) s(b & e & e)"
+  expect rivals(base, target, Effort { starts: 2, backtracks: 0 }) == ["2: c=b b=c e=a", "1: c=c"]
+  expect rivals(base, target, Effort { starts: 2 }) == ["2: c=c b=b e=e", "2: c=b b=c e=a"]
+}
+
+test "a trade that was refused is made once another has cleared the way" {
+  base = "s(c & a & b) s(a & c) s(a & a)"
+  expect rivals(base, "q(b) s(b & b) s(c & b & d)", Effort { starts: 1 }) == ["1: c=c a=d b=b"]
 }
