@@ -1,6 +1,6 @@
 // Times large situations, awkward ones and a large library, without a vocabulary and with one.
 
-import analogy { CaseLibrary, Situation, Vocabulary, best_mapping }
+import analogy { CaseLibrary, Situation, Term, Vocabulary, best_mapping }
 import random { Rng }
 
 // Makes facts with 30 kinds of relation, of which a quarter are causes.
@@ -46,6 +46,7 @@ fn thousand_rules() -> Vocabulary {
 
 // Maps some facts onto the same ones in another order, and then does so with one more fact on each
 // side. Those two can't be paired, so that target is no copy, and gets the full greedy search.
+// Last, the copy's things swap their names around, so that many of them try to trade partners.
 fn time_mapping(edit rng: Rng, title: Str, take facts: List<Text>, is_one_fact: Bool = false) {
   texts = List.filled_by(2, _ => {
     rng.shuffle(edit facts)
@@ -54,6 +55,25 @@ fn time_mapping(edit rng: Rng, title: Str, take facts: List<Text>, is_one_fact: 
 
   Console.print("{facts.size} {title}: {timed(texts[0], texts[1])}")
   Console.print("  not quite a copy: {timed("{texts[0]} early()", "{texts[1]} late()")}")
+  Console.print("  names mixed up: {timed(texts[0], mixed_up(Situation.parse(texts[1])))}")
+}
+
+fn mixed_up(situation: Situation) -> Text {
+  var rng = random.new(2), others = situation.things()
+  rng.shuffle(edit others)
+  var names = Map<Text, Text>()
+  for at, name in situation.things() { names[name] = others[at] }
+  situation.facts().map(fact => "{renamed(fact, names)}").join(" ")
+}
+
+// allow(may-not-terminate): a situation's nesting is limited.
+fn renamed(term: Term, names: Map<Text, Text>) -> Term {
+  match term {
+    :thing(name) => :thing(names[name])
+    :relation(name, inner) => :relation(name, inner.map(each => renamed(each, names)))
+    :symmetric(name, inner) => :symmetric(name, inner.map(each => renamed(each, names)))
+    else => panic("these facts have only things and relations")
+  }
 }
 
 fn timed(base_text: Str, target_text: Str) -> Text {
