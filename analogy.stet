@@ -61,6 +61,7 @@ pub fn mappings(
   claim every at in 1..result.size { result[at - 1].score >= result[at].score }
   claim limit == 0 or result.first()?.score == mapping.best_score(base, target, effort, vocabulary)
   claim mapping.none_is_part_of_another(result)
+  claim mapping.ties_go_to_namesakes(result)
 
   mapping.mappings(base, target, limit, effort, vocabulary)
 }

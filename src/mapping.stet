@@ -6,7 +6,9 @@ import ./glossary {
   Glossary, Link, draws_from_both, finds_every_partner, parts_have_fewer_pairs, has_no_repeats,
   pairs_all_arguments, spells_it_once,
 }
-import ./namesakes { favor_namesakes }
+import ./namesakes {
+  favor_namesakes, namesakes, share_no_name, spells_its_namesakes, standard_names_are_written,
+}
 import ./reading { Reading, structure_of }
 import ./rules { has_a_fact }
 import ./score { coverage_of }
@@ -50,6 +52,9 @@ pub fn Mapping.counterpart(self, base_thing: Str) -> Str? {
   (try @things.first_where(pair => pair.base == base_thing)).target
 }
 
+// How many things are paired with a thing of exactly the same name.
+pub spec fn Mapping.namesakes(self) -> Int { @things.count(pair => pair.base == pair.target) }
+
 internal spec fn Mapping.glossary(self) -> Glossary {
   Glossary { things: @things, measures: @measures, terms: @terms }
 }
@@ -89,6 +94,14 @@ pub spec fn none_is_part_of_another(rivals: [Mapping]) -> Bool {
   }
 }
 
+pub spec fn ties_go_to_namesakes(rivals: [Mapping]) -> Bool {
+  every j, later in rivals {
+    every i in 0..j {
+      if rivals[i].score == later.score { rivals[i].namesakes() >= later.namesakes() }
+    }
+  }
+}
+
 // Returns up to `limit` different ways to map the base onto the target, best first. The list is
 // empty if no facts can be paired.
 pub fn mappings(
@@ -108,11 +121,25 @@ pub fn mappings(
   claim every at in 1..result.size { result[at - 1].score >= result[at].score }
   claim every mapping in result { mapping.is_between_with(base, target, vocabulary) }
   claim none_is_part_of_another(result)
+  claim ties_go_to_namesakes(result)
+
+  // If no thing's name is on both sides, the pairs come from the nodes alone too.
+  claim every at, mapping in result {
+    if share_no_name(base, target) {
+      Link {
+        base: Reading.of(base, vocabulary),
+        target: Reading.of(target, vocabulary),
+        pairs: nameless[at].pairing.pairs,
+      }.is_spelled_by(mapping.glossary())
+    }
+  }
 
   (from, to) = (Reading.of(base, vocabulary), Reading.of(target, vocabulary))
   structures = (Structure.of(from.standard().nodes), Structure.of(to.standard().nodes))
   sides = Sides { base: structures.0, target: structures.1 }
   found = favor_namesakes(from.standard(), to.standard(), sides, search(sides, effort))
+  proof standard_names_are_written(from, to)
+  prove if share_no_name(base, target) { identical(found, nameless) }
   described = found.first_items(limit).map(each => describe(from, to, sides, each))
   prove every i, first in described {
     every j, second in described {
@@ -147,6 +174,7 @@ pub fn describe(base: Reading, target: Reading, sides: Sides, found: Found) -> M
   proved require link.is_mapping(sides) and has_a_fact(sides, link.pairs)
   claim result.score == found.score and link.is_spelled_by(result.glossary())
   claim result.fits(base, target)
+  claim result.namesakes() == namesakes(base.standard(), target.standard(), link.pairs)
 
   var things = List<Correspondence<Text>>(), measures = List<Correspondence<Text>>()
   var terms = List<Correspondence<Term>>()
@@ -166,6 +194,7 @@ pub fn describe(base: Reading, target: Reading, sides: Sides, found: Found) -> M
   proof pairs_all_arguments(link, sides, glossary)
   proof finds_every_partner(link, sides, glossary)
   proof draws_from_both(link, sides, glossary)
+  proof spells_its_namesakes(link, sides, ordered)
   Mapping {
     score: found.score,
     coverage: coverage_of(sides.target, found.pairing.pairs),

@@ -7,7 +7,7 @@ import ./rules { has_a_fact, is_mapping }
 import ./structure { Sides }
 
 pub type Translation {
-  sides: Sides,
+  pub readonly sides: Sides,
   target: read Set<Node>,
   // What each of the base's nodes turns into, if the target has that.
   pub readonly images: List<NodeId?>,
@@ -20,6 +20,8 @@ pub fn Translation.of(
   target: Set<Node>,
   take partners: List<NodeId?>,
 ) -> Translation {
+  claim identical(result.sides, sides)
+
   var translation = Translation { sides, target, images: partners }
   for id, node in sides.base.nodes {
     if not node.label.is_leaf() { translation.images[id] = translation.look_up(id) }
