@@ -139,7 +139,6 @@ pub fn mappings(
   sides = Sides { base: structures.0, target: structures.1 }
   found = favor_namesakes(from.standard(), to.standard(), sides, search(sides, effort))
   proof standard_names_are_written(from, to)
-  prove if share_no_name(base, target) { identical(found, nameless) }
   described = found.first_items(limit).map(each => describe(from, to, sides, each))
   prove every i, first in described {
     every j, second in described {

@@ -40,7 +40,6 @@ proof fn sort_to_the_same_scores(rivals: [Found], others: [Found]) {
   claim have_the_same_scores(rivals, others)
 
   (own, other) = (rivals.map(each => -each.score), others.map(each => -each.score))
-  permutation_map(rivals, others, each => -each.score)
   has_one_order(own, other)
   has_one_order(other, other)
 }
@@ -57,8 +56,6 @@ proof fn counts_namesakes(
 
   claim listed(same_names, pairs) == namesakes(base, target, pairs)
   claim if every id in same_names { id is none } { namesakes(base, target, pairs) == 0 }
-
-  count_same(pairs, pair => is_listed(same_names, pair), pair => is_namesake(base, target, pair))
 }
 
 // The namesakes among a mapping's nodes are those that the caller sees in its list of things.
@@ -92,7 +89,7 @@ pub proof fn standard_names_are_written(base: Reading, target: Reading) {
     }
   } by {
     is_written(base, name)
-    is_written(target, name)
+    is_written(target, name)  // The same goes for the other side.
   }
 }
 
@@ -100,6 +97,5 @@ proof fn is_written(side: Reading, name: Text) {
   require side.standard().has(:thing(name))
   claim side.written.has(:thing(name))
 
-  has_its_kind(side.standard(), :thing(name))
   reading.is_found_again(side, side.standard().graph().id_of(:thing(name)))
 }
