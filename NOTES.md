@@ -52,12 +52,10 @@
 - Of two mappings with the same score and as many namesakes, the one with more links from its paired
   terms up to the base's unpaired ones comes first, even if they all lead to one explanation. Of two
   cases with the same score, the one that was added first does, whatever their namesakes.
-- The best mapping has at least as many namesakes as pairing each shared fact with itself, if that
-  scores the same. No two of its things could trade partners to give more, with the same score and
-  the same terms matched. Either may be missed where the search runs out of backtracks.
 - A best mapping that only the names lead to takes the place of the last rival with its score, so
   renaming doesn't change how many rivals have each score.
-- A trade that would make one more fact fit isn't a tie, by rule 8, and isn't made.
+- Two things trade partners for a namesake if the same facts of the base stay paired, even with
+  other facts of the target. A trade that would make one more fact fit isn't a tie, and isn't made.
 - A case that has no mapping is left out of a ranking.
 - Adding a case under a name that's in use is refused.
 - Names are compared exactly, so `Flow` isn't `flow`.

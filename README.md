@@ -59,6 +59,13 @@ Each of its `conjectures` has a `proposal` in the target's words, its `source` i
 
 **The score.** Each paired relation or quantity earns (order + uses)². Its order is how many levels it stands above the things, and its uses are its mentions as an argument of the other paired ones. So a loose fact earns 1, and `cause(p(a), q(a))` earns 12. A measure that's paired with its own name earns 1.
 
+**In a tie, a thing stands for itself.** A *namesake* is a thing that's paired with a thing of exactly the same name. Measures don't count.
+- Of two rivals with the same score, the one with more namesakes comes first.
+- Consider pairing every fact that both situations mention, at any depth, with itself. If that has the same score as the best mapping, the best mapping has at least as many namesakes. So an organization chart that's only reordered is paired with itself.
+- No two things in the best mapping could trade partners to give more namesakes, with the same score and the same terms matched on each side. So `joined(pump & tank)` maps onto `joined(tank & heater)` with `tank` as `tank`.
+
+Other ties may be missed, and so may the last two kinds where the search runs out of `backtracks`. Names never change a score, so they don't help where the search misses the best one, even if pairing the shared facts with themselves would score more. Cases that tie in a ranking stay in the order they were added, whatever their namesakes.
+
 **A copy is matched whole.** A copy has the same facts, with the things renamed one to one, and with the facts and their symmetric arguments in any order. Its best mapping has a coverage of 1, and the score of the situation paired with itself. That also holds if the base has explanations on top, in relations that the target doesn't use. It takes under a second for a tree, a network or overlapping teams of 300 facts, and for one symmetric fact with 60 links inside. Wide teams that hardly overlap take longest: 300 separate teams of 11 take half a second, and teams of 20 three times that.
 
 The limit is on guesses, which are needed where things have the same surroundings however far you look. If more than the `Effort`'s `backtracks` are wrong in one connected piece of the network, the copy is treated like any other target. The default of 1,000 is too few only for a very regular network, such as a random Latin square of 6 by 6 or more that's written as `cell(row & column & symbol)`, or thousands of things with exactly three links each.
@@ -69,7 +76,7 @@ It does worst where many facts are the same relation, even if the target is only
 - With nothing above the facts to tell them apart, it usually matches only part of what they share. It can miss a third of 100 links like `joined(a & b)`, and most of 20 overlapping teams like `team(a & b & …)`.
 - It may give up on one symmetric fact that has 20 or more such links inside it. A higher `backtracks` in the `Effort` makes it try for longer.
 
-bench/main.stet maps 1,000 varied facts in about 20 ms and 10,000 in about a second, and ranks 10,000 cases of 40 facts in a second or two. Time grows with the square of the number of facts that look alike, and 1,000 of those take about 2 seconds at worst if they have one or two arguments. Wide symmetric facts cost more: 1,000 separate teams of 8 take half a minute, or a second if the target is a copy. A vocabulary of 1,000 rules adds about a tenth at most to the benchmark's times, and giving one to 10,000 stored cases takes a third of a second.
+bench/main.stet maps 1,000 varied facts in about 20 ms and 10,000 in about a second, and ranks 10,000 cases of 40 facts in a second or two. Time grows with the square of the number of facts that look alike, and 1,000 of those take about 2 seconds at worst if they have one or two arguments. Wide symmetric facts cost more: 1,000 separate teams of 8 take half a minute, or a second if the target is a copy. A vocabulary of 1,000 rules adds about a tenth at most to the benchmark's times, and giving one to 10,000 stored cases takes a third of a second. Using the same names on both sides adds less than a tenth to any of these.
 
 ## Relations that mean the same
 
@@ -121,7 +128,8 @@ These are proved of what `best_mapping`, `mappings` and `rank` return, for any s
 - **Renaming.** If two situations were built from the same facts in the same order, but for a one-to-one change of the things' names, they give the same scores. That holds even if a thing takes the name of a relation or a measure.
 - **Rewording.** If two situations' facts have the same standard wordings, one for one, they give the same scores. With a vocabulary, this and the proof about renaming start from the facts that a situation has kept, without exact repeats.
 - **Conjectures.** Each `source` is a stated fact of the base, in the first wording that's stated, and its `proposal` is that fact in the target's words, with an unknown for whatever has no counterpart. The target doesn't mention it, and it isn't `not(F)` for an F that the target states, in any wording or any order of their symmetric arguments. It has some `support`, all of which is in the mapping and is inside both the proposal and, in some wording, the source. Every unpaired stated fact that could give such a conjecture gives just one, and its text begins with `conjecture: `.
-- **Rivals** come best first, and none is part of another.
+- **Rivals** come best first, and none is part of another. Of two with the same score, the one with fewer namesakes never comes first.
+- **No shared names.** If no thing's name is in both situations, `mappings` gives just the pairs that the search found without seeing any name, in the same order.
 - **Rankings** come best first, with a tie going to the earlier case. Each case has the score that `best_mapping` gives it with the library's present vocabulary, and one that has a mapping is only left out if the list is full of cases that outrank it.
 
 It's also proved that a situation states just the facts that it was given, that `mentions` finds each of them, and that a refused fact changes nothing. The score's formula is proved of the graph in which a situation is kept, and is only tested on the terms that you get back.
@@ -130,10 +138,11 @@ The proofs start from terms, and cover the calls that return. They don't rule ou
 
 These are only tested, mostly against a plain model in tests/:
 - That the search finds a mapping when there is one, how good it is, and that a copy is matched whole and quickly. A search that found nothing would satisfy the proofs.
+- That the best mapping has as many namesakes as the shared facts do in a tie, that no trade of partners would give it more, and that a ranking shows the very mapping that `best_mapping` gives.
 - That a mapping has every fact that fits its paired things and measures, and pairs no thing, measure or quantity outside a paired fact.
 - That terms get the same standard wording just when the rules turn them into one another, which relations mean `not`, and which rules are refused.
 - That a proposal's unpaired relations take the target's first wording, and still mean what the source's do.
 - That a situation keeps each fact as it was given, that a repeated fact changes no score, and that rules about other relations change no answer.
 - Reading and printing text, JSON, and which facts `add` accepts.
-- `coverage`, `counterpart`, the order of a mapping's lists and of rivals that tie, and that `support` lists all the outermost paired terms.
+- `coverage`, `counterpart`, the order of a mapping's lists and of rivals that tie with as many namesakes, and that `support` lists all the outermost paired terms.
 - A library's `add`, `remove`, `get`, `names` and `unfamiliar`.
