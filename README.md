@@ -122,27 +122,35 @@ conjecture: because(conducts(oven, room, heat), less(temperature[room], temperat
 
 ## What's proved and what's tested
 
-These are proved of what `best_mapping`, `mappings` and `rank` return, for any situations, any `Effort` and any vocabulary. The proofs count two terms as one if the vocabulary gives them the same *standard* wording:
+These are proved of what `best_mapping`, `mappings` and `rank` return, for any situations, any `Effort` and any vocabulary. A vocabulary picks one *standard* wording for each term, and the proofs count two terms as one if theirs is the same:
 - **One to one.** No thing, measure or term, on either side, has two partners. The paired things and terms are the situations' own, each term is in its first wording there, and at least one is a fact.
 - **Paired arguments.** Paired facts are the same relation, paired quantities have paired measures, and the arguments of both are paired too.
-- **Renaming.** If two situations were built from the same facts in the same order, but for a one-to-one change of the things' names, they give the same scores. That holds even if a thing takes the name of a relation or a measure.
-- **Rewording.** If two situations' facts have the same standard wordings, one for one, they give the same scores. With a vocabulary, this and the proof about renaming start from the facts that a situation has kept, without exact repeats.
-- **Conjectures.** Each `source` is a stated fact of the base, in the first wording that's stated, and its `proposal` is that fact in the target's words, with an unknown for whatever has no counterpart. The target doesn't mention it, and it isn't `not(F)` for an F that the target states, in any wording or any order of their symmetric arguments. It has some `support`, all of which is in the mapping and is inside both the proposal and, in some wording, the source. Every unpaired stated fact that could give such a conjecture gives just one, and its text begins with `conjecture: `.
-- **Rivals** come best first, and none is part of another. Of two with the same score, the one with fewer namesakes never comes first.
-- **No shared names.** If no thing's name is in both situations, `mappings` gives just the pairs that the search found without seeing any name, in the same order.
-- **Rankings** come best first, with a tie going to the earlier case. Each case has the score that `best_mapping` gives it with the library's present vocabulary, and one that has a mapping is only left out if the list is full of cases that outrank it.
+- **Renaming.** Renaming the things one to one, on either side, changes no score, as long as the facts stay in the same order. A thing may even take the name of a relation or a measure.
+- **Rewording.** Replacing facts with others that have the same standard wordings changes no score either.
+- **Conjectures come from the base.** Each `source` is a fact that the base states, in the first wording that it's stated in. Its `proposal` is that fact in the target's words, with an unknown for whatever has no counterpart. It prints with `conjecture: ` in front.
+- **Conjectures are new.** The target doesn't mention the proposal, and the proposal isn't `not(F)` for an F that the target states. That goes for any wording, and any order of symmetric arguments.
+- **Conjectures are connected.** Each has some `support`, which is paired terms that are inside both its source and its proposal.
+- **No conjecture is left out.** Each unpaired fact that the base states gives just one, if it has a paired term inside and its proposal is new in that sense.
+- **Rivals** from `mappings` come best first, and none is part of another. Of two with the same score, the one with fewer namesakes never comes first.
+- **No shared names.** If no thing's name is in both situations, the things' names have no say in what `mappings` pairs, or in the order of its rivals.
+- **Rankings** come best first, with a tie going to the earlier case. Each case has the score that `best_mapping` gives it with the vocabulary that the library holds. A case that has a mapping is only left out if the list is full of cases that outrank it.
 
-It's also proved that a situation states just the facts that it was given, that `mentions` finds each of them, and that a refused fact changes nothing. The score's formula is proved of the graph in which a situation is kept, and is only tested on the terms that you get back.
+It's also proved that a situation states just the facts that it was given, that `mentions` finds each of them, and that a refused fact changes nothing. The score's formula is proved for the package's own record of a mapping. That the terms you get back add up to that score is only tested.
 
-The proofs start from terms, and cover the calls that return. They don't rule out a panic or a call that never ends, and indexes and arithmetic are checked at run time. That a situation's standard wording has all its terms and no others is checked on each call that returns a mapping of it. The proofs about renaming and rewording assume that code can't see a Set's hash table.
+The proofs have these limits:
+- They start from terms, and not from text. With a vocabulary, they start from the facts as a situation has kept them.
+- They cover the calls that return, so they don't rule out a panic, or a call that's slow or never ends. Indexes and arithmetic are checked at run time.
+- Putting a situation into standard wordings mustn't lose or add a term. That's checked on each call that returns a mapping of it.
+- Those about renaming and rewording assume that code can't see a Set's hash table.
 
 These are only tested, mostly against a plain model in tests/:
 - That the search finds a mapping when there is one, how good it is, and that a copy is matched whole and quickly. A search that found nothing would satisfy the proofs.
-- That the best mapping has as many namesakes as the shared facts do in a tie, that no trade of partners would give it more, and that a ranking shows the very mapping that `best_mapping` gives.
+- That `best_mapping` and a ranking give the first of the rivals, and that a lower `limit` gives the first few of the same rivals. Only their scores are proved to agree, and not which mapping wins a tie.
+- That the best mapping has as many namesakes as the shared facts do in a tie, and that no trade of partners would give it more.
 - That a mapping has every fact that fits its paired things and measures, and pairs no thing, measure or quantity outside a paired fact.
 - That terms get the same standard wording just when the rules turn them into one another, which relations mean `not`, and which rules are refused.
 - That a proposal's unpaired relations take the target's first wording, and still mean what the source's do.
-- That a situation keeps each fact as it was given, that a repeated fact changes no score, and that rules about other relations change no answer.
+- That a situation keeps each fact just as it was written, that a repeated fact changes no score, and that rules about other relations change no answer.
 - Reading and printing text, JSON, and which facts `add` accepts.
 - `coverage`, `counterpart`, the order of a mapping's lists and of rivals that tie with as many namesakes, and that `support` lists all the outermost paired terms.
-- A library's `add`, `remove`, `get`, `names` and `unfamiliar`.
+- A library's `add`, `remove`, `get`, `names`, `set_vocabulary` and `unfamiliar`. So it's only tested that a library holds the cases and the vocabulary that you gave it.
