@@ -63,3 +63,83 @@ README.md or NOTES.md allows each of these, but they could hurt a user.
    `>greater`, and `p(a);q(b)` as a fact of `;q`. Neither then matches what its author meant.
 6. **A conjecture can still contradict the target through `and`.** `not(safe(bridge))` onto
    `and(safe(road) & old(road))` proposes `not(safe(road))`. An earlier ticket settled it this way.
+
+## 2027-01-09, a second look at the same code
+
+I called the package from a project of its own, and looked where the review above didn't: quantities
+inside symmetric facts, renamed measures, facts that don't look alike, changes to a large library, and
+saving. These showed nothing wrong:
+- 20,000 situations and vocabularies with awkward quoted names came back equal from JSON.
+- On 6,000 tangled pairs of 10 to 40 facts, with 0 to 1,000 `backtracks`, nothing panicked, and a
+  ranking showed the first rival.
+- On 3,900 pairs, 200 `starts` never scored less than 16.
+- Copies of complete networks, brackets, ladders and tables were matched whole.
+
+### Bugs
+
+**1. Two facts that match exactly get no mapping at all.** Each is one symmetric fact about 13
+quantities. The base is the first `total`, and the target is the rest.
+```text
+total(cost[a] & cost[b] & cost[c] & cost[d] & cost[e] & cost[f] & cost[g]
+  & mass[h] & mass[i] & mass[j] & mass[k] & mass[l] & mass[m])
+
+total(weight[n] & weight[o] & weight[p] & weight[q] & weight[r] & weight[s]
+  & price[t] & price[u] & price[v] & price[w] & price[x] & price[y] & price[z])
+high(weight[van])
+```
+- Right: a score of 56, with cost as price and mass as weight. That's the answer without the `high`
+  fact. README.md says that there's no mapping "if no facts can be paired", and only warns of giving
+  up on a symmetric fact with 20 or more links inside. This one has no links.
+- Seen: **no mapping**, even with 200 `starts`. A library with this case and `high(size[box])` leaves
+  it out, and ranks only the other, with 8. 10,000 `backtracks` find it, but with 11 costs and 10
+  masses a million don't.
+- It also happens with 10 quantities, the same things and no other fact. These should score 44:
+```text
+total(cost[a] & cost[b] & cost[c] & cost[f] & cost[g] & cost[h] & cost[i]
+  & mass[e] & mass[i] & size[a])
+
+total(price[i] & price[g] & price[c] & price[f] & price[h] & bulk[a] & price[a]
+  & weight[e] & weight[i] & price[b])
+```
+
+**2. Many different facts about one thing take minutes.** The base is `gene0(ann) gene1(ann) …
+gene29999(ann)`, and the target is the same with `bo`.
+- Right: a score of 30,000 in seconds. README.md says that time grows with the square of the facts
+  that look alike, and here each fact has just one possible partner. With another thing in each
+  fact, it takes 2 s.
+- Seen: that score after **111 s**. With `r0(hub, a0) r1(hub, a1) …` and its copy, it's 185 s, and
+  13 s for 10,000 facts.
+
+**3. Replacing the cases of a large library takes minutes.** Add 100,000 cases that are each `p(a)`.
+Then, for each in turn, call `remove` and `add`, which is the only way to replace one.
+- Right: about a second, since adding them all takes under a quarter of one. README.md gives no limit
+  on a library's size.
+- Seen: I stopped it after **500 s**. 50,000 cases took 70 s, and 10,000 took 3 s.
+
+### For the owner to decide
+README.md or NOTES.md allows each of these, but they could hurt a user.
+
+1. **A case that says the opposite can rank first, with a coverage of 1.** Store
+   `not(cause(wet(bridge), closed(bridge)))`, and then the same without the `not`. For the target
+   `cause(wet(road), closed(road))`, both score 12, the denial comes first, and nothing in its mapping
+   shows that it's one. Only NOTES.md says that a denied fact can be paired by itself.
+2. **A copy with another measure isn't matched whole,** though that's the spec's own example. Take a
+   random tree of facts like `greater(pressure[a], pressure[b])`, and its copy with `temperature`.
+   The coverage fell short of 1 for 32 of 200 trees of 30 facts, and 177 of 200 trees of 100, down to
+   0.83. With `pressure` on both sides it never did.
+3. **One unrelated fact in the target can halve a copy's score.** Take a table of 30 rows and 10
+   columns, as facts like `col3(row7, v2)` with three random values. Its copy scores all 300. With
+   `new(flo)` added to the target, as in the ticket's case 6, 50 tables scored 156 on average, and none
+   was matched whole. Of 50 tables of 10 by 5, 46 fell short. The base may have such extra facts for free.
+4. **Saving and loading can change a score,** though the situations still compare equal. With the
+   vocabulary `because(a, b) = cause(b, a)`, these score 38, and 37 once they're printed and read back.
+   Only NOTES.md mentions this.
+   - Base: `cause(old(joined(a & c)), weak(joined(c & a))) joined(e & c) joined(a & d) joined(c & b)
+     joined(e & a)`.
+   - Target: `cause(old(joined(x & z)), weak(joined(z & x))) joined(z & v) joined(y & v) joined(v & x)
+     joined(x & z)`.
+5. **A symmetric rule misses a group of one,** though README.md says that it covers any width. With
+   `team(a & b) = crew(a & b)`, `team(ann)` has no mapping onto `crew(bo)`.
+6. **A library of similar cases is ranked more slowly than README.md's "second or two".** 10,000 cases
+   of 40 random `joined(a & b)` facts took 15 s. With 10 facts each of the form
+   `cause(and(greater(…) & joined(…)), flow(…))`, they took 12 s.
