@@ -1,10 +1,7 @@
 # Notes
 
 ## Open questions
-- When two things trade partners, may measures change partners along with them? I took it that they
-  don't, so a tie that needs both may be missed.
-- Pairing each shared fact with itself can score more than the best mapping that the greedy search
-  finds. I took it that rule 3 then rules it out, since only the names lead to it.
+There are none.
 
 ## Rules that always hold
 1. Nothing in either of my situations is paired with two parts of the other.
@@ -56,6 +53,7 @@
   renaming doesn't change how many rivals have each score.
 - Two things trade partners for a namesake if the same facts of the base stay paired, even with
   other facts of the target. A trade that would make one more fact fit isn't a tie, and isn't made.
+- A trade moves two things and no measure, so a tie that needs both may be missed.
 - A case that has no mapping is left out of a ranking.
 - Adding a case under a name that's in use is refused.
 - Names are compared exactly, so `Flow` isn't `flow`.
