@@ -23,6 +23,7 @@ There are none.
 14. Of two rivals with the same score, the one with fewer namesakes never comes first. A namesake is
     a thing that's paired with a thing of exactly the same name.
 15. Where my two situations share no thing's name, the things' names have no say in any answer.
+16. A byte-order mark before a fact or a rule changes no answer.
 
 ## Other rules
 - The best mapping needn't always be found, except for a copy.
@@ -57,6 +58,8 @@ There are none.
 - A case that has no mapping is left out of a ranking.
 - Adding a case under a name that's in use is refused.
 - Names are compared exactly, so `Flow` isn't `flow`.
+- A byte-order mark is ignored before a fact that's inside another too, and before either side of a
+  rule or at the end of its line. One before a thing or a quantity is part of its name.
 - A vocabulary prints its rules in the order they were given, repeats included, without comments.
   Two are equal if they print the same. The order of the rules, and of their sides, changes no answer.
 - `touch(a & b) = touch(b & a)` is accepted, since a symmetric relation has no order to contradict.

@@ -38,6 +38,8 @@ demo/main.stet is a longer example.
 
 A situation is a list of relations, and `#` starts a comment. To build one in code, pass `Term` values to `situation.add`, as in `:relation("wet", [:thing("tub")])`. A situation prints as this text, and is saved as it in JSON. Terms nest up to 256 deep, so that they fit on the stack.
 
+Outside quotes, a byte-order mark (U+FEFF) is ignored before a fact, a rule or a comment, and at the end of the text, so files that begin with one can be joined. A name that really has one keeps it, and prints in quotes.
+
 ## Calls
 
 The *base* is the situation that you understand, and the *target* is the one to learn about.

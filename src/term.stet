@@ -54,7 +54,10 @@ internal spec fn Term.contains(self, inner: Term) -> Bool {
   }
 }
 
-// Whether a name can have this character without being put in quotes.
+// Some editors begin each file with this invisible character.
+pub const byte_order_mark = "\u{feff}"
+
+// Whether a name that isn't in quotes can have this character.
 pub fn is_name_char(c: Char) -> Bool {
   is_punctuation = c is '(' | ')' | '[' | ']' | ',' | '&' | '#' | '?' | '"'
   not (is_punctuation or c.is_space() or c.is_unsafe_to_print())
@@ -84,6 +87,7 @@ fn write_call(edit out: Text, name: Str, open: Str, arguments: [Term], separator
 }
 
 fn write_name(edit out: Text, name: Str) {
-  if not name.is_empty() and name.chars.all(is_name_char) { return out.add(name) }
+  is_plain = name.chars.all(is_name_char) and not name.contains(byte_order_mark)
+  if is_plain and not name.is_empty() { return out.add(name) }
   out.add(`"` + name.replace(`\`, `\\`).replace(`"`, `\"`) + `"`)
 }

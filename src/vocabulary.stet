@@ -1,7 +1,7 @@
 // Rules that say which relations mean the same.
 
 import scan { ParseError, Scanner }
-import ./notation { parse_term }
+import ./notation { parse_term, skip_blanks }
 import ./order { Order }
 import ./relation { Relation, Synonym }
 import ./term { Term }
@@ -35,7 +35,7 @@ pub fn Vocabulary.parse(text: Str) -> Vocabulary fails ParseError {
   var rules = List<Text>(), links = Links {}, offset = 0
   for line in text.split('\n') {
     var input = scan.new(line, scan.Comments { line: "#" })
-    if input.skip_to_token() is not none {
+    if skip_blanks(edit input) is not none {
       rule = read_rule(edit input, edit links) catch e {
         fail scan.new(text).error_at(offset + e.offset, e.message)
       }
@@ -114,7 +114,9 @@ fn read_rule(edit input: Scanner, edit links: Links) -> Text fails ParseError {
   }
 
   right = read_side(edit input)
-  if input.skip_to_token() is not none { fail input.error("expected the line to end after a rule") }
+  if skip_blanks(edit input) is not none {
+    fail input.error("expected the line to end after a rule")
+  }
 
   order = Order.between(left.names, right.names)
     else fail input.error_at(start, "both sides need the same arguments")
@@ -141,7 +143,7 @@ data Side { term: Term, relation: Relation, names: Set<Text> }
 fn read_side(edit input: Scanner) -> Side fails ParseError {
   only_names = "a rule's arguments have to be plain names"
 
-  _ = input.skip_to_token()
+  _ = skip_blanks(edit input)
   start = input.offset()
   term = parse_term(edit input) catch TooDeep(_) { fail input.error_at(start, only_names) }
   relation = Relation.of(term)
