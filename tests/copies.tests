@@ -129,3 +129,19 @@ test "a wrong guess is taken back even after others were built on it" {
   slanted = board("s", [(1, 0), (0, 1), (1, 1)])
   expect coverage("{rook} {slanted}", "{slanted} {rook}") == 1.0
 }
+
+fn slopes(measure: Str, prefix: Str) -> List<Text> {
+  List.filled_by(100, n => {
+    "greater({measure}[{prefix}{3 * (n + 1) / 4}], {measure}[{prefix}{n + 1}])"
+  })
+}
+
+test "a tree is matched with its copy in another measure" {
+  why = "cause(greater(pressure[a0], pressure[a1]), flow(water, a0, a1))"
+  base = Situation.parse("{slopes("pressure", "a").join(" ")} {why}")
+  target = Situation.parse(slopes("temperature", "b").reversed().join(" "))
+  mapping = best_mapping(base, target) else panic("no mapping")
+  expect mapping.score == 1347 and mapping.coverage == 1.0
+  expect mapping.conjectures.map(each => "{each.proposal}")
+    == ["cause(greater(temperature[b0], temperature[b1]), flow(?water, b0, b1))"]
+}
