@@ -3,7 +3,10 @@
 import analogy { CaseLibrary, Effort, Situation, best_mapping, mappings }
 import random { Rng }
 import ./model { own_score, parts_of }
-import ./networks { Network, copy_of, explained, network }
+import ./networks {
+  Network, copy_of, explained, measures_in, network, with_other_measures, with_quantities,
+}
+import ./rewording { new_wordings, reworded, vocabulary_of }
 import ./samples { situation_of }
 
 const org_chart = """
@@ -144,4 +147,54 @@ test "a tree is matched with its copy in another measure" {
   expect mapping.score == 1347 and mapping.coverage == 1.0
   expect mapping.conjectures.map(each => "{each.proposal}")
     == ["cause(greater(temperature[b0], temperature[b1]), flow(?water, b0, b1))"]
+}
+
+// What else may be true of a copy.
+data Liberties { is_explained: Bool, is_reworded: Bool }
+
+// Draws a network of quantities, and a copy with some or all of its measures renamed.
+fn expect_whole_with(edit rng: Rng, kind: Network, size: Size, liberties: Liberties) {
+  drawn = network(edit rng, kind, size)
+  facts = with_quantities(edit rng, drawn)
+  renames_all = rng.below(2) == 0
+  renamed = measures_in(facts).filter(_ => renames_all or rng.below(2) == 0)
+  copied = copy_of(edit rng, with_other_measures(facts, renamed))
+
+  rules = if liberties.is_reworded { new_wordings(edit rng, facts) } else { [] }
+  base = situation_of(if liberties.is_explained { explained(edit rng, facts) } else { facts })
+  (target, vocabulary) = (situation_of(reworded(edit rng, rules, copied)), vocabulary_of(rules))
+
+  best = best_mapping(base, target, vocabulary: vocabulary) else panic("no mapping")
+  expect best.score == own_score(parts_of(facts)) - renamed.size and best.coverage == 1.0
+
+  var library = CaseLibrary.new()
+  library.set_vocabulary(vocabulary)
+  library.add("whole", base)
+  expect library.rank(target, 1)[0].mapping == best
+}
+
+test "a copy with other measures is matched whole" (
+  seed: u64,
+  kind: Network,
+  liberties: Liberties,
+) {
+  set_time_limit(120s)
+  var rng = random.new(seed)
+  expect_whole_with(edit rng, kind, 1 + rng.below(60), liberties)
+}
+
+// Either measure could stand for either, and that mustn't make one piece of all the rings.
+test "pieces that only share a renamed measure each have their own backtracks" {
+  (short, long) = (rings("s", 20, 3), rings("l", 10, 6))
+  base = in_measure("cost", "{long} {short}") + in_measure("mass", "{long} {short}")
+  target = in_measure("price", "{short} {long}") + in_measure("weight", "{short} {long}")
+  expect coverage(base, target, backtracks: 100) == 1.0
+}
+
+// Turns `j(a & b)` into `j(cost[cost_a] & cost[cost_b])`.
+fn in_measure(measure: Str, links: Str) -> Text {
+  links
+    .replace("(", "({measure}[{measure}_")
+    .replace(" & ", "] & {measure}[{measure}_")
+    .replace(")", "])")
 }

@@ -2,7 +2,8 @@
 
 import analogy { Term }
 import random { Rng }
-import ./model { parts_of }
+import ./model { arguments_of, parts_of }
+import ./rewording { with_arguments }
 import ./samples { story }
 
 pub type Network = tree | scattered | rings | regular | teams | measured | one_fact | varied
@@ -97,4 +98,44 @@ pub fn explained(edit rng: Rng, facts: [Term]) -> List<Term> {
 
   rng.shuffle(edit all)
   all
+}
+
+// Puts a quantity in place of each thing. There may be one measure or many, and a thing may keep to
+// one of them or not.
+pub fn with_quantities(edit rng: Rng, facts: [Term]) -> List<Term> {
+  count = [1, 2, 3, 40][rng.below(4)]
+  var own = Map<Text, Int>()
+  for _, part in parts_of(facts) {
+    if part is :thing(name) and rng.below(8) > 0 { own[name] = rng.below(count) }
+  }
+
+  quantified(edit rng, facts, own, count)
+}
+
+fn quantified(edit rng: Rng, terms: [Term], own: Map<Text, Int>, count: Int) -> List<Term> {
+  terms.map(term => match term {
+    :thing(name) => Term.quantity("m{own.get(name) else rng.below(count)}", [term])
+    :quantity(_, _) => term
+    else => with_arguments(term, quantified(edit rng, arguments_of(term), own, count))
+  })
+}
+
+pub fn measures_in(facts: [Term]) -> List<Text> {
+  var names = Set<Text>()
+  for _, part in parts_of(facts) {
+    if part is :quantity(name, _) { names.add(name) }
+  }
+
+  names.keys()
+}
+
+// Gives the chosen measures names that no drawn fact has.
+pub fn with_other_measures(terms: [Term], chosen: [Text]) -> List<Term> {
+  terms.map(term => {
+    inner = with_other_measures(arguments_of(term), chosen)
+    match term {
+      :quantity(name, _) if chosen.has(name) => Term.quantity("other_{name}", inner)
+      else => with_arguments(term, inner)
+    }
+  })
 }
