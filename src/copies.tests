@@ -1,4 +1,5 @@
-import ./helpers { structure_of }
+import ./helpers { id_of, structure_of }
+import ./pairing { Pair }
 
 // Returns how many nodes are paired, if the target is found to be a copy.
 fn paired(base: Str, target: Str, max_backtracks: Size = 1000) -> Size? {
@@ -21,4 +22,11 @@ test "a quantity that only an explanation mentions is left out" {
 test "a fact with no arguments can be a copy, but an empty situation isn't one" {
   expect paired("cause(rain(), wet(a))", "rain()") == 1
   expect paired(each("", "p(a)"), "") is none
+}
+
+test "a measure's name tells things apart" {
+  (base, target) = ("s(size[b] & heat[a])", "s(heat[x] & size[y])")
+  (left, right) = (structure_of(base), structure_of(target))
+  pairing = find_copy(Sides { base: left, target: right }, 0) else panic("no copy")
+  expect pairing.has(Pair { base: id_of(base, "a"), target: id_of(target, "x") })
 }

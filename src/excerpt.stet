@@ -1,0 +1,40 @@
+// Some of a situation's terms, with all that's inside them, as a graph of their own.
+
+import ./node { NodeId }
+import ./structure { Vertex }
+
+// A node's position in an excerpt.
+pub type Place = Size
+
+// A way from a node to an argument or a parent. The role says which, and in what position. It's
+// never 0, which could hash to 0 and leave no mark.
+pub data Edge { to: Place, role: u64 }
+
+pub data Excerpt {
+  // These are sorted, so they go from the inside out.
+  ids: List<NodeId>,
+  edges: List<List<Edge>>,
+  // A node can only stand for one with the same mark. At first, that's its shape.
+  marks: List<u64>,
+}
+
+pub fn Excerpt.of(nodes: [Vertex], terms: [NodeId]) -> Excerpt {
+  var inside = Set.of(terms), next = 0
+  while next < inside.size {
+    inside.extend(nodes[inside.key_at(next)].arguments)
+    next += 1
+  }
+
+  ids = inside.into_list().sorted()
+  var edges = List.filled(ids.size, List<Edge>())
+  for place, id in ids {
+    for at, argument in nodes[id].arguments {
+      position = if nodes[id].label is :symmetric(_) { 0 } else { u64(at) }
+      inner = ids.partition_point(other => other < argument)
+      edges[place].push(Edge { to: inner, role: 2 * position + 1 })
+      edges[inner].push(Edge { to: place, role: 2 * position + 2 })
+    }
+  }
+
+  Excerpt { marks: ids.map(id => nodes[id].shape), ids, edges }
+}
