@@ -1,16 +1,15 @@
 // Pairs all of a target that's a copy of the base, which growing a mapping greedily often can't.
 
-import fnv
 import ./align { align_all }
 import ./excerpt { Excerpt }
-import ./isomorphism { match_up }
+import ./isomorphism { mark_shared_measures, match_up }
 import ./node { NodeId }
 import ./pairing { Pairing }
 import ./rules { has_a_fact, is_mapping }
 import ./structure { Sides, Structure }
 
-// Returns a mapping of the whole target, with each measure paired with its own name, if the target
-// is a copy of the base's facts of the shapes that it has.
+// Returns a mapping of the whole target, if it copies the base's facts of the shapes that it has. A
+// measure that's in those facts on both sides is paired with its own name, so nothing scores more.
 //
 // It also returns none after it has taken back more than `max_backtracks` guesses in one piece.
 pub fn find_copy(sides: Sides, max_backtracks: Size) -> Pairing? {
@@ -19,7 +18,8 @@ pub fn find_copy(sides: Sides, max_backtracks: Size) -> Pairing? {
   }
 
   if not has_as_many_of_each_shape(sides) { return none }
-  (base, target) = (shared_part(sides.base, sides.target), shared_part(sides.target, sides.base))
+  var base = shared_part(sides.base, sides.target), target = shared_part(sides.target, sides.base)
+  mark_shared_measures(sides, edit base, edit target)
   align_all(sides, try match_up(base, target, max_backtracks))
 }
 
@@ -32,17 +32,12 @@ fn has_as_many_of_each_shape(sides: Sides) -> Bool {
 }
 
 // Returns the facts whose shapes the other side has. That leaves out any explanations on top, and
-// whatever only they mention. A copy keeps its measures' names, so those are their marks.
+// whatever only they mention.
 fn shared_part(structure: Structure, other: Structure) -> Excerpt {
   var facts = List<NodeId>()
   for id, node in structure.nodes {
     if node.label.is_fact() and other.by_shape.has(node.shape) { facts.push(id) }
   }
 
-  var part = Excerpt.of(structure.nodes, facts)
-  for place, id in part.ids {
-    if structure.nodes[id].label is :measure(name) { part.marks[place] = fnv.hash_64(name) }
-  }
-
-  part
+  Excerpt.of(structure.nodes, facts)
 }

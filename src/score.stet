@@ -59,7 +59,7 @@ pub fn score_of(sides: Sides, pairs: [Pair]) -> Int {
 }
 
 // The score of pairing all of a situation with itself.
-pub fn full_score(structure: Structure) -> Int { best_case(structure, structure) }
+fn full_score(structure: Structure) -> Int { best_case(structure, structure) }
 
 // The share of the target's full score that its paired nodes earn, whatever they're paired with.
 pub fn coverage_of(target: Structure, pairs: [Pair]) -> F64 {

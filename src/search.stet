@@ -5,7 +5,7 @@ import ./copies { find_copy }
 import ./grow { Limits, Strategy, candidates, grow }
 import ./pairing { Pair, Pairing, is_part_of }
 import ./rules { has_a_fact, is_fact, is_mapping }
-import ./score { full_score, score_of, worth }
+import ./score { score_of, worth }
 import ./structure { Sides }
 
 pub type Starts = Int where it >= 1
@@ -44,7 +44,7 @@ pub fn search(sides: Sides, effort: Effort) -> List<Found> {
 
   var found = grow_rivals(sides, effort.starts, limits)
   if whole is some(pairing) {
-    best = full_score(sides.target)
+    best = score_of(sides, pairing.pairs)
     if found.all(each => each.score < best) { keep_if_new(edit found, sides, pairing) }
   }
 
