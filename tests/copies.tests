@@ -142,11 +142,29 @@ fn slopes(measure: Str, prefix: Str) -> List<Text> {
 test "a tree is matched with its copy in another measure" {
   why = "cause(greater(pressure[a0], pressure[a1]), flow(water, a0, a1))"
   base = Situation.parse("{slopes("pressure", "a").join(" ")} {why}")
-  target = Situation.parse(slopes("temperature", "b").reversed().join(" "))
+  further = each("", "new(flo)")
+  target = Situation.parse(slopes("temperature", "b").reversed().join(" ") + further)
   mapping = best_mapping(base, target) else panic("no mapping")
-  expect mapping.score == 1347 and mapping.coverage == 1.0
+  expect mapping.score == 1347 and (mapping.coverage == 1.0) == further.is_empty()
   expect mapping.conjectures.map(each => "{each.proposal}")
     == ["cause(greater(temperature[b0], temperature[b1]), flow(?water, b0, b1))"]
+}
+
+fn cells(row: Str, value: Str) -> List<Text> {
+  List.filled_by(300, n => {
+    (r, c) = (1 + n / 10, 1 + n % 10)
+    "col{c}({row}{r}, {value}{r / c % 3})"
+  })
+}
+
+test "a table is matched with its copy beside further facts" {
+  (further, full_score) =
+    each(("new(flo)", 301.0), ("new(line1) because(new(line1), col1(line1, w1))", 311.0))
+
+  base = Situation.parse(cells("row", "v").join(" "))
+  target = Situation.parse(cells("line", "w").reversed().join(" ") + further)
+  mapping = best_mapping(base, target) else panic("no mapping")
+  expect mapping.score == 300 and mapping.coverage == 300.0 / full_score
 }
 
 // What else may be true of a copy.
