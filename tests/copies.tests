@@ -4,7 +4,8 @@ import analogy { CaseLibrary, Effort, Situation, best_mapping, mappings }
 import random { Rng }
 import ./model { own_score, parts_of }
 import ./networks {
-  Network, copy_of, explained, measures_in, network, with_other_measures, with_quantities,
+  Network, copy_of, explained, measures_in, network, with_further_facts, with_other_measures,
+  with_quantities,
 }
 import ./rewording { new_wordings, reworded, vocabulary_of }
 import ./samples { situation_of }
@@ -168,22 +169,24 @@ test "a table is matched with its copy beside further facts" {
 }
 
 // What else may be true of a copy.
-data Liberties { is_explained: Bool, is_reworded: Bool }
+data Liberties { has_measures: Bool, is_explained: Bool, says_more: Bool, is_reworded: Bool }
 
-// Draws a network of quantities, and a copy with some or all of its measures renamed.
+// Draws a network, and a copy with some or all of its measures renamed.
 fn expect_whole_with(edit rng: Rng, kind: Network, size: Size, liberties: Liberties) {
   drawn = network(edit rng, kind, size)
-  facts = with_quantities(edit rng, drawn)
+  facts = if liberties.has_measures { with_quantities(edit rng, drawn) } else { drawn }
   renames_all = rng.below(2) == 0
   renamed = measures_in(facts).filter(_ => renames_all or rng.below(2) == 0)
   copied = copy_of(edit rng, with_other_measures(facts, renamed))
+  told = if liberties.says_more { with_further_facts(edit rng, copied) } else { copied }
 
   rules = if liberties.is_reworded { new_wordings(edit rng, facts) } else { [] }
   base = situation_of(if liberties.is_explained { explained(edit rng, facts) } else { facts })
-  (target, vocabulary) = (situation_of(reworded(edit rng, rules, copied)), vocabulary_of(rules))
+  (target, vocabulary) = (situation_of(reworded(edit rng, rules, told)), vocabulary_of(rules))
 
   best = best_mapping(base, target, vocabulary: vocabulary) else panic("no mapping")
-  expect best.score == own_score(parts_of(facts)) - renamed.size and best.coverage == 1.0
+  expect best.score == own_score(parts_of(facts)) - renamed.size
+  expect best.coverage == F64(own_score(parts_of(copied))) / F64(own_score(parts_of(told)))
 
   var library = CaseLibrary.new()
   library.set_vocabulary(vocabulary)
@@ -191,7 +194,7 @@ fn expect_whole_with(edit rng: Rng, kind: Network, size: Size, liberties: Libert
   expect library.rank(target, 1)[0].mapping == best
 }
 
-test "a copy with other measures is matched whole" (
+test "a copy is matched whole with other measures, and beside further facts" (
   seed: u64,
   kind: Network,
   liberties: Liberties,

@@ -139,3 +139,20 @@ pub fn with_other_measures(terms: [Term], chosen: [Text]) -> List<Term> {
     }
   })
 }
+
+// Returns the facts among further ones in new relations. Those are about any of their parts, and
+// about new things and quantities, whose measures may be any that either side has.
+pub fn with_further_facts(edit rng: Rng, facts: [Term]) -> List<Term> {
+  parts = parts_of(facts).values()
+  var all = copy facts
+  for _ in 0..1 + rng.below(parts.size / 2 + 1) {
+    thing = Term.thing("other_t{rng.below(parts.size)}")
+    measure = "{["", "other_"][rng.below(2)]}m{rng.below(4)}"
+    news = Term.relation("new", [if rng.below(2) == 0 { thing } else { :quantity(measure, [thing]) }])
+    both: List<Term> = [parts[rng.below(parts.size)], news]
+    all.push([news, :relation("so", both), :symmetric("beside", both)][rng.below(3)])
+  }
+
+  rng.shuffle(edit all)
+  all
+}
