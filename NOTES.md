@@ -12,9 +12,10 @@ There are none.
 6. Cases come back best first, and asking for only a few never loses a better one.
 7. Of the rival mappings that I get, none is just a part of another.
 8. If a mapping's things and measures turn one of my facts into one of the target's, they're paired.
-9. If my new situation is a stored one with other names and in another order, all of it is matched,
-   even if it has other measures, or the stored one has explanations on top in other relations. The
-   search may only give up where a very regular network needs more guesses than the `Effort` allows.
+9. If my new situation is a stored one with other names and in another order, every copied fact is
+   matched, even with other measures, and even if either has further facts in relations that the
+   other doesn't use. The search may only give up where a very regular network needs more guesses
+   than the `Effort` allows.
 10. I'm never offered F or `not(F)` when I've stated F, in any wording of F or of `not`.
 11. With a vocabulary, all the wordings of a term count as that one term, in every rule here.
 12. Rewording any of my facts by the vocabulary's rules never changes a score, or the order of a

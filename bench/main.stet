@@ -45,7 +45,8 @@ fn thousand_rules() -> Vocabulary {
 }
 
 // Maps some facts onto the same ones in another order, and then does so with one more fact on each
-// side. Those two can't be paired, so that target is no copy, and gets the full greedy search.
+// side. If those are in other relations, the target is still a copy. If they're in one relation but
+// can't be paired, it's none, and gets the full greedy search.
 // Last, the copy's things swap their names around, so that many of them try to trade partners.
 fn time_mapping(edit rng: Rng, title: Str, take facts: List<Text>, is_one_fact: Bool = false) {
   texts = List.filled_by(2, _ => {
@@ -54,7 +55,8 @@ fn time_mapping(edit rng: Rng, title: Str, take facts: List<Text>, is_one_fact: 
   })
 
   Console.print("{facts.size} {title}: {timed(texts[0], texts[1])}")
-  Console.print("  not quite a copy: {timed("{texts[0]} early()", "{texts[1]} late()")}")
+  Console.print("  with further facts: {timed("{texts[0]} early()", "{texts[1]} late()")}")
+  Console.print("  not quite a copy: {timed("{texts[0]} odd(a, a)", "{texts[1]} odd(a, b)")}")
   Console.print("  names mixed up: {timed(texts[0], mixed_up(Situation.parse(texts[1])))}")
 }
 

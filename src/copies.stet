@@ -1,4 +1,4 @@
-// Pairs all of a target that's a copy of the base, which growing a mapping greedily often can't.
+// Pairs all the facts that a target copies from the base, which a greedy search often can't.
 
 import ./align { align_all }
 import ./excerpt { Excerpt }
@@ -8,8 +8,8 @@ import ./pairing { Pairing }
 import ./rules { has_a_fact, is_mapping }
 import ./structure { Sides, Structure }
 
-// Returns a mapping of the whole target, if it copies the base's facts of the shapes that it has. A
-// measure that's in those facts on both sides is paired with its own name, so nothing scores more.
+// Returns a mapping of all the facts whose shapes both sides have, if one side's copy the other's.
+// Each measure that's in them on both sides is paired with its own name, so nothing scores more.
 //
 // It also returns none after it has taken back more than `max_backtracks` guesses in one piece.
 pub fn find_copy(sides: Sides, max_backtracks: Size) -> Pairing? {
@@ -26,13 +26,14 @@ pub fn find_copy(sides: Sides, max_backtracks: Size) -> Pairing? {
 // This is quick, and rules out most of a library's cases.
 fn has_as_many_of_each_shape(sides: Sides) -> Bool {
   sides.target.nodes.all(node => {
-    not node.label.is_fact()
-      or sides.base.by_shape.get(node.shape)?.size == sides.target.by_shape[node.shape].size
+    if not node.label.is_fact() { return true }
+    bases = sides.base.by_shape.get(node.shape) else return true
+    bases.size == sides.target.by_shape[node.shape].size
   })
 }
 
-// Returns the facts whose shapes the other side has. That leaves out any explanations on top, and
-// whatever only they mention.
+// Returns the facts whose shapes the other side has. That leaves out any in other relations, such
+// as explanations on top, and whatever only they mention.
 fn shared_part(structure: Structure, other: Structure) -> Excerpt {
   var facts = List<NodeId>()
   for id, node in structure.nodes {

@@ -148,7 +148,8 @@ pub fn with_further_facts(edit rng: Rng, facts: [Term]) -> List<Term> {
   for _ in 0..1 + rng.below(parts.size / 2 + 1) {
     thing = Term.thing("other_t{rng.below(parts.size)}")
     measure = "{["", "other_"][rng.below(2)]}m{rng.below(4)}"
-    news = Term.relation("new", [if rng.below(2) == 0 { thing } else { :quantity(measure, [thing]) }])
+    news =
+      Term.relation("new", [if rng.below(2) == 0 { thing } else { :quantity(measure, [thing]) }])
     both: List<Term> = [parts[rng.below(parts.size)], news]
     all.push([news, :relation("so", both), :symmetric("beside", both)][rng.below(3)])
   }
