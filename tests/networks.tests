@@ -157,3 +157,21 @@ pub fn with_further_facts(edit rng: Rng, facts: [Term]) -> List<Term> {
   rng.shuffle(edit all)
   all
 }
+
+// Returns a symmetric fact of quantities, each of one thing or two. They may share few or many of
+// their things and measures, or form rings or a network in which each thing has three of them.
+pub fn total(edit rng: Rng, size: Size) -> Term {
+  crowd = 1 + rng.below(3 * size)
+  groups: List<List<Int>> = match rng.below(6) {
+    0 => rings(edit rng, size)
+    1 => regular(edit rng, size)
+    2 => List.filled_by(size, _ => List.filled_by(1 + rng.below(2), _ => rng.below(crowd)))
+    3 => List.filled_by(size, n => [n])
+    else => List.filled_by(size, _ => [rng.below(crowd)])
+  }
+
+  count = [1, 2, 3, 6, 20][rng.below(5)]
+  :symmetric("total", groups.map(group => {
+    Term.quantity("m{rng.below(count)}", group.map(number => Term.thing("t{number}")))
+  }))
+}
