@@ -2,6 +2,7 @@
 
 part proofs/align
 
+import ./isomorphism { match_terms }
 import ./node { NodeId }
 import ./pairing { Pair, Pairing }
 import ./rules {
@@ -22,18 +23,62 @@ type Choice {
 
 type Progress = done | dead_end | needs(Choice)
 
+type Outcome = paired | impossible | gave_up
+
 // Adds a pair and all its arguments' pairs, and returns false if they don't fit those already made.
 //
-// Matching symmetric arguments is as hard as graph isomorphism, so this also returns false after
-// it has taken back `max_backtracks` guesses.
+// Matching symmetric arguments is as hard as graph isomorphism, so this also returns false if both
+// ways of guessing at them take back more than `max_backtracks` guesses.
 pub fn align(edit pairing: Pairing, sides: Sides, pair: Pair, max_backtracks: Size) -> Bool {
+  claim if is_parallel(sides, old pairing.pairs) { is_parallel(sides, pairing.pairs) }
+  claim if result { pairing.pairs.has(pair) } else { pairing.pairs == old pairing.pairs }
+  claim (old pairing.pairs).is_prefix_of(pairing.pairs)
+
+  match align_by_affinity(edit pairing, sides, pair, max_backtracks) {
+    :paired => true
+    :impossible => false
+    :gave_up => sides.base.nodes[pair.base].order > 1
+      and align_by_color(edit pairing, sides, pair, max_backtracks)
+  }
+}
+
+// This only gives up on a very regular network of quantities or facts, but it doesn't look at what
+// else could be paired around them.
+fn align_by_color(edit pairing: Pairing, sides: Sides, pair: Pair, max_backtracks: Size) -> Bool {
   claim if is_parallel(sides, old pairing.pairs) { is_parallel(sides, pairing.pairs) }
   claim if result { pairing.pairs.has(pair) } else { pairing.pairs == old pairing.pairs }
   claim (old pairing.pairs).is_prefix_of(pairing.pairs)
 
   spec before = pairing.pairs
   start = pairing.pairs.size
-  if not add_forced(edit pairing, sides, pair) { return false }
+  pairs = match_terms(pairing, sides, pair, max_backtracks) else return false
+  for inner in pairs {
+    invariant before.is_prefix_of(pairing.pairs)
+    invariant if is_parallel(sides, before) { is_parallel(sides, pairing.pairs) }
+
+    if align_by_affinity(edit pairing, sides, inner, 0) is not :paired { break }
+  }
+
+  if pairing.has(pair) { return true }
+  pairing.truncate(start)
+  false
+}
+
+// Tries the most promising partners first. A wrong guess may only show after many more were built
+// on it, and then this gives up.
+fn align_by_affinity(
+  edit pairing: Pairing,
+  sides: Sides,
+  pair: Pair,
+  max_backtracks: Size,
+) -> Outcome {
+  claim if is_parallel(sides, old pairing.pairs) { is_parallel(sides, pairing.pairs) }
+  claim if result is :paired { pairing.pairs.has(pair) } else { pairing.pairs == old pairing.pairs }
+  claim (old pairing.pairs).is_prefix_of(pairing.pairs)
+
+  spec before = pairing.pairs
+  start = pairing.pairs.size
+  if not add_forced(edit pairing, sides, pair) { return :impossible }
   spec forced = pairing.pairs
 
   var choices = List<Choice>(), backtracks = 0
@@ -46,7 +91,7 @@ pub fn align(edit pairing: Pairing, sides: Sides, pair: Pair, max_backtracks: Si
 
     proof stays_settled(sides, before, pairing.pairs, start)
     match next_step(pairing, sides, start) {
-      :done => return true
+      :done => return :paired
       :dead_end => backtracks += 1
       :needs(choice) => choices.push(choice)
     }
@@ -54,7 +99,7 @@ pub fn align(edit pairing: Pairing, sides: Sides, pair: Pair, max_backtracks: Si
     has_guessed = guess_again(edit pairing, sides, edit choices, edit backtracks)
     if not has_guessed or backtracks > max_backtracks {
       pairing.truncate(start)
-      return false
+      return if has_guessed { :gave_up } else { :impossible }
     }
   }
 }

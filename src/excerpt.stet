@@ -1,7 +1,7 @@
 // Some of a situation's terms, with all that's inside them, as a graph of their own.
 
 import ./node { NodeId }
-import ./structure { Vertex }
+import ./structure { Vertex, combine }
 
 // A node's position in an excerpt.
 pub type Place = Size
@@ -37,4 +37,9 @@ pub fn Excerpt.of(nodes: [Vertex], terms: [NodeId]) -> Excerpt {
   }
 
   Excerpt { marks: ids.map(id => nodes[id].shape), ids, edges }
+}
+
+// Lets a node stand only for one that's singled out with the same key.
+pub fn Excerpt.single_out(edit self, place: Place, key: Size) {
+  @marks[place] = combine(@marks[place], u64(key))
 }

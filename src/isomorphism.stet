@@ -2,8 +2,8 @@
 
 import ./coloring { Coloring }
 import ./excerpt { Excerpt, Place }
-import ./pairing { Pair }
-import ./structure { Sides, combine }
+import ./pairing { Pair, Pairing }
+import ./structure { Sides }
 
 // Returns the pairs from the inside out. Colors come from hashes, so each has yet to be checked.
 //
@@ -20,6 +20,29 @@ pub fn match_up(base: Excerpt, target: Excerpt, max_backtracks: Size) -> List<Pa
   })
 }
 
+// Matches up two terms and all that's inside them, in a way that agrees with the pairs that are
+// made. It keeps the shared measures' names if it can keep them all.
+pub fn match_terms(
+  pairing: Pairing,
+  sides: Sides,
+  pair: Pair,
+  max_backtracks: Size,
+) -> List<Pair>? {
+  var base = Excerpt.of(sides.base.nodes, [pair.base])
+  var target = Excerpt.of(sides.target.nodes, [pair.target])
+  for place in 0..base.ids.size {
+    if pairing.target_of(base.ids[place]) is some(partner) { base.single_out(place, partner) }
+  }
+
+  for place in 0..target.ids.size {
+    if pairing.has_target(target.ids[place]) { target.single_out(place, target.ids[place]) }
+  }
+
+  pairs = try match_up(base, target, max_backtracks)
+  mark_shared_measures(sides, edit base, edit target)
+  match_up(base, target, max_backtracks) else pairs
+}
+
 // Lets each measure that's in both excerpts stand only for itself.
 pub fn mark_shared_measures(sides: Sides, edit base: Excerpt, edit target: Excerpt) {
   var places = Map<Text, Place>()
@@ -27,10 +50,11 @@ pub fn mark_shared_measures(sides: Sides, edit base: Excerpt, edit target: Excer
     if sides.target.nodes[id].label is :measure(name) { places[name] = place }
   }
 
-  for place, id in base.ids {
-    if sides.base.nodes[id].label is :measure(name) and places.get(name) is some(other) {
-      base.marks[place] = combine(base.marks[place], u64(place))
-      target.marks[other] = combine(target.marks[other], u64(place))
+  for place in 0..base.ids.size {
+    if sides.base.nodes[base.ids[place]].label is :measure(name)
+        and places.get(name) is some(other) {
+      base.single_out(place, target.ids[other])
+      target.single_out(other, target.ids[other])
     }
   }
 }

@@ -14,8 +14,8 @@ pub type Starts = Int where it >= 1
 pub data Effort {
   // How many pairs of facts to grow mappings from. Each gives one mapping or two.
   starts: Starts = 16,
-  // How many guesses at the order of symmetric arguments can be taken back, for one pair of facts,
-  // before those facts are left unpaired. They're still paired if other facts decide how. As many
+  // How many guesses at the order of symmetric arguments can be taken back, for one pair of facts.
+  // They're then matched as a copy is, or else left unpaired unless other facts decide how. As many
   // can be taken back for each piece of a copy, before it's searched like any other target.
   backtracks: Size = 1000,
 }
