@@ -28,6 +28,8 @@ There are none.
 
 ## Other rules
 - The best mapping needn't always be found, except for a copy.
+- Two symmetric facts of quantities that match needn't be paired in the best mapping, where other
+  facts score more without them. If the starts leave any out, the largest gets one more start.
 - Relations match only if they have the same number of arguments, and the same name or names that
   the vocabulary equates. A quantity may match one of another name, or pressure could never stand
   for temperature.

@@ -72,11 +72,11 @@ Other ties may be missed, and so may the last two kinds where the search runs ou
 
 The limit is on guesses, which are needed where things have the same surroundings however far you look. If more than the `Effort`'s `backtracks` are wrong in one connected piece of the network, the copy is treated like any other target. The default of 1,000 is too few only for a very regular network, such as a random Latin square of 6 by 6 or more that's written as `cell(row & column & symbol)`, or thousands of things with exactly three links each.
 
+**Totals are matched.** Two symmetric facts of quantities, such as `total(cost[a] & cost[b] & mass[c])`, are found to match if they differ only in the order of their arguments, and in things and measures that are renamed one to one. That holds whatever else either side says, with the same limit on guesses as for a copy, and is tested for up to 60 quantities. The best mapping may still pair other facts instead, if those score more.
+
 **Otherwise the search is greedy,** and can miss the best mapping, so the order of the facts can matter. It found the best score for all but 6 of 12,000 small random pairs. On 200 pairs of 30 to 100 facts that share about three quarters of them, it scored at least as much as the planted analogy on 198, and 99% of that on the other two. To look harder, pass `effort: Effort { starts: 200 }` to a call.
 
-It does worst where many facts are the same relation, even if the target is only one fact away from a copy:
-- With nothing above the facts to tell them apart, it usually matches only part of what they share. It can miss a third of 100 links like `joined(a & b)`, and most of 20 overlapping teams like `team(a & b & …)`.
-- It may give up on one symmetric fact that has 20 or more such links inside it. A higher `backtracks` in the `Effort` makes it try for longer.
+It does worst where many facts are the same relation, even if the target is only one such fact away from a copy. With nothing above the facts to tell them apart, it usually matches only part of what they share. It can miss a third of 100 links like `joined(a & b)`, and most of 20 overlapping teams like `team(a & b & …)`.
 
 bench/main.stet maps 1,000 varied facts in about 20 ms and 10,000 in about a second, and ranks 10,000 cases of 40 facts in a second or two. Time grows with the square of the number of facts that look alike, and 1,000 of those take about 2 seconds at worst if they have one or two arguments. Wide symmetric facts cost more: 1,000 separate teams of 8 take half a minute, or a second if the target is a copy. A vocabulary of 1,000 rules adds about a tenth at most to the benchmark's times, and giving one to 10,000 stored cases takes a third of a second. Using the same names on both sides adds less than a tenth to any of these.
 

@@ -3,10 +3,11 @@
 
 import ./copies { find_copy }
 import ./grow { Limits, Strategy, candidates, grow }
+import ./node { NodeId }
 import ./pairing { Pair, Pairing, is_part_of }
 import ./rules { has_a_fact, is_fact, is_mapping }
 import ./score { score_of, worth }
-import ./structure { Sides }
+import ./structure { Sides, Structure }
 
 pub type Starts = Int where it >= 1
 
@@ -50,8 +51,9 @@ pub fn search(sides: Sides, effort: Effort) -> List<Found> {
 
   found.sort_by(each => (-each.score, -loose_ends(sides, each.pairing)))
 
-  // A start gives two mappings at most, so a copy may have to take the place of the worst.
-  if found.size - effort.starts > effort.starts { _ = found.pop() }
+  // A start gives two mappings at most, so a copy or a total may have to take the place of the
+  // worst.
+  if found.size - effort.starts > effort.starts { found.truncate(2 * effort.starts) }
   found
 }
 
@@ -64,14 +66,36 @@ fn grow_rivals(sides: Sides, starts: Starts, limits: Limits) -> List<Found> {
 
     // A seed that's in a mapping already would most likely just lead to that one again.
     fresh = seeds.find_where(seed => not found.any(earlier => earlier.pairing.has(seed)))
-    seed = seeds.remove(fresh else 0)
-    for strategy in Strategy.all {
-      pairing = grow(sides, seed, strategy, limits)
-      keep_if_new(edit found, sides, pairing)
-    }
+    grow_from(edit found, sides, seeds.remove(fresh else 0), limits)
+  }
+
+  // Facts that only look more promising can take every start, and each rule out a total's measure.
+  left_out = seeds.filter(seed => {
+    is_total(sides.base, seed.base) and not found.any(each => each.pairing.has_base(seed.base))
+  })
+
+  if left_out.max_by(seed => sides.base.nodes[seed.base].weight) is some(seed) {
+    grow_from(edit found, sides, seed, limits)
   }
 
   found
+}
+
+fn grow_from(edit found: List<Found>, sides: Sides, seed: Pair, limits: Limits) {
+  proved require is_fact(sides, seed.base)
+  proved require are_rivals(found) and every each in found { each.is_valid(sides) }
+  claim are_rivals(found) and every each in found { each.is_valid(sides) }
+
+  for strategy in Strategy.all {
+    keep_if_new(edit found, sides, grow(sides, seed, strategy, limits))
+  }
+}
+
+// Whether a node is a symmetric fact of quantities.
+fn is_total(structure: Structure, id: NodeId) -> Bool {
+  node = structure.nodes[id]
+  node.label is :symmetric(_)
+    and node.arguments.all(argument => structure.nodes[argument].label is :quantity)
 }
 
 // The score of the best mapping that the search finds, for claims to compare with.
