@@ -1,5 +1,5 @@
 // Checks that the largest copies are matched whole in under a second each, rivals and all,
-// whether or not they're in other words.
+// whether or not they're in other words, or in another measure and beside a further fact.
 
 import analogy { Situation, Vocabulary, mappings }
 import random { Rng }
@@ -8,7 +8,7 @@ import random { Rng }
 fn groups(edit rng: Rng, count: Size, width: Size, crowd: Size) -> List<Text> {
   List.filled_by(count, _ => {
     var members = Set<Text>()
-    while members.size < width { members.add("t{rng.below(crowd)}") }
+    while members.size < width { members.add("t{rng.below(crowd)}_") }
     "group({members.keys().join(" & ")})"
   })
 }
@@ -22,6 +22,19 @@ fn is_quick(edit rng: Rng, title: Str, take facts: List<Text>, is_one_fact: Bool
   reworded = texts[1].replace("group", "crew").replace("manages", "leads")
   is_matched(title, texts[0], texts[1], Vocabulary.new())
     and is_matched("{title}, reworded", texts[0], reworded, thousand_rules())
+    and is_matched(
+      "{title}, remeasured",
+      measured(texts[0], "size"),
+      measured(texts[1], "mass") + further_fact,
+      Vocabulary.new(),
+    )
+}
+
+const further_fact = " new(flo)"
+
+// Turns each thing such as `t7_` into a quantity such as `size[t7]`.
+fn measured(text: Str, measure: Str) -> Text {
+  text.replace("(t", "({measure}[t").replace(" t", " {measure}[t").replace("_", "]")
 }
 
 fn thousand_rules() -> Vocabulary {
@@ -40,10 +53,14 @@ fn is_matched(title: Str, base_text: Str, target_text: Str, vocabulary: Vocabula
   // A busy machine can hold up one call, so it gets three tries.
   for _ in 0..3 {
     start = Clock.monotonic()
-    coverage = mappings(base, target, 5, vocabulary: vocabulary)[0].coverage
+    best = mappings(base, target, 5, vocabulary: vocabulary)[0]
     elapsed = Clock.monotonic() - start
-    Console.print("{title}: {elapsed.ms()} ms, coverage {coverage}")
-    if coverage == 1.0 and elapsed < 1s { return true }
+    Console.print("{title}: {elapsed.ms()} ms, coverage {best.coverage}")
+
+    // Against itself, the target would earn 1 more for its measure, and 1 for the further fact.
+    is_remeasured = target_text.ends_with(further_fact)
+    whole = if is_remeasured { F64(best.score + 1) / F64(best.score + 2) } else { 1.0 }
+    if best.coverage == whole and elapsed < 1s { return true }
   }
 
   false
@@ -51,7 +68,7 @@ fn is_matched(title: Str, base_text: Str, target_text: Str, vocabulary: Vocabula
 
 fn main() -> u8 {
   var rng = random.new(1)
-  tree = List.filled_by(300, n => "manages(t{rng.below(n + 1)}, t{n + 1})")
+  tree = List.filled_by(300, n => "manages(t{rng.below(n + 1)}_, t{n + 1}_)")
   passed = [
     is_quick(edit rng, "an org chart", tree),
     is_quick(edit rng, "a network", groups(edit rng, 300, 2, 200)),

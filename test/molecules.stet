@@ -2,6 +2,7 @@
 // whether it's the best mapping, the rivals or a ranking that's asked for.
 
 import analogy { CaseLibrary, Mapping, Situation, best_mapping, mappings }
+import random { Rng }
 
 type Call = best | rivals | ranking
 
@@ -17,7 +18,7 @@ fn Call.first(self, base: Situation, target: Situation) -> Mapping {
   }
 }
 
-fn is_quick(title: Str, texts: (Text, Text), call: Call, score: Int, limit: Duration) -> Bool {
+fn is_quick(title: Str, texts: (Text, Text), call: Call, score: Int?, limit: Duration) -> Bool {
   (base, target) = (Situation.parse(texts.0), Situation.parse(texts.1))
 
   // A busy machine can hold up one call, so it gets three tries.
@@ -26,7 +27,8 @@ fn is_quick(title: Str, texts: (Text, Text), call: Call, score: Int, limit: Dura
     mapping = call.first(base, target)
     elapsed = Clock.monotonic() - start
     Console.print("{title}, {call}: {elapsed.ms()} ms, score {mapping.score}")
-    if mapping.score == score and mapping.coverage == 1.0 and elapsed < limit { return true }
+    is_whole = mapping.coverage == 1.0 and mapping.score == (score else mapping.score)
+    if is_whole and elapsed < limit { return true }
   }
 
   false
@@ -41,11 +43,56 @@ fn molecules(count: Size, atom: Str) -> Text {
   facts.join("\n")
 }
 
-fn main() -> u8 {
-  passed = Call.all.all(call => {
-    is_quick("100 molecules", (molecules(100, "a"), molecules(100, "b")), call, 4400, 2s)
-      and is_quick("300 molecules", (molecules(300, "a"), molecules(300, "b")), call, 13_200, 6s)
+type Kind = trees | identical | explained | rings | cages | elements | totals
+
+// Returns the pairs of atoms that a molecule's bonds are between.
+fn Kind.bonds(self, edit rng: Rng) -> List<(Int, Int)> {
+  match self {
+    :trees | :elements | :totals => List.filled_by(10, j => (j + 1, rng.below(j + 1)))
+    :identical | :explained => List.filled_by(10, j => (j + 1, j / 3))
+    :rings => {
+      cut = [3, 4, 5, 10][rng.below(4)]
+      List.filled_by(10, j => (j, if j == cut - 1 { 0 } else if j == 9 { cut } else { j + 1 }))
+    }
+    :cages => {
+      var atoms = List.filled_by(8, j => j)
+      rng.shuffle(edit atoms)
+      List.filled_by(8, j => (j, (j + 1) % 8)) + atoms.chunks(2).map(two => (two[0], two[1]))
+    }
+  }
+}
+
+// Draws 300 molecules, and their copy in another order and with other measures.
+fn Kind.draw(self, edit rng: Rng) -> (Text, Text) {
+  var drawn = List.filled_by(300, i => {
+    atoms = List.filled_by(11, j => {
+      if self is :elements | :totals { "element{rng.below(4)}[a{i}_{j}]" } else { "a{i}_{j}" }
+    })
+
+    if self is :totals { return atoms }
+    @bonds(edit rng).map(((j, k)) => "bond({atoms[j]} & {atoms[k]})")
   })
 
-  if passed { 0 } else { 1 }
+  base = shuffled(edit rng, edit drawn)
+    .map(fact => if self is :explained { "toxic({fact})" } else { fact })
+
+  target = shuffled(edit rng, edit drawn).join("\n").replace("element", "isotope")
+  (base.join("\n"), target)
+}
+
+fn shuffled(edit rng: Rng, edit drawn: List<List<Text>>) -> List<Text> {
+  rng.shuffle(edit drawn)
+  for edit parts in drawn { rng.shuffle(edit parts) }
+  drawn.map(parts => "molecule({parts.join(" & ")})")
+}
+
+fn main() -> u8 {
+  var rng = random.new(1)
+  passed = Call.all.flat_map(call => [
+    is_quick("100 molecules", (molecules(100, "a"), molecules(100, "b")), call, 4400, 2s),
+    is_quick("300 molecules", (molecules(300, "a"), molecules(300, "b")), call, 13_200, 6s),
+  ])
+
+  drawn = Kind.all.map(kind => is_quick("300 {kind}", kind.draw(edit rng), :rivals, none, 6s))
+  if (passed + drawn).has(false) { 1 } else { 0 }
 }
