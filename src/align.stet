@@ -5,6 +5,7 @@ part proofs/align
 import ./isomorphism { match_terms }
 import ./node { NodeId }
 import ./pairing { Pair, Pairing }
+import ./pattern { outline }
 import ./rules {
   are_alike, are_paired_in_any_order, has_a_fact, is_lined_up, is_mapping, is_parallel, is_settled,
 }
@@ -158,7 +159,11 @@ fn add_arguments(edit pairing: Pairing, sides: Sides, pair: Pair) -> Bool {
   base = sides.base.nodes[pair.base]
   target = sides.target.nodes[pair.target]
   if not can_pair(base, target) { return false }
-  if base.label is :symmetric(_) { return fit_so_far(pairing, base.arguments, target.arguments) }
+  if base.label is :symmetric(_) {
+    return fit_so_far(pairing, base.arguments, target.arguments)
+      and fit_inside(pairing, sides, pair)
+  }
+
   for at, argument in base.arguments {
     if not pairing.add(Pair { base: argument, target: target.arguments[at] }) { return false }
   }
@@ -187,6 +192,15 @@ fn fit_so_far(pairing: Pairing, bases: [NodeId], targets: [NodeId]) -> Bool {
   }
 
   paired == targets.count(id => pairing.has_target(id))
+}
+
+// Whether two symmetric nodes have the same pattern, with what's paired at the same places in it.
+fn fit_inside(pairing: Pairing, sides: Sides, pair: Pair) -> Bool {
+  (bases, targets) = (sides.base.nodes[..], sides.target.nodes[..])
+  pattern = bases[pair.base].pattern else return true
+  targets[pair.target].pattern?.whole == pattern.whole
+    and outline(bases, pair.base, id => pairing.target_of(id))
+      == outline(targets, pair.target, id => if pairing.has_target(id) { id } else { none })
 }
 
 // Says what the symmetric pairs from `start` on need next. The latest one is finished first, so
@@ -305,9 +319,13 @@ fn partners_for(edit pairing: Pairing, sides: Sides, choice: Choice) -> List<Nod
 
   start = pairing.pairs.size
   shape = sides.base.nodes[choice.argument].shape
+  parents = pairing.pairs[choice.at]
+  base = sides.base.nodes[parents.base]
+  target = sides.target.nodes[parents.target]
+  hash = base.argument_hash(base.arguments.partition_point(id => id < choice.argument))
   var ranked = List<(Affinity, NodeId)>()
-  for id in sides.target.nodes[pairing.pairs[choice.at].target].arguments {
-    if sides.target.nodes[id].shape != shape { continue }
+  for at, id in target.arguments {
+    if sides.target.nodes[id].shape != shape or target.argument_hash(at) != hash { continue }
     if add_forced(edit pairing, sides, Pair { base: choice.argument, target: id }) {
       ranked.push((affinity_of(sides, pairing.pairs[start..]), id))
       pairing.truncate(start)

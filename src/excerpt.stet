@@ -26,18 +26,26 @@ pub fn Excerpt.of(nodes: [Vertex], terms: [NodeId]) -> Excerpt {
   }
 
   ids = inside.into_list().sorted()
-  var edges = List.filled(ids.size, List<Edge>())
+  var excerpt = Excerpt {
+    ids,
+    edges: List.filled(ids.size, List<Edge>()),
+    marks: ids.map(id => nodes[id].shape),
+  }
+
   for place, id in ids {
     for at, argument in nodes[id].arguments {
       position = if nodes[id].label is :symmetric(_) { 0 } else { u64(at) }
-      inner = ids.partition_point(other => other < argument)
-      edges[place].push(Edge { to: inner, role: 2 * position + 1 })
-      edges[inner].push(Edge { to: place, role: 2 * position + 2 })
+      inner = excerpt.place_of(argument)
+      excerpt.edges[place].push(Edge { to: inner, role: 2 * position + 1 })
+      excerpt.edges[inner].push(Edge { to: place, role: 2 * position + 2 })
     }
   }
 
-  Excerpt { marks: ids.map(id => nodes[id].shape), ids, edges }
+  excerpt
 }
+
+// Returns the place of a node that's in the excerpt.
+pub fn Excerpt.place_of(self, id: NodeId) -> Place { @ids.partition_point(other => other < id) }
 
 // Lets a node stand only for one that's singled out with the same key.
 pub fn Excerpt.single_out(edit self, place: Place, key: Size) {

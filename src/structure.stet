@@ -6,6 +6,7 @@ import fnv
 import splitmix
 import ./lists { ascending, has_one_order, members }
 import ./node { Label, Node, NodeId }
+import ./pattern { Pattern }
 
 pub data Vertex {
   label: Label,
@@ -17,10 +18,17 @@ pub data Vertex {
   // A hash of the term with its things and measures left blank. Nodes can only be paired if their
   // shapes are equal. Shapes just narrow the search, so a collision can't cause a wrong pair.
   shape: u64,
+  // How its arguments are linked, if it's a symmetric fact and some of them have the same shape.
+  pattern: Pattern?,
   // Roughly what pairing this node would score, along with all that's inside it.
   weight: Int,
   // The parts that it plays in its parents, sorted by key.
   roles: List<Role> = [],
+}
+
+// Arguments of two symmetric facts can only be paired if these hashes of theirs are equal.
+pub fn Vertex.argument_hash(self, at: Size) -> u64 {
+  if @pattern is some(pattern) { pattern.arguments[at] } else { 0 }
 }
 
 // One argument position in one shape of parent, with the total weight of such parents.
@@ -142,6 +150,7 @@ fn vertex_for(node: Node, earlier: [Vertex]) -> Vertex {
     arguments: node.arguments,
     order,
     shape: shape_of(node.label, node.arguments.map(id => earlier[id].shape)),
+    pattern: Pattern.of(node, earlier),
     weight: order * order + node.arguments.sum(id => earlier[id].weight),
   }
 }
