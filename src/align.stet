@@ -325,7 +325,8 @@ fn partners_for(edit pairing: Pairing, sides: Sides, choice: Choice) -> List<Nod
   hash = base.argument_hash(base.arguments.partition_point(id => id < choice.argument))
   var ranked = List<(Affinity, NodeId)>()
   for at, id in target.arguments {
-    if sides.target.nodes[id].shape != shape or target.argument_hash(at) != hash { continue }
+    if pairing.has_target(id) or target.argument_hash(at) != hash { continue }
+    if sides.target.nodes[id].shape != shape { continue }
     if add_forced(edit pairing, sides, Pair { base: choice.argument, target: id }) {
       ranked.push((affinity_of(sides, pairing.pairs[start..]), id))
       pairing.truncate(start)

@@ -4,7 +4,7 @@ import ./align { affinity_of, align }
 import ./node { NodeId }
 import ./pairing { Pair, Pairing }
 import ./rules { is_mapping, is_parallel }
-import ./structure { Affinity, Sides }
+import ./structure { Affinity, Sides, are_same_measure }
 
 // Which facts get the first pick of the things that are still free.
 pub type Strategy =
@@ -14,8 +14,8 @@ pub type Strategy =
   | deepest_first
 
 // For one base fact, how many guesses can be taken back on each partner, and how many partners that
-// fit are compared.
-pub data Limits { backtracks: Size, partners: Int = Int.max_value() }
+// fit are compared. If only the best is wanted, none is compared after one that can't be beaten.
+pub data Limits { backtracks: Size, partners: Int = Int.max_value(), only_the_best: Bool = false }
 
 // A pair of facts that fits a pairing, and how promising the pairs are that it would add.
 pub data Candidate { pair: Pair, affinity: Affinity }
@@ -93,13 +93,23 @@ pub fn candidates(
   for target in nearby_targets(pairing, sides, base) else same_shape {
     pair = Pair { base, target }
     if align(edit pairing, sides, pair, limits.backtracks) {
-      found.push(Candidate { pair, affinity: affinity_of(sides, pairing.pairs[start..]) })
+      affinity = affinity_of(sides, pairing.pairs[start..])
+      is_last = limits.only_the_best and is_unbeatable(sides, pairing.pairs[start..], affinity)
+      found.push(Candidate { pair, affinity })
       pairing.truncate(start)
-      if found.size >= limits.partners { break }
+      if is_last or found.size >= limits.partners { break }
     }
   }
 
   found
+}
+
+// Whether these pairs share all their surroundings, and each measure among them has its own name.
+fn is_unbeatable(sides: Sides, pairs: [Pair], affinity: Affinity) -> Bool {
+  affinity.minus_unshared == 0 and pairs.all(pair => {
+    base = sides.base.nodes[pair.base]
+    base.label is not :measure(_) or are_same_measure(base, sides.target.nodes[pair.target])
+  })
 }
 
 // Takes facts off the agenda until one has a partner. One that has none never will, since the
@@ -109,7 +119,7 @@ fn next_pair(edit pairing: Pairing, sides: Sides, edit agenda: Agenda, limits: L
 
   while agenda.pop() is some(id) {
     if pairing.has_base(id) { continue }
-    found = candidates(edit pairing, sides, id, limits)
+    found = candidates(edit pairing, sides, id, Limits { ..limits, only_the_best: true })
     if found.max_by(candidate => candidate.affinity) is some(best) { return best.pair }
   }
 
