@@ -108,10 +108,15 @@ fn Coloring.refine(edit self, take marks: Map<Index, u64>) -> Bool {
     var groups = Map<(Color, u64), List<Index>>()
     for index, mark in marks { groups.get_or_insert((@colors[index], mark), []).push(index) }
 
+    // The largest group goes last, so that it can keep its color and needn't mark its neighbors.
+    var wanted = List<Split>()
+    for (from, _), nodes in take groups { wanted.push(Split { from, nodes }) }
+    wanted.sort_by(split => split.nodes.size)
+
     start = @splits.size
-    for (from, _), nodes in take groups {
-      if 2 * nodes.count(index => index < @base_size) != nodes.size { return false }
-      if nodes.size < @counts[from] { @split_off(Split { from, nodes }) }
+    for split in take wanted {
+      if 2 * split.nodes.count(index => index < @base_size) != split.nodes.size { return false }
+      if split.nodes.size < @counts[split.from] { @split_off(split) }
     }
 
     marks = Map()

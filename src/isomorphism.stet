@@ -39,7 +39,9 @@ pub fn match_terms(
   }
 
   pairs = try match_up(base, target, max_backtracks)
+  without_names = copy base.marks
   mark_shared_measures(sides, edit base, edit target)
+  if base.marks == without_names { return pairs }
   match_up(base, target, max_backtracks) else pairs
 }
 
