@@ -48,7 +48,7 @@ test "a repeated symmetric argument needs a partner that's repeated as often" {
 test "a wrong guess is taken back, as often as the limit allows" {
   // Every link looks the same, and the first guess puts the ring of two on the ring of three. The
   // padding makes the facts too large for their patterns to rule that out.
-  padding = List.filled_by(128, n => "pad{n}()").join(" & ")
+  padding = List.filled_by(256, n => "pad{n}()").join(" & ")
   base = "all(p(a, b) & p(b, a) & p(c, d) & p(d, e) & p(e, c) & {padding})"
   target = "all(p(x, y) & p(y, z) & p(z, x) & p(v, w) & p(w, v) & {padding})"
   expect aligned(base, target) == "a=v b=w c=x d=y e=z"

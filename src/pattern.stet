@@ -12,8 +12,10 @@ import ./structure { Vertex, combine }
 // only if their hashes are.
 pub data Pattern { whole: u64, arguments: List<u64> }
 
-// Comparing the parts of a fact can take cubic time, so those of a larger one just go by shape.
-const max_parts = 128
+// Every stored case pays for its patterns. Telling a fact's parts apart can take quadratic time,
+// and measuring its rings cubic, so a fact with more parts than these does without.
+const max_parts = 256
+const max_parts_for_rings = 64
 
 // Returns none for a node whose quantities and facts can be told apart by position or by shape.
 pub fn Pattern.of(node: Node, nodes: [Vertex]) -> Pattern? {
@@ -24,15 +26,16 @@ pub fn Pattern.of(node: Node, nodes: [Vertex]) -> Pattern? {
   var parts = Excerpt.of(nodes, node.arguments)
   places = node.arguments.map(id => parts.place_of(id))
   for place in places { parts.marks[place] = combine(parts.marks[place], 1) }
-  marks = if parts.ids.size > max_parts { parts.marks } else { telling_marks(parts, nodes) }
-  arguments = places.map(place => marks[place])
+  if parts.ids.size <= max_parts { parts.marks = spread(parts, parts.marks) }
+  if parts.ids.size <= max_parts_for_rings { parts.marks = with_rings(parts, nodes) }
+  arguments = places.map(place => parts.marks[place])
   Pattern { whole: total_of(arguments), arguments }
 }
 
 // All the things in rings have the same surroundings, until one is singled out to see how far it is
 // around its ring. A thing with one parent is in no ring.
-fn telling_marks(parts: Excerpt, nodes: [Vertex]) -> List<u64> {
-  marks = spread(parts, parts.marks)
+fn with_rings(parts: Excerpt, nodes: [Vertex]) -> List<u64> {
+  marks = parts.marks
   var telling = copy marks
   for place, id in parts.ids {
     is_junction = nodes[id].label.is_leaf() and parts.edges[place].size > 1
