@@ -23,19 +23,19 @@ pub fn Pattern.of(node: Node, nodes: [Vertex]) -> Pattern? {
   inner = node.arguments.filter(id => not nodes[id].label.is_leaf())
   if Set.of(inner.map(id => nodes[id].shape)).size == inner.size { return none }
 
-  var parts = Excerpt.of(nodes, node.arguments)
+  parts = Excerpt.of(nodes, node.arguments)
   places = node.arguments.map(id => parts.place_of(id))
-  for place in places { parts.marks[place] = combine(parts.marks[place], 1) }
-  if parts.ids.size <= max_parts { parts.marks = spread(parts, parts.marks) }
-  if parts.ids.size <= max_parts_for_rings { parts.marks = with_rings(parts, nodes) }
-  arguments = places.map(place => parts.marks[place])
+  var marks = copy parts.marks
+  for place in places { marks[place] = combine(marks[place], 1) }
+  if marks.size <= max_parts { marks = spread(parts, marks) }
+  if marks.size <= max_parts_for_rings { marks = with_rings(parts, nodes, marks) }
+  arguments = places.map(place => marks[place])
   Pattern { whole: total_of(arguments), arguments }
 }
 
 // All the things in rings have the same surroundings, until one is singled out to see how far it is
 // around its ring. A thing with one parent is in no ring.
-fn with_rings(parts: Excerpt, nodes: [Vertex]) -> List<u64> {
-  marks = parts.marks
+fn with_rings(parts: Excerpt, nodes: [Vertex], marks: List<u64>) -> List<u64> {
   var telling = copy marks
   for place, id in parts.ids {
     is_junction = nodes[id].label.is_leaf() and parts.edges[place].size > 1
