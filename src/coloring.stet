@@ -71,6 +71,13 @@ pub fn Coloring.partners(self, target: Place) -> List<Place> {
   partners
 }
 
+// Returns a partner for each of the target's nodes, which is its only one once they're all settled.
+pub fn Coloring.partner_of_each(self) -> List<Place> {
+  var by_color = List<Place>.filled(@counts.size, 0)
+  for base, color in @colors[..@base_size] { by_color[color] = base }
+  @colors[@base_size..].map(color => by_color[color])
+}
+
 pub fn Coloring.partner_count(self, target: Place) -> Size {
   require @base_size + target < @colors.size
 

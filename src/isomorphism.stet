@@ -15,8 +15,9 @@ pub fn match_up(base: Excerpt, target: Excerpt, max_backtracks: Size) -> List<Pa
     if not settle(edit coloring, place, max_backtracks, edit backtracks) { return none }
   }
 
-  List.filled_by(target.ids.size, place => {
-    Pair { base: base.ids[coloring.partners(place)[0]], target: target.ids[place] }
+  partners = coloring.partner_of_each()
+  List.filled_by(partners.size, place => {
+    Pair { base: base.ids[partners[place]], target: target.ids[place] }
   })
 }
 
