@@ -1,8 +1,8 @@
 // Tells the arguments of a symmetric fact apart by the things and measures that they share.
 //
-// Guessing can take very long to show that two facts of one shape don't match. These hashes show it
-// at once, and rule out most wrong guesses where the facts do match. They never rule out a right
-// one.
+// Guessing can take very long to show that two facts of one shape don't match. These hashes nearly
+// always show it at once. Where the facts do match, they rule out most wrong guesses, and never a
+// right one.
 
 import ./excerpt { Excerpt }
 import ./node { Node, NodeId }
@@ -17,17 +17,19 @@ pub data Pattern { whole: u64, arguments: List<u64> }
 const max_parts = 256
 const max_parts_for_rings = 64
 
-// Returns none for a node whose quantities and facts can be told apart by position or by shape.
+// Returns none if a node's quantities and facts can be told apart by position or by shape, or if
+// it's too large.
 pub fn Pattern.of(node: Node, nodes: [Vertex]) -> Pattern? {
   if node.label is not :symmetric(_) { return none }
   inner = node.arguments.filter(id => not nodes[id].label.is_leaf())
   if Set.of(inner.map(id => nodes[id].shape)).size == inner.size { return none }
 
   parts = Excerpt.of(nodes, node.arguments)
+  if parts.ids.size > max_parts { return none }
   places = node.arguments.map(id => parts.place_of(id))
   var marks = copy parts.marks
   for place in places { marks[place] = combine(marks[place], 1) }
-  if marks.size <= max_parts { marks = spread(parts, marks) }
+  marks = spread(parts, marks)
   if marks.size <= max_parts_for_rings { marks = with_rings(parts, nodes, marks) }
   arguments = places.map(place => marks[place])
   Pattern { whole: total_of(arguments), arguments }
