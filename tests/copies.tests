@@ -204,6 +204,13 @@ test "a copy is matched whole with other measures, and beside further facts" (
   expect_whole_with(edit rng, kind, 1 + rng.below(60), liberties)
 }
 
+test "so is a copy of 300 facts that takes every liberty" {
+  set_time_limit(120s)
+  var rng = random.new(u64(each(0..2)))
+  all = Liberties { has_measures: true, is_explained: true, says_more: true, is_reworded: true }
+  expect_whole_with(edit rng, each(Network.all), 300, all)
+}
+
 // Either measure could stand for either, and that mustn't make one piece of all the rings.
 test "pieces that only share a renamed measure each have their own backtracks" {
   (short, long) = (rings("s", 20, 3), rings("l", 10, 6))

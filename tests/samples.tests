@@ -3,7 +3,9 @@
 import analogy { Effort, Situation, Term }
 import random { Rng }
 import ./model { parts_of }
-import ./networks { Network, copy_of, explained, network }
+import ./networks {
+  Network, copy_of, explained, measures_in, network, with_further_facts, with_other_measures,
+}
 
 pub const things: List<Text> = ["a", "b", "c", "d"]
 pub const measures: List<Text> = ["size", "heat"]
@@ -170,7 +172,12 @@ pub fn random_trial(edit rng: Rng, kind: Kind) -> Trial {
     :tangled if rng.below(3) == 0 => tangled_facts(edit rng)
     :tangled | :nested => reordered(edit rng, base)
     :ordinary => retold(edit rng, base)
-    :copied => copy_of(edit rng, base)
+    :copied if rng.below(2) == 0 => copy_of(edit rng, base)
+    :copied => {
+      renamed = with_other_measures(base, measures_in(base).filter(_ => rng.below(2) == 0))
+      copied = copy_of(edit rng, renamed)
+      with_further_facts(edit rng, copied)
+    }
   }
 
   Trial {
