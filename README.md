@@ -68,7 +68,9 @@ Each of its `conjectures` has a `proposal` in the target's words, its `source` i
 
 Other ties may be missed, and so may the last two kinds where the search runs out of `backtracks`. Names never change a score, so they don't help where the search misses the best one, even if pairing the shared facts with themselves would score more. Cases that tie in a ranking stay in the order they were added, whatever their namesakes.
 
-**A copy is matched whole.** A copy has the same facts, with the things renamed one to one, and with the facts and their symmetric arguments in any order. It may rename measures one to one too, if each keeps its name or takes one that the base doesn't use. Its best mapping has a coverage of 1, and the score of the copied facts paired with themselves, less 1 for each renamed measure. That also holds if the base has explanations on top, in relations that the target doesn't use. The target may have further facts too, about any things or on top of the copied ones, if all that they add is in relations that the base doesn't use. Those lower the coverage, but not the score. It takes under a second for a tree, a network or overlapping teams of 300 facts, and for one symmetric fact with 60 links inside. Wide teams that hardly overlap take longest: 300 separate teams of 11 take half a second, and teams of 20 three times that.
+**A copy is matched whole.** A copy has the same facts, with the things renamed one to one, and with the facts and their symmetric arguments in any order. It may rename measures one to one too, if each keeps its name or takes one that the base doesn't use. Its best mapping has a coverage of 1, and the score of the copied facts paired with themselves, less 1 for each renamed measure. That also holds if the base has explanations on top, in relations that the target doesn't use. The target may have further facts too, about any things or on top of the copied ones, if all that they add is in relations that the base doesn't use. Those lower the coverage, but not the score.
+
+Any of these copies takes under a second for a tree, a network or overlapping teams of 300 facts, and for one symmetric fact with 60 links inside. Wide symmetric facts that hardly overlap take longest: 300 separate teams of 11 take up to half a second, and teams of 20 three times that, or a few seconds if they're of hundreds of different measures. 300 molecules of ten bonds, as in `molecule(bond(a & b) & bond(b & c) & …)`, take under a second, or a few if they're mostly alike.
 
 The limit is on guesses, which are needed where things have the same surroundings however far you look. If more than the `Effort`'s `backtracks` are wrong in one connected piece of the network, the copy is treated like any other target. The default of 1,000 is too few only for a very regular network, such as a random Latin square of 6 by 6 or more that's written as `cell(row & column & symbol)`, or thousands of things with exactly three links each.
 
@@ -78,7 +80,7 @@ The limit is on guesses, which are needed where things have the same surrounding
 
 It does worst where many facts are the same relation, even if the target is only one such fact away from a copy. With nothing above the facts to tell them apart, it usually matches only part of what they share. It can miss a third of 100 links like `joined(a & b)`, and most of 20 overlapping teams like `team(a & b & …)`.
 
-bench/main.stet maps 1,000 varied facts in about 20 ms and 10,000 in about a second, and ranks 10,000 cases of 40 facts in a second or two. Time grows with the square of the number of facts that look alike, and 1,000 of those take about 2 seconds at worst if they have one or two arguments. Wide symmetric facts cost more: 1,000 separate teams of 8 take half a minute, or a second if the target is a copy. A vocabulary of 1,000 rules adds about a tenth at most to the benchmark's times, and giving one to 10,000 stored cases takes a third of a second. Using the same names on both sides adds less than a tenth to any of these.
+bench/main.stet maps 1,000 varied facts in about 20 ms and 10,000 in about a second, and ranks 10,000 cases of 40 facts in a second or two. Time grows with the square of the number of facts that look alike, and 1,000 of those take about 2 seconds at worst if they have one or two arguments. Wide symmetric facts cost more: 1,000 separate teams of 8 can take half a minute, or a second or two if the target is a copy. A vocabulary of 1,000 rules adds about a tenth at most to the benchmark's times, and giving one to 10,000 stored cases takes a third of a second. Using the same names on both sides adds less than a tenth to any of these.
 
 ## Relations that mean the same
 
@@ -146,13 +148,13 @@ The proofs have these limits:
 - Those about renaming and rewording assume that code can't see a Set's hash table.
 
 These are only tested, mostly against a plain model in tests/:
-- That the search finds a mapping when there is one, how good it is, and that a copy is matched whole and quickly. A search that found nothing would satisfy the proofs.
+- That the search finds a mapping when there is one, how good it is, that a copy is matched whole and quickly, and that totals are matched. A search that found nothing would satisfy the proofs.
 - That `best_mapping` and a ranking give the first of the rivals, and that a lower `limit` gives the first few of the same rivals. Only their scores are proved to agree, and not which mapping wins a tie.
 - That the best mapping has as many namesakes as the shared facts do in a tie, and that no trade of partners would give it more.
 - That a mapping has every fact that fits its paired things and measures, and pairs no thing, measure or quantity outside a paired fact.
 - That terms get the same standard wording just when the rules turn them into one another, which relations mean `not`, and which rules are refused.
 - That a proposal's unpaired relations take the target's first wording, and still mean what the source's do.
 - That a situation keeps each fact just as it was written, that a repeated fact changes no score, and that rules about other relations change no answer.
-- Reading and printing text, JSON, and which facts `add` accepts.
+- Reading and printing text, with or without byte-order marks, JSON, and which facts `add` accepts.
 - `coverage`, `counterpart`, the order of a mapping's lists and of rivals that tie with as many namesakes, and that `support` lists all the outermost paired terms.
 - A library's `add`, `remove`, `get`, `names`, `set_vocabulary` and `unfamiliar`. So it's only tested that a library holds the cases and the vocabulary that you gave it.
