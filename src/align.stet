@@ -50,13 +50,9 @@ fn align_by_color(edit pairing: Pairing, sides: Sides, pair: Pair, max_backtrack
   claim if result { pairing.pairs.has(pair) } else { pairing.pairs == old pairing.pairs }
   claim (old pairing.pairs).is_prefix_of(pairing.pairs)
 
-  spec before = pairing.pairs
   start = pairing.pairs.size
   pairs = match_terms(pairing, sides, pair, max_backtracks) else return false
   for inner in pairs {
-    invariant before.is_prefix_of(pairing.pairs)
-    invariant if is_parallel(sides, before) { is_parallel(sides, pairing.pairs) }
-
     if align_by_affinity(edit pairing, sides, inner, 0) is not :paired { break }
   }
 
