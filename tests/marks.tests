@@ -1,7 +1,6 @@
 // Some editors begin each file with a byte-order mark, and joining files spreads those around.
 
 import analogy { Mapping, Situation, Term, Vocabulary, best_mapping }
-import arrays
 import json
 import random { Rng }
 import ./classics { everyday, everyday_rules, tanks }
@@ -90,7 +89,7 @@ test "marks before rules and comments, or at the end, change no vocabulary" (see
 }
 
 test "a name that has marks comes back equal from printing and from JSON" (has_marks: [Bool; 4]) {
-  name = arrays.map(has_marks, has => if has { mark } else { "p" })[..each(1..=4)].join("")
+  name = has_marks.map(has => if has { mark } else { "p" })[..each(1..=4)].join("")
   inner = Term.relation(name, [:thing(name), :quantity(name, [:thing(name)])])
   situation = situation_of([inner, :symmetric(name, [inner, :thing(name)])])
   expect Situation.parse("{situation}") == situation
