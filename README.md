@@ -70,7 +70,7 @@ Other ties may be missed, and so may the last two kinds where the search runs ou
 
 **A copy is matched whole.** A copy has the same facts, with the things renamed one to one, and with the facts and their symmetric arguments in any order. It may rename measures one to one too, if each keeps its name or takes one that the base doesn't use. Its best mapping has a coverage of 1, and the score of the copied facts paired with themselves, less 1 for each renamed measure. That also holds if the base has explanations on top, in relations that the target doesn't use. The target may have further facts too, about any things or on top of the copied ones, if all that they add is in relations that the base doesn't use. Those lower the coverage, but not the score.
 
-Any of these copies takes under a second for a tree, a network or overlapping teams of 300 facts, and for one symmetric fact with 60 links inside. Wide symmetric facts that hardly overlap take longest: 300 separate teams of 11 take up to half a second, and teams of 20 three times that, or a few seconds if they're of hundreds of different measures. 300 molecules of ten bonds, as in `molecule(bond(a & b) & bond(b & c) & …)`, take under a second, or a few if they're mostly alike.
+Any of these copies takes under a second for a tree, a network or overlapping teams of 300 facts, and for one symmetric fact with 60 links inside. Wide symmetric facts that hardly overlap take longest: 300 separate teams of 11 take up to half a second, and teams of 20 three times that, or a few seconds if they're of hundreds of different measures. 300 molecules of ten bonds, as in `molecule(bond(a & b) & bond(b & c) & …)`, take about a second, or a few if they're mostly alike and the target has a further fact about each.
 
 The limit is on guesses, which are needed where things have the same surroundings however far you look. If more than the `Effort`'s `backtracks` are wrong in one connected piece of the network, the copy is treated like any other target. The default of 1,000 is too few only for a very regular network, such as a random Latin square of 6 by 6 or more that's written as `cell(row & column & symbol)`, or thousands of things with exactly three links each.
 

@@ -104,12 +104,22 @@ pub fn candidates(
   found
 }
 
-// Whether these pairs share all their surroundings, and each measure among them has its own name.
+// Whether each measure among these pairs has its own name, and they share all their surroundings
+// but for the base's facts of shapes that the target lacks, which no partner could share.
 fn is_unbeatable(sides: Sides, pairs: [Pair], affinity: Affinity) -> Bool {
-  affinity.minus_unshared == 0 and pairs.all(pair => {
+  var hopeless = 0
+  for pair in pairs {
     base = sides.base.nodes[pair.base]
-    base.label is not :measure(_) or are_same_measure(base, sides.target.nodes[pair.target])
-  })
+    if base.label is :measure(_) and not are_same_measure(base, sides.target.nodes[pair.target]) {
+      return false
+    }
+
+    for role in base.roles {
+      if not sides.target.by_shape.has(role.parent_shape) { hopeless += role.weight }
+    }
+  }
+
+  affinity.minus_unshared == -hopeless
 }
 
 // Takes facts off the agenda until one has a partner. One that has none never will, since the

@@ -32,7 +32,7 @@ pub fn Vertex.argument_hash(self, at: Size) -> u64 {
 }
 
 // One argument position in one shape of parent, with the total weight of such parents.
-pub data Role { key: u64, weight: Int }
+pub data Role { key: u64, parent_shape: u64, weight: Int }
 
 pub type Structure {
   pub readonly nodes: List<Vertex>,
@@ -181,16 +181,20 @@ pub fn hash_of(label: Label) -> u64 {
 }
 
 fn roles_of(nodes: [Vertex]) -> List<List<Role>> {
-  var weights = Map<(NodeId, u64), Int>()
+  var weights = Map<(NodeId, u64, u64), Int>()
   for parent in nodes {
     for at, argument in parent.arguments {
       position = if parent.label is :symmetric(_) { 0 } else { at }
-      weights.get_or_insert((argument, combine(parent.shape, u64(position))), 0) += parent.weight
+      key = combine(parent.shape, u64(position))
+      weights.get_or_insert((argument, key, parent.shape), 0) += parent.weight
     }
   }
 
   var roles = List.filled(nodes.size, List<Role>())
-  for (id, key), weight in weights { roles[id].push(Role { key, weight }) }
+  for (id, key, parent_shape), weight in weights {
+    roles[id].push(Role { key, parent_shape, weight })
+  }
+
   for edit list in roles { list.sort_by(role => role.key) }
   roles
 }
