@@ -6,8 +6,10 @@ There are none.
 ## Rules that always hold
 1. Nothing in either of my situations is paired with two parts of the other.
 2. When two facts are paired, they're the same relation, and their arguments are paired too.
-3. Renaming my things never changes a score.
-4. A conjecture is marked as one, and is never something that I already said.
+3. Renaming my things never changes a score. Where my two situations share no thing's name, the
+   things' names have no say in any answer.
+4. A conjecture is marked as one. It's never something that I already said, and never `not(F)` when
+   I've stated F, in any wording of F or of `not`.
 5. Every conjecture is built on something that was matched.
 6. Cases come back best first, and asking for only a few never loses a better one.
 7. Of the rival mappings that I get, none is just a part of another.
@@ -16,15 +18,12 @@ There are none.
    matched, even with other measures, and even if either has further facts in relations that the
    other doesn't use. The search may only give up where a very regular network needs more guesses
    than the `Effort` allows.
-10. I'm never offered F or `not(F)` when I've stated F, in any wording of F or of `not`.
-11. With a vocabulary, all the wordings of a term count as that one term, in every rule here.
-12. Rewording any of my facts by the vocabulary's rules never changes a score, or the order of a
-    ranking.
-13. Every paired term and source is one that I wrote, and a stored case comes back as I wrote it.
-14. Of two rivals with the same score, the one with fewer namesakes never comes first. A namesake is
+10. With a vocabulary, all the wordings of a term count as that one term, in every rule here. So
+    rewording my facts never changes a score, or the order of a ranking.
+11. Every paired term and source is one that I wrote, and a stored case comes back as I wrote it.
+12. Of two rivals with the same score, the one with fewer namesakes never comes first. A namesake is
     a thing that's paired with a thing of exactly the same name.
-15. Where my two situations share no thing's name, the things' names have no say in any answer.
-16. A byte-order mark before a fact or a rule changes no answer.
+13. A byte-order mark before a fact or a rule changes no answer.
 
 ## Other rules
 - The best mapping needn't always be found, except for a copy.
@@ -38,7 +37,7 @@ There are none.
 - Measures are paired one to one, as things are. In one mapping, pressure can't stand for both
   temperature and voltage.
 - A property, such as `red(ball)`, is a relation like any other, and earns 1 by itself.
-- No relation has a built-in meaning, except for `not` in rule 10. So a fact inside another can be
+- No relation has a built-in meaning, except for `not` in rule 4. So a fact inside another can be
   paired by itself, and the `p(a)` in `not(p(a))` can match a stated `p(x)`.
 - The other orders of a symmetric fact needn't be offered as rivals.
 - When the target is a copy, the search for its rivals compares each fact with no more partners
@@ -65,13 +64,13 @@ There are none.
   rule or at the end of its line. One before a thing or a quantity is part of its name.
 - A vocabulary prints its rules in the order they were given, repeats included, without comments.
   Two are equal if they print the same. The order of the rules, and of their sides, changes no answer.
-- `touch(a & b) = touch(b & a)` is accepted, since a symmetric relation has no order to contradict.
-- A symmetric rule changes only the name, even if it's written `touch(a & b) = joined(b & a)`. So
-  `joined(y & x)` is a reordering of `touch(x & y)`, which can sway the greedy search.
+- A symmetric rule changes only a name, whatever order its sides are written in. So
+  `touch(a & b) = touch(b & a)` is accepted, and under `touch(a & b) = joined(b & a)`, `joined(y & x)`
+  is a reordering of `touch(x & y)`, which can sway the greedy search. The rule covers any width from
+  two up, and so does the target's first wording in proposals. A symmetric fact that's built in code
+  with fewer arguments is a plain one.
 - `==` in a rule is refused. A name that begins with `=` needs a space before it.
-- A symmetric fact that's built in code with fewer than two arguments is a plain one to the rules.
 - In reading order, a relation comes before those inside it.
-- The target's first wording of a symmetric relation is used in proposals of any width.
 - A symmetric relation is unfamiliar unless a case has it with just as many arguments. A name that
   the target uses in several ways is listed where it's first unfamiliar.
 - A situation prints a symmetric term in one order wherever it's mentioned. So if one fact has it in
