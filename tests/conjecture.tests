@@ -1,5 +1,5 @@
 import analogy { Conjecture, Effort, Situation, best_mapping }
-import ./classics { atom, heat, solar_system, water }
+import ./helpers/classics { atom, heat, solar_system, water }
 
 fn conjectures(base: Situation, target: Situation, effort: Effort = Effort {}) -> List<Conjecture> {
   (best_mapping(base, target, effort) else panic("no mapping")).conjectures

@@ -2,13 +2,13 @@
 
 import analogy { CaseLibrary, Effort, Situation, best_mapping, mappings }
 import random { Rng }
-import ./model { own_score, parts_of }
-import ./networks {
+import ./helpers/model { own_score, parts_of }
+import ./helpers/networks {
   Network, copy_of, explained, measures_in, network, with_further_facts, with_other_measures,
   with_quantities,
 }
-import ./rewording { new_wordings, reworded, vocabulary_of }
-import ./samples { situation_of }
+import ./helpers/samples { situation_of }
+import ./helpers/vocabulary_model { new_wordings, reworded, vocabulary_of }
 
 const org_chart = """
   manages(a, b) manages(a, c) manages(c, d) manages(d, e) manages(b, f) manages(a, g) manages(f, h)

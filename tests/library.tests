@@ -1,7 +1,8 @@
 import analogy { CaseLibrary, DuplicateCase, Match, Situation, Vocabulary, best_mapping }
 import random
-import ./classics { everyday, heat, rooms_explained, solar_system, tanks, water }
-import ./samples { Kind, random_facts, random_trial, reordered, retold, situation_of }
+import ./helpers/classics { everyday, heat, rooms_explained, solar_system, tanks, water }
+import ./helpers/samples { random_facts, reordered, retold, situation_of }
+import ./helpers/trials { Kind, random_trial }
 
 test "a case that shares structure outranks one that shares things and looks" {
   var library = CaseLibrary.new()

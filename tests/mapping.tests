@@ -1,5 +1,5 @@
 import analogy { Effort, Situation, best_mapping, mappings }
-import ./classics { atom, heat, solar_system, water }
+import ./helpers/classics { atom, heat, solar_system, water }
 
 test "water stands for heat, though it looks more like coffee" {
   mapping = best_mapping(water(), heat()) else panic("no mapping")

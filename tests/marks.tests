@@ -3,9 +3,9 @@
 import analogy { Mapping, Situation, Term, Vocabulary, best_mapping }
 import json
 import random { Rng }
-import ./classics { everyday, everyday_rules, tanks }
-import ./model { arguments_of }
-import ./samples { random_facts, situation_of }
+import ./helpers/classics { everyday, everyday_rules, tanks }
+import ./helpers/model { arguments_of }
+import ./helpers/samples { random_facts, situation_of }
 
 const mark = "\u{feff}"
 

@@ -2,8 +2,8 @@
 
 import analogy { CaseLibrary, Effort, Mapping, Situation, Vocabulary, best_mapping, mappings }
 import random
-import ./networks { Network, explained, network }
-import ./samples { reordered, situation_of }
+import ./helpers/networks { Network, explained, network }
+import ./helpers/samples { reordered, situation_of }
 
 const farm = "feeds(sun, wheat) feeds(sun, corn) cause(feeds(sun, wheat), ripe(wheat))"
 

@@ -3,8 +3,8 @@
 
 import analogy { Term, best_mapping }
 import random
-import ./model { matched, parts_of, translated }
-import ./samples { nested_fact, reordered, retold, situation_of, story }
+import ./helpers/model { matched, parts_of, translated }
+import ./helpers/samples { nested_fact, reordered, retold, situation_of, story }
 
 // Returns a name for each thing and each measure in the facts.
 fn names_for(facts: [Term], prefix: Str) -> Map<Text, Text> {

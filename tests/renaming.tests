@@ -2,8 +2,9 @@
 
 import analogy { CaseLibrary, Effort, Situation, Term, mappings }
 import random { Rng }
-import ./model { arguments_of }
-import ./samples { Kind, random_trial, situation_of }
+import ./helpers/model { arguments_of }
+import ./helpers/samples { situation_of }
+import ./helpers/trials { Kind, random_trial }
 
 const like_notation: List<Text> = ["", " ", "?a", "p(a)", "a, b", "#", `"`, "thing", "measure"]
 

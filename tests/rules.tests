@@ -2,11 +2,10 @@
 
 import analogy { Effort, Mapping, Term, best_mapping, mappings }
 import random
-import ./model { key, matched, parts_of, renamings, translated }
-import ./networks { copy_of }
-import ./samples {
-  Kind, Trial, measures, random_facts, random_trial, situation_of, teams, things, with_denials,
-}
+import ./helpers/model { key, matched, parts_of, renamings, translated }
+import ./helpers/networks { copy_of }
+import ./helpers/samples { measures, random_facts, situation_of, teams, things, with_denials }
+import ./helpers/trials { Kind, Trial, random_trial }
 
 fn sample(seed: u64) -> (List<Term>, List<Term>) {
   var rng = random.new(seed)

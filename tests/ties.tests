@@ -2,10 +2,11 @@
 
 import analogy { Mapping, Term, mappings }
 import random { Rng }
-import ./model { key, matched, own_score, parts_of, translated }
-import ./networks { Network, explained, network }
-import ./rewording { Rule, plain, random_rules, reworded, vocabulary_of }
-import ./samples { Kind, Trial, random_trial, reordered, situation_of }
+import ./helpers/model { key, matched, own_score, parts_of, translated }
+import ./helpers/networks { Network, explained, network }
+import ./helpers/samples { reordered, situation_of }
+import ./helpers/trials { Kind, Trial, random_trial }
+import ./helpers/vocabulary_model { Rule, plain, random_rules, reworded, vocabulary_of }
 
 fn own_names(facts: [Term]) -> Map<Text, Text> {
   var names = Map<Text, Text>()

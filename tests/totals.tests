@@ -2,9 +2,9 @@
 
 import analogy { CaseLibrary, Mapping, Situation, Term, best_mapping, mappings }
 import random { Rng }
-import ./model { key, own_score, parts_of }
-import ./networks { Network, copy_of, measures_in, network, total, with_other_measures }
-import ./samples { situation_of }
+import ./helpers/model { key, own_score, parts_of }
+import ./helpers/networks { Network, copy_of, measures_in, network, total, with_other_measures }
+import ./helpers/samples { situation_of }
 
 // Lists a quantity of each of the things.
 fn each_of(measure: Str, things: Str) -> Text {

@@ -10,6 +10,16 @@ pub fn arguments_of(term: Term) -> List<Term> {
   }
 }
 
+pub fn with_arguments(term: Term, inner: List<Term>) -> Term {
+  match term {
+    :thing(_) | :unknown_thing(_) => term
+    :relation(name, _) => :relation(name, inner)
+    :symmetric(name, _) => :symmetric(name, inner)
+    :quantity(name, _) => :quantity(name, inner)
+    :unknown_quantity(name, _) => :unknown_quantity(name, inner)
+  }
+}
+
 // Two terms have the same key if they differ only in the order of symmetric arguments.
 pub fn key(term: Term) -> Text {
   keys = arguments_of(term).map(argument => key(argument))

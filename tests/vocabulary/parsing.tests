@@ -1,8 +1,10 @@
 // Reading and printing a vocabulary.
 
-import analogy { Vocabulary }
+import analogy { Term, Vocabulary }
 import json
-import ./classics { everyday, everyday_rules }
+import random
+import ../helpers/classics { everyday, everyday_rules }
+import ../helpers/vocabulary_model { Rule, are_consistent, random_rule, vocabulary_of }
 
 fn refusal(text: Str) -> Text {
   _ = Vocabulary.parse(text) catch e { return "{e}" }
@@ -78,4 +80,24 @@ test "a clash is found at the end of a long chain" {
   chain = List.filled_by(1000, n => "r{9999 - n}(a, b, c) = r{9998 - n}(b, c, a)").join("\n")
   expect refusal("{chain}\nr9999(a, b, c) = r8999(b, c, a)") == "accepted"
   expect refusal("{chain}\nr9999(a, b, c) = r8999(a, b, c)").contains("on line 1001,")
+}
+
+test "a rule is refused just if it would equate a relation with itself in another order" (
+  seed: u64,
+) {
+  var rng = random.new(seed), rules = List<Rule>()
+  names = List.filled_by(rng.below(5), at => Term.thing("t{at}"))
+  facts = ["a", "b", "c", "o", "p", "q", "z"].map(name => Term.relation(name, names))
+  for _ in 0..20 {
+    rules.push(random_rule(edit rng, facts))
+    line = {
+      _ = vocabulary_of(rules)
+      0
+    } catch e {
+      e.line
+    }
+
+    expect line == if are_consistent(rules) { 0 } else { rules.size }
+    if line > 0 { _ = rules.pop() }
+  }
 }

@@ -2,8 +2,7 @@
 
 import analogy { Term }
 import random { Rng }
-import ./model { arguments_of, parts_of }
-import ./rewording { with_arguments }
+import ./model { arguments_of, parts_of, with_arguments }
 import ./samples { story }
 
 pub type Network = tree | scattered | rings | regular | teams | measured | one_fact | varied

@@ -2,13 +2,13 @@
 
 import analogy { CaseLibrary, Mapping, Term, mappings }
 import random { Rng }
-import ./model { arguments_of, key, matched, parts_of, translated }
-import ./networks { copy_of }
-import ./rewording {
+import ../helpers/model { arguments_of, key, matched, parts_of, translated, with_arguments }
+import ../helpers/networks { copy_of }
+import ../helpers/samples { random_facts, retold, situation_of, story, with_denials }
+import ../helpers/vocabulary_model {
   Rule, are_one_relation, in_reading_order, name_of, outer_wordings, plain, random_rules, reworded,
-  sense, vocabulary_of, with_arguments,
+  sense, vocabulary_of,
 }
-import ./samples { random_facts, retold, situation_of, story, with_denials }
 
 data Sample { base: List<Term>, target: List<Term>, rules: List<Rule> }
 

@@ -2,7 +2,7 @@
 
 import analogy { Term, Vocabulary }
 import random { Rng }
-import ./model { arguments_of, key }
+import ./model { arguments_of, key, with_arguments }
 
 pub data Rule { left: Term, right: Term }
 
@@ -13,16 +13,6 @@ pub fn vocabulary_of(rules: [Rule]) -> Vocabulary {
 // Returns a fact's name, or none for a thing or a quantity.
 pub fn name_of(term: Term) -> Text? {
   if term is :relation(name, _) | :symmetric(name, _) { name } else { none }
-}
-
-pub fn with_arguments(term: Term, inner: List<Term>) -> Term {
-  match term {
-    :thing(_) | :unknown_thing(_) => term
-    :relation(name, _) => :relation(name, inner)
-    :symmetric(name, _) => :symmetric(name, inner)
-    :quantity(name, _) => :quantity(name, inner)
-    :unknown_quantity(name, _) => :unknown_quantity(name, inner)
-  }
 }
 
 // Whether two facts have the same name, and are both symmetric or have as many arguments.

@@ -1,7 +1,7 @@
 // Examples of mapping with a vocabulary.
 
 import analogy { Mapping, Situation, Vocabulary, best_mapping, mappings }
-import ./classics { everyday, everyday_rules, rooms, rooms_explained, tanks }
+import ../helpers/classics { everyday, everyday_rules, rooms, rooms_explained, tanks }
 
 fn mapped(base: Str, target: Str, vocabulary: Vocabulary = everyday()) -> Mapping? {
   best_mapping(Situation.parse(base), Situation.parse(target), vocabulary: vocabulary)

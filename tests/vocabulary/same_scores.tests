@@ -1,14 +1,13 @@
-// Checks the rules in NOTES.md on random situations with random vocabularies.
+// Checks that no score depends on how the facts or the rules are worded, with random vocabularies.
 
 import analogy { CaseLibrary, Effort, Mapping, Term, Vocabulary, best_mapping, mappings }
 import random { Rng }
-import ./classics { everyday }
-import ./model { arguments_of, own_score, parts_of }
-import ./networks { Network, copy_of, network }
-import ./rewording {
-  Rule, are_consistent, random_rule, random_rules, reworded, plain, vocabulary_of, with_arguments,
-}
-import ./samples { Kind, random_trial, situation_of }
+import ../helpers/classics { everyday }
+import ../helpers/model { arguments_of, own_score, parts_of, with_arguments }
+import ../helpers/networks { Network, copy_of, network }
+import ../helpers/samples { situation_of }
+import ../helpers/trials { Kind, random_trial }
+import ../helpers/vocabulary_model { Rule, plain, random_rules, reworded, vocabulary_of }
 
 fn all_mappings(base: [Term], target: [Term], effort: Effort, rules: [Rule]) -> List<Mapping> {
   mappings(situation_of(base), situation_of(target), 999, effort, vocabulary_of(rules))
@@ -26,26 +25,6 @@ fn jumbled(edit rng: Rng, terms: [Term]) -> List<Term> {
     if term is :symmetric(_, _) { rng.shuffle(edit inner) }
     with_arguments(term, inner)
   })
-}
-
-test "a rule is refused just if it would equate a relation with itself in another order" (
-  seed: u64,
-) {
-  var rng = random.new(seed), rules = List<Rule>()
-  names = List.filled_by(rng.below(5), at => Term.thing("t{at}"))
-  facts = ["a", "b", "c", "o", "p", "q", "z"].map(name => Term.relation(name, names))
-  for _ in 0..20 {
-    rules.push(random_rule(edit rng, facts))
-    line = {
-      _ = vocabulary_of(rules)
-      0
-    } catch e {
-      e.line
-    }
-
-    expect line == if are_consistent(rules) { 0 } else { rules.size }
-    if line > 0 { _ = rules.pop() }
-  }
 }
 
 test "rewording the facts changes no score, and nothing that's paired" (seed: u64, kind: Kind) {
