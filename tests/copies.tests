@@ -2,6 +2,7 @@
 
 import analogy { CaseLibrary, Effort, Situation, best_mapping, mappings }
 import random { Rng }
+import ./helpers/calls { best, names, proposals }
 import ./helpers/model { own_score, parts_of }
 import ./helpers/networks {
   Network, copy_of, explained, measures_in, network, with_further_facts, with_other_measures,
@@ -21,19 +22,15 @@ const copied_chart = """
   """
 
 test "an org chart is matched with its copy" {
-  mapping =
-    best_mapping(Situation.parse(org_chart), Situation.parse(copied_chart)) else panic("no mapping")
-
+  mapping = best(org_chart, copied_chart)
   expect mapping.score == 9 and mapping.coverage == 1.0
-  expect mapping.things.map(pair => "{pair.base}={pair.target}").join(" ")
-    == "a=s b=u c=t d=v e=w f=y g=r h=q i=z j=x"
+  expect names(mapping) == "a=s b=u c=t d=v e=w f=y g=r h=q i=z j=x"
 }
 
 test "an explanation is carried over to the right person in a copy" {
-  base = Situation.parse("{org_chart} cause(manages(b, f), busy(b))")
-  mapping = best_mapping(base, Situation.parse(copied_chart)) else panic("no mapping")
+  mapping = best("{org_chart} cause(manages(b, f), busy(b))", copied_chart)
   expect mapping.score == 9
-  expect mapping.conjectures.map(each => "{each.proposal}") == ["cause(manages(u, y), busy(u))"]
+  expect proposals(mapping) == ["cause(manages(u, y), busy(u))"]
 }
 
 test "the very same network outranks one that lacks a pipe" {
@@ -50,14 +47,14 @@ test "the very same network outranks one that lacks a pipe" {
   var library = CaseLibrary.new()
   library.add("whole", Situation.parse(whole))
   library.add("less", Situation.parse(whole.replace("joined(a & c)", "")))
-  best = library.rank(target, each(1, 2))[0]
-  expect best.name == "whole" and best.mapping.score == 8 and best.mapping.coverage == 1.0
+  first = library.rank(target, each(1, 2))[0]
+  expect first.name == "whole" and first.mapping.score == 8 and first.mapping.coverage == 1.0
 }
 
 test "overlapping teams are matched with their copy" {
-  base = Situation.parse("team(a & e & f & i) team(c & f & b & e) team(a & b & h & i)")
-  target = Situation.parse("team(t & q & u & r) team(r & t & s & w) team(v & u & s & w)")
-  mapping = best_mapping(base, target) else panic("no mapping")
+  base = "team(a & e & f & i) team(c & f & b & e) team(a & b & h & i)"
+  target = "team(t & q & u & r) team(r & t & s & w) team(v & u & s & w)"
+  mapping = best(base, target)
   expect mapping.score == 3 and mapping.coverage == 1.0
 }
 
@@ -94,10 +91,6 @@ test "a copy with more like facts than starts still has rivals" {
   expect mappings(chain, chain, 3).map(rival => rival.score) == [40, 39, 39]
 }
 
-fn coverage(base: Str, target: Str, backtracks: Size = 1000) -> F64? {
-  best_mapping(Situation.parse(base), Situation.parse(target), Effort { backtracks })?.coverage
-}
-
 fn rings(name: Str, count: Size, length: Size) -> Text {
   links = List.filled_by(count * length, n => {
     "j({name}{n} & {name}{n - n % length + (n + 1) % length})"
@@ -109,12 +102,14 @@ fn rings(name: Str, count: Size, length: Size) -> Text {
 // Each short ring is tried on all the long ones first, which makes 7,500 wrong guesses in all.
 test "each piece of a copy has its own backtracks" {
   (short, long) = (rings("s", 50, 3), rings("l", 25, 6))
-  expect coverage("{long} {short}", "{short} {long}", backtracks: 150) == 1.0
+  expect best("{long} {short}", "{short} {long}", effort: Effort { backtracks: 150 }).coverage
+    == 1.0
 }
 
 test "pieces that fit aren't tried in every order for the sake of one that can't" {
   (base, target) = ("{rings("a", 18, 3)} {rings("b", 1, 6)}", rings("c", 20, 3))
-  expect coverage(base, target, backtracks: 1_000_000_000_000) == 58.0 / 60.0
+  expect best(base, target, effort: Effort { backtracks: 1_000_000_000_000 }).coverage
+    == 58.0 / 60.0
 }
 
 // Links each square of a board of 4 by 4, whose edges wrap around, to those that are a step away.
@@ -131,7 +126,7 @@ fn board(name: Str, steps: [(Int, Int)]) -> Text {
 test "a wrong guess is taken back even after others were built on it" {
   rook = board("r", [(1, 0), (2, 0), (0, 1), (0, 2)])
   slanted = board("s", [(1, 0), (0, 1), (1, 1)])
-  expect coverage("{rook} {slanted}", "{slanted} {rook}") == 1.0
+  expect best("{rook} {slanted}", "{slanted} {rook}").coverage == 1.0
 }
 
 fn slopes(measure: Str, prefix: Str) -> List<Text> {
@@ -142,12 +137,12 @@ fn slopes(measure: Str, prefix: Str) -> List<Text> {
 
 test "a tree is matched with its copy in another measure" {
   why = "cause(greater(pressure[a0], pressure[a1]), flow(water, a0, a1))"
-  base = Situation.parse("{slopes("pressure", "a").join(" ")} {why}")
+  base = "{slopes("pressure", "a").join(" ")} {why}"
   further = each("", "new(flo)")
-  target = Situation.parse(slopes("temperature", "b").reversed().join(" ") + further)
-  mapping = best_mapping(base, target) else panic("no mapping")
+  target = slopes("temperature", "b").reversed().join(" ") + further
+  mapping = best(base, target)
   expect mapping.score == 1347 and (mapping.coverage == 1.0) == further.is_empty()
-  expect mapping.conjectures.map(each => "{each.proposal}")
+  expect proposals(mapping)
     == ["cause(greater(temperature[b0], temperature[b1]), flow(?water, b0, b1))"]
 }
 
@@ -162,9 +157,9 @@ test "a table is matched with its copy beside further facts" {
   (further, full_score) =
     each(("new(flo)", 301.0), ("new(line1) because(new(line1), col1(line1, w1))", 311.0))
 
-  base = Situation.parse(cells("row", "v").join(" "))
-  target = Situation.parse(cells("line", "w").reversed().join(" ") + further)
-  mapping = best_mapping(base, target) else panic("no mapping")
+  base = cells("row", "v").join(" ")
+  target = cells("line", "w").reversed().join(" ") + further
+  mapping = best(base, target)
   expect mapping.score == 300 and mapping.coverage == 300.0 / full_score
 }
 
@@ -216,7 +211,7 @@ test "pieces that only share a renamed measure each have their own backtracks" {
   (short, long) = (rings("s", 20, 3), rings("l", 10, 6))
   base = in_measure("cost", "{long} {short}") + in_measure("mass", "{long} {short}")
   target = in_measure("price", "{short} {long}") + in_measure("weight", "{short} {long}")
-  expect coverage(base, target, backtracks: 100) == 1.0
+  expect best(base, target, effort: Effort { backtracks: 100 }).coverage == 1.0
 }
 
 // Turns `j(a & b)` into `j(cost[cost_a] & cost[cost_b])`.

@@ -1,5 +1,6 @@
 import analogy { CaseLibrary, DuplicateCase, Match, Situation, Vocabulary, best_mapping }
 import random
+import ./helpers/calls { standings }
 import ./helpers/classics { everyday, heat, rooms_explained, solar_system, tanks, water }
 import ./helpers/samples { random_facts, reordered, retold, situation_of }
 import ./helpers/trials { Kind, random_trial }
@@ -14,7 +15,7 @@ test "a case that shares structure outranks one that shares things and looks" {
   library.add("tanks", water())
 
   matches = library.rank(heat(), 9)
-  expect matches.map(each => "{each.name} {each.mapping.score}") == ["tanks 13", "cafe 3"]
+  expect standings(matches) == ["tanks 13", "cafe 3"]
   expect matches[0].mapping.conjectures.size == 1
 }
 
@@ -78,8 +79,7 @@ test "a large library that has had cases removed loses no better case" (seed: u6
 }
 
 fn ranking(library: CaseLibrary, limit: Size) -> List<Text> {
-  library.rank(Situation.parse(rooms_explained), limit)
-    .map(each => "{each.name} {each.mapping.score}")
+  standings(library.rank(Situation.parse(rooms_explained), limit))
 }
 
 const sizes = "less(size[mouse], size[cat])"

@@ -1,4 +1,5 @@
 import analogy { Effort, Situation, best_mapping, mappings }
+import ./helpers/calls { best, rivals }
 import ./helpers/classics { atom, heat, solar_system, water }
 
 test "water stands for heat, though it looks more like coffee" {
@@ -15,12 +16,12 @@ test "water stands for heat, though it looks more like coffee" {
 }
 
 test "rival readings follow the best one" {
-  rivals = mappings(water(), heat(), 9)
-  expect rivals.map(mapping => mapping.score) == [13, 13, 2]
-  expect rivals[1].measures[0].base == "diameter" and rivals[2].counterpart("water") == "coffee"
+  found = mappings(water(), heat(), 9)
+  expect found.map(mapping => mapping.score) == [13, 13, 2]
+  expect found[1].measures[0].base == "diameter" and found[2].counterpart("water") == "coffee"
 
   limit = each(0, 1, 2)
-  expect mappings(water(), heat(), limit) == rivals[..limit]
+  expect mappings(water(), heat(), limit) == found[..limit]
 }
 
 test "the sun stands for the nucleus" {
@@ -35,29 +36,29 @@ test "nothing maps to or from an empty situation" {
 }
 
 test "a mapping that gave up on a fact is dropped when a later one has that fact too" {
-  base = Situation.parse("""
+  base = """
     s(p(c, f) & p(a, b) & p(d, d) & p(f, c) & p(e, a) & p(b, e))
     s(p(d, a) & p(c, c) & p(e, b) & p(f, d) & p(a, f) & p(b, e))
-    """)
+    """
 
-  target = Situation.parse("""
+  target = """
     s(p(b, e) & p(c, c) & p(e, b) & p(d, a) & p(a, f) & p(f, d))
     s(p(c, f) & p(a, b) & p(f, c) & p(b, e) & p(d, d) & p(e, a))
-    """)
+    """
 
-  rivals = mappings(base, target, 999, Effort { starts: 64, backtracks: 1 })
-  expect rivals.size > 1
-  for rival in rivals {
-    expect rivals.count(other => rival.terms.all(pair => other.terms.has(pair))) == 1
+  found = rivals(base, target, effort: Effort { starts: 64, backtracks: 1 })
+  expect found.size > 1
+  for rival in found {
+    expect found.count(other => rival.terms.all(pair => other.terms.has(pair))) == 1
   }
 }
 
 // Once the rivals are paired, none of the 18! orders of the other players can fit.
 test "teams that can't be paired aren't tried in every order" {
   (reds, blues) = (players("red", 18), players("blue", 18))
-  base = Situation.parse("known(rivals(ann, bob)) team(ann & bob & {reds})")
-  target = Situation.parse("known(rivals(x, y)) team(x & v & {reds}) team(y & w & {blues})")
-  expect best_mapping(base, target, Effort { backtracks: 1_000_000_000_000 })?.score == 8
+  base = "known(rivals(ann, bob)) team(ann & bob & {reds})"
+  target = "known(rivals(x, y)) team(x & v & {reds}) team(y & w & {blues})"
+  expect best(base, target, effort: Effort { backtracks: 1_000_000_000_000 }).score == 8
 }
 
 fn players(team: Str, count: Size) -> Text {
@@ -65,26 +66,27 @@ fn players(team: Str, count: Size) -> Text {
 }
 
 test "a symmetric fact about symmetric facts is paired, whatever their order" {
-  base = Situation.parse("""
+  base = """
     cause(
       chain(bond(a & b) & bond(b & c) & bond(c & d) & bond(d & e) & bond(e & f) & bond(f & g)
         & bond(g & h) & bond(h & i) & bond(i & j)),
       burns(a))
-    """)
+    """
 
-  target = Situation.parse("""
+  target = """
     cause(
       chain(bond(t & u) & bond(y & x) & bond(r & q) & bond(v & w) & bond(z & y) & bond(s & r)
         & bond(x & w) & bond(u & v) & bond(s & t)),
       burns(q))
-    """)
+    """
 
-  mapping = best_mapping(base, target) else panic("no mapping")
-  expect mapping.terms.last()?.base == base.facts()[0] and mapping.counterpart("j") == "z"
+  mapping = best(base, target)
+  expect mapping.terms.last()?.base == Situation.parse(base).facts()[0]
+  expect mapping.counterpart("j") == "z"
 }
 
 test "a target that's matched whole is covered, even by another measure" {
-  base = Situation.parse("greater(pressure[tank], pressure[tub])")
-  target = Situation.parse("greater(temperature[oven], temperature[room])")
-  expect best_mapping(base, target)?.coverage == 1.0
+  base = "greater(pressure[tank], pressure[tub])"
+  target = "greater(temperature[oven], temperature[room])"
+  expect best(base, target).coverage == 1.0
 }

@@ -1,36 +1,32 @@
 // Some editors begin each file with a byte-order mark, and joining files spreads those around.
 
-import analogy { Mapping, Situation, Term, Vocabulary, best_mapping }
+import analogy { Situation, Term, Vocabulary, best_mapping }
 import json
 import random { Rng }
+import ./helpers/calls { best, proposals }
 import ./helpers/classics { everyday, everyday_rules, tanks }
 import ./helpers/model { arguments_of }
 import ./helpers/samples { random_facts, situation_of }
 
 const mark = "\u{feff}"
 
-fn mapped(base: Str, target: Str, rules: Str = "") -> Mapping {
-  vocabulary = Vocabulary.parse(rules)
-  best_mapping(Situation.parse(base), Situation.parse(target), vocabulary: vocabulary)
-    else panic("no mapping")
-}
-
 test "a mark before a fact changes no score" {
   heat = "{mark}greater(temperature[oven], temperature[room])\n{mark}flow(heat, oven, room)"
-  mapping = mapped(tanks, heat)
+  mapping = best(tanks, heat)
   expect mapping.score == 13
-  expect mapping.conjectures.map(each => "{each.proposal}")
+  expect proposals(mapping)
     == ["cause(greater(temperature[oven], temperature[room]), flow(heat, oven, room))"]
 }
 
 test "a fact that's stated after a mark isn't proposed" {
-  mapping = mapped(tanks, mark + tanks)
+  mapping = best(tanks, mark + tanks)
   expect mapping.score == 31 and mapping.coverage == 1.0 and mapping.conjectures.is_empty()
 }
 
 test "a rule after a mark applies" {
   heading = each("", "{mark}# My rules\n")
-  mapping = mapped("less(a, b)", "greater(y, x)", "{heading}{mark}less(a, b) = greater(b, a)")
+  vocabulary = Vocabulary.parse("{heading}{mark}less(a, b) = greater(b, a)")
+  mapping = best("less(a, b)", "greater(y, x)", vocabulary)
   expect "{mapping}" == "score 1\na -> x\nb -> y"
 }
 

@@ -1,20 +1,10 @@
 // Measures the search on situations of ordinary size, where trying every renaming would take too
 // long. It's greedy, so these use fixed samples, and don't hold for every input.
 
-import analogy { Term, best_mapping }
+import analogy { best_mapping }
 import random
-import ./helpers/model { matched, parts_of, translated }
+import ./helpers/model { matched, names_for, parts_of, translated }
 import ./helpers/samples { nested_fact, reordered, retold, situation_of, story }
-
-// Returns a name for each thing and each measure in the facts.
-fn names_for(facts: [Term], prefix: Str) -> Map<Text, Text> {
-  var names = Map<Text, Text>()
-  for _, term in parts_of(facts) {
-    if term is :thing(name) | :quantity(name, _) { names[name] = prefix + name }
-  }
-
-  names
-}
 
 test "a story that's only reordered is matched whole" {
   set_time_limit(120s)

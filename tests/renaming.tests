@@ -2,6 +2,7 @@
 
 import analogy { CaseLibrary, Effort, Situation, Term, mappings }
 import random { Rng }
+import ./helpers/calls { standings }
 import ./helpers/model { arguments_of }
 import ./helpers/samples { situation_of }
 import ./helpers/trials { Kind, random_trial }
@@ -77,7 +78,7 @@ test "renaming both sides alike changes no tie either" (seed: u64, kind: Kind, w
 }
 
 fn ranking(library: CaseLibrary, target: Situation, limit: Size, effort: Effort) -> List<Text> {
-  library.rank(target, limit, effort).map(each => "{each.name} {each.mapping.score}")
+  standings(library.rank(target, limit, effort))
 }
 
 test "confusing names change no ranking" (seed: u64, kind: Kind, words: [Text; 4]) {

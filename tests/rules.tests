@@ -2,6 +2,7 @@
 
 import analogy { Effort, Mapping, Term, best_mapping, mappings }
 import random
+import ./helpers/calls { counterparts }
 import ./helpers/model { key, matched, parts_of, renamings, translated }
 import ./helpers/networks { copy_of }
 import ./helpers/samples { measures, random_facts, situation_of, teams, things, with_denials }
@@ -16,10 +17,6 @@ fn all_mappings(base: [Term], target: [Term]) -> List<Mapping> {
   mappings(situation_of(base), situation_of(target), 99)
 }
 
-fn names_in(mapping: Mapping) -> Map<Text, Text> {
-  Map.of(mapping.things + mapping.measures, pair => (pair.base, pair.target))
-}
-
 fn are_distinct(keys: [Text]) -> Bool { Set.of(keys).size == keys.size }
 
 test "a mapping is one to one, pairs arguments, and leaves out nothing that fits" (seed: u64) {
@@ -28,7 +25,7 @@ test "a mapping is one to one, pairs arguments, and leaves out nothing that fits
   expect found.map(mapping => -mapping.score).is_sorted()
   expect are_distinct(found.map(mapping => "{mapping}"))
   for mapping in found {
-    names = names_in(mapping)
+    names = counterparts(mapping)
     expect names.size == mapping.things.size + mapping.measures.size
       and are_distinct(names.values())
     expect mapping.terms.all(pair => key(translated(pair.base, names)) == key(pair.target))
@@ -72,7 +69,7 @@ test "no conjecture denies what the target states, and no other is lost" (seed: 
 }
 
 fn expect_conjectures(base: [Term], target: [Term], mapping: Mapping) {
-  (names, known) = (names_in(mapping), parts_of(target))
+  (names, known) = (counterparts(mapping), parts_of(target))
   paired = Set.of(mapping.terms.map(pair => key(pair.base)))
   connected = base.filter(fact => parts_of([fact]).any((text, _) => paired.has(text)))
   denials = target.map(fact => key(:relation("not", [fact])))
@@ -89,7 +86,7 @@ fn expect_conjectures(base: [Term], target: [Term], mapping: Mapping) {
 }
 
 fn expect_rules(trial: Trial, mapping: Mapping) {
-  names = names_in(mapping)
+  names = counterparts(mapping)
   expect names.size == mapping.things.size + mapping.measures.size and are_distinct(names.values())
   expect mapping.terms.all(pair => key(translated(pair.base, names)) == key(pair.target))
 

@@ -2,24 +2,16 @@
 
 import analogy { Mapping, Term, mappings }
 import random { Rng }
-import ./helpers/model { key, matched, own_score, parts_of, translated }
+import ./helpers/calls { counterparts }
+import ./helpers/model { key, matched, names_for, own_score, parts_of, translated }
 import ./helpers/networks { Network, explained, network }
 import ./helpers/samples { reordered, situation_of }
 import ./helpers/trials { Kind, Trial, random_trial }
 import ./helpers/vocabulary_model { Rule, plain, random_rules, reworded, vocabulary_of }
 
-fn own_names(facts: [Term]) -> Map<Text, Text> {
-  var names = Map<Text, Text>()
-  for _, term in parts_of(facts) {
-    if term is :thing(name) | :quantity(name, _) { names[name] = name }
-  }
-
-  names
-}
-
 // Returns the facts with some of their things' names exchanged, and a few replaced by new ones.
 fn muddled(edit rng: Rng, facts: [Term]) -> List<Term> {
-  var names = own_names(facts)
+  var names = names_for(facts)
   chosen = situation_of(facts).things().filter(_ => rng.below(2) == 0)
   var others = chosen.map(name => if rng.below(4) == 0 { "new_{name}" } else { name })
   rng.shuffle(edit others)
@@ -79,7 +71,7 @@ test "the best mapping has as many namesakes as the shared facts, if they tie" (
 ) {
   set_time_limit(120s)
   best = best_with_enough_backtracks(seed, kind) else return
-  shared_terms = matched(best.base, best.target, own_names(best.base.values()))
+  shared_terms = matched(best.base, best.target, names_for(best.base.values()))
   if own_score(shared_terms) == best.mapping.score {
     expect namesakes(best.mapping) >= shared_terms.count((_, term) => term is :thing(_))
   }
@@ -97,7 +89,7 @@ test "no two things in the best mapping could trade partners for more namesakes"
 ) {
   set_time_limit(120s)
   best = best_with_enough_backtracks(seed, kind) else return
-  names = Map.of(best.mapping.things + best.mapping.measures, pair => (pair.base, pair.target))
+  names = counterparts(best.mapping)
   expect model.score(matched(best.base, best.target, names), names) == best.mapping.score
 
   // A trade only gives more namesakes if one of the two gets its own name from the other.

@@ -1,7 +1,8 @@
 // Symmetric facts of many quantities, which can be paired in very many wrong orders.
 
-import analogy { CaseLibrary, Mapping, Situation, Term, best_mapping, mappings }
+import analogy { CaseLibrary, Situation, Term, mappings }
 import random { Rng }
+import ./helpers/calls { best, paired, standings }
 import ./helpers/model { key, own_score, parts_of }
 import ./helpers/networks { Network, copy_of, measures_in, network, total, with_other_measures }
 import ./helpers/samples { situation_of }
@@ -22,17 +23,9 @@ fn order() -> Text {
 const heavy_van = "high(weight[van])"
 const big_things = "high(size[box]) high(size[bag])"
 
-fn best(base: Str, target: Str) -> Mapping {
-  best_mapping(Situation.parse(base), Situation.parse(target)) else panic("no mapping")
-}
-
-fn measures(mapping: Mapping) -> Text {
-  mapping.measures.map(pair => "{pair.base}={pair.target}").join(" ")
-}
-
 test "a bill is matched with an order, whatever else they say" {
   mapping = best(bill() + each("", big_things), order())
-  expect mapping.score == 56 and measures(mapping) == "cost=price mass=weight"
+  expect mapping.score == 56 and paired(mapping.measures) == "cost=price mass=weight"
   expect mapping.conjectures.is_empty()
 }
 
@@ -40,8 +33,7 @@ test "a bill outranks a box" {
   var library = CaseLibrary.new()
   library.add("box", Situation.parse("high(size[box])"))
   library.add("bill", Situation.parse(bill()))
-  expect library.rank(Situation.parse(order()), 9).map(each => "{each.name} {each.mapping.score}")
-    == ["bill 56", "box 8"]
+  expect standings(library.rank(Situation.parse(order()), 9)) == ["bill 56", "box 8"]
 }
 
 fn many(measure: Str, count: Size) -> Text {
@@ -51,7 +43,7 @@ fn many(measure: Str, count: Size) -> Text {
 test "a bill of 59 quantities is matched" {
   base = "total({many("cost", 30)} & {many("mass", 29)}) {big_things}"
   mapping = best(base, "total({many("weight", 29)} & {many("price", 30)}) {heavy_van}")
-  expect mapping.score == 240 and measures(mapping) == "cost=price mass=weight"
+  expect mapping.score == 240 and paired(mapping.measures) == "cost=price mass=weight"
 }
 
 test "totals are matched where a thing has several quantities" {
@@ -61,7 +53,7 @@ test "totals are matched where a thing has several quantities" {
   )
 
   expect mapping.score == 44 and mapping.coverage == 1.0
-  expect measures(mapping) == "cost=price mass=weight size=bulk"
+  expect paired(mapping.measures) == "cost=price mass=weight size=bulk"
   expect mapping.things.all(pair => pair.base == pair.target)
 }
 
@@ -110,5 +102,5 @@ test "a total is matched even if more promising facts take every start" {
   mapping =
     best("{base} total({each_of("cost", "a b c")})", "{target} total({each_of("price", "x z w")})")
 
-  expect mapping.score == 16 and measures(mapping) == "cost=price"
+  expect mapping.score == 16 and paired(mapping.measures) == "cost=price"
 }

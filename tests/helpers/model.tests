@@ -44,6 +44,16 @@ pub fn parts_of(terms: [Term]) -> Map<Text, Term> {
   parts
 }
 
+// Returns a name for each thing and each measure in the facts, which is its own after a prefix.
+pub fn names_for(facts: [Term], prefix: Str = "") -> Map<Text, Text> {
+  var names = Map<Text, Text>()
+  for _, term in parts_of(facts) {
+    if term is :thing(name) | :quantity(name, _) { names[name] = prefix + name }
+  }
+
+  names
+}
+
 // Renames things and measures. Those that have no new name become unknowns.
 pub fn translated(term: Term, names: Map<Text, Text>) -> Term {
   inner = arguments_of(term).map(argument => translated(argument, names))

@@ -2,6 +2,7 @@
 
 import analogy { CaseLibrary, Mapping, Term, mappings }
 import random { Rng }
+import ../helpers/calls { counterparts }
 import ../helpers/model { arguments_of, key, matched, parts_of, translated, with_arguments }
 import ../helpers/networks { copy_of }
 import ../helpers/samples { random_facts, retold, situation_of, story, with_denials }
@@ -104,7 +105,7 @@ test "answers keep the caller's words, and offer nothing that's known or denied"
   given = sample(edit rng)
   (base, target) = (situation_of(given.base), situation_of(given.target))
   for mapping in mappings(base, target, 3, vocabulary: vocabulary_of(given.rules)) {
-    names = Map.of(mapping.things + mapping.measures, pair => (pair.base, pair.target))
+    names = counterparts(mapping)
     expect_terms(given, mapping, names)
     expect_conjectures(given, mapping, names)
   }

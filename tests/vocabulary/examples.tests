@@ -1,27 +1,16 @@
 // Examples of mapping with a vocabulary.
 
-import analogy { Mapping, Situation, Vocabulary, best_mapping, mappings }
+import analogy { Mapping, Vocabulary }
+import ../helpers/calls { best, mapped, names, proposals, rivals }
 import ../helpers/classics { everyday, everyday_rules, rooms, rooms_explained, tanks }
-
-fn mapped(base: Str, target: Str, vocabulary: Vocabulary = everyday()) -> Mapping? {
-  best_mapping(Situation.parse(base), Situation.parse(target), vocabulary: vocabulary)
-}
-
-fn best(base: Str, target: Str) -> Mapping { mapped(base, target) else panic("no mapping") }
-
-fn names(mapping: Mapping) -> Text {
-  (mapping.things + mapping.measures).map(pair => "{pair.base}={pair.target}").join(" ")
-}
 
 fn terms(mapping: Mapping) -> List<Text> {
   mapping.terms.map(pair => "{pair.base} = {pair.target}")
 }
 
-fn proposals(mapping: Mapping) -> List<Text> { mapping.conjectures.map(each => "{each.proposal}") }
-
 test "wordings are paired, and earn the full score" {
-  expect best_mapping(Situation.parse(tanks), Situation.parse(rooms)) is none
-  mapping = best(tanks, rooms)
+  expect mapped(tanks, rooms) is none
+  mapping = best(tanks, rooms, everyday())
   expect mapping.score == 13 and mapping.coverage == 1.0
   expect names(mapping) == "tank=oven tub=room water=heat pressure=temperature"
   expect terms(mapping).has("flow(water, tank, tub) = conducts(oven, room, heat)")
@@ -30,14 +19,14 @@ test "wordings are paired, and earn the full score" {
 }
 
 test "a proposal takes the target's wording of a relation that isn't paired" {
-  mapping = best(tanks, rooms_explained)
+  mapping = best(tanks, rooms_explained, everyday())
   expect mapping.score == 13
   expect proposals(mapping)
     == ["because(conducts(oven, room, heat), less(temperature[room], temperature[oven]))"]
 }
 
 test "a mapping prints as README.md shows" {
-  expect "{best(tanks, rooms_explained)}" == """
+  expect "{best(tanks, rooms_explained, everyday())}" == """
     score 13
     tank -> oven
     tub -> room
@@ -48,7 +37,11 @@ test "a mapping prints as README.md shows" {
 }
 
 test "two wordings count once, and the first is shown" {
-  mapping = best("higher(a, b) less(b, a) cause(less(b, a), wins(a))", "less(y, x) greater(x, y)")
+  mapping = best(
+    "higher(a, b) less(b, a) cause(less(b, a), wins(a))",
+    "less(y, x) greater(x, y)",
+    everyday(),
+  )
   expect mapping.score == 1 and mapping.coverage == 1.0
   expect terms(mapping) == ["higher(a, b) = less(y, x)"]
   expect proposals(mapping) == ["cause(less(y, x), wins(x))"]
@@ -56,20 +49,20 @@ test "two wordings count once, and the first is shown" {
 }
 
 test "a paired fact is shown whole, even if its parts were first written another way" {
-  expect terms(best("less(b, a) p(higher(a, b))", "greater(x, y) p(less(y, x))"))
+  expect terms(best("less(b, a) p(higher(a, b))", "greater(x, y) p(less(y, x))", everyday()))
     == ["less(b, a) = greater(x, y)", "p(higher(a, b)) = p(less(y, x))"]
 }
 
 test "a source is the first wording that's stated whole, and its proposal follows that one" {
   base = "hopes(z, cause(p(a), q(a))) because(q(a), p(a)) cause(p(a), q(a))"
-  mapping = best(base, "p(x)")
+  mapping = best(base, "p(x)", everyday())
   expect proposals(mapping) == ["hopes(?z, cause(p(x), q(x)))", "because(q(x), p(x))"]
   expect "{mapping.conjectures[1].source}" == "because(q(a), p(a))"
 }
 
 test "what the target states isn't denied in any wording" {
   base = "false(greater(a, b)) not(touch(a & b)) feeds(a, b) cause(feeds(a, b), not(greater(a, b)))"
-  mapping = best(base, "less(y, x) joined(y & x) feeds(x, y)")
+  mapping = best(base, "less(y, x) joined(y & x) feeds(x, y)", everyday())
   expect mapping.score == 3 and proposals(mapping) == ["cause(feeds(x, y), not(less(y, x)))"]
 }
 
@@ -88,6 +81,7 @@ test "a reworded copy is matched whole" {
       reports_to(r, s) manages(u, y) reports_to(q, y) manages(s, t) reports_to(w, v) manages(t, v)
       reports_to(x, w) manages(s, u) reports_to(z, r)
       """,
+    everyday(),
   )
 
   expect mapping.score == 9 and mapping.coverage == 1.0
@@ -95,26 +89,26 @@ test "a reworded copy is matched whole" {
 }
 
 test "a rule covers only its own kind of relation" {
-  expect best("touch(a & b & c)", "joined(x & y & z)").score == 1
-  expect mapped("touch(a, b)", "joined(x & y)") is none
-  expect mapped("less(a, b, c)", "greater(x, y, z)") is none
+  expect best("touch(a & b & c)", "joined(x & y & z)", everyday()).score == 1
+  expect mapped("touch(a, b)", "joined(x & y)", everyday()) is none
+  expect mapped("less(a, b, c)", "greater(x, y, z)", everyday()) is none
 
-  mapping = best("p(less[a, b])", "p(greater[x, y])")
+  mapping = best("p(less[a, b])", "p(greater[x, y])", everyday())
   expect mapping.score == 8 and names(mapping) == "a=x b=y less=greater"
 }
 
 test "a rule that repeats what's known changes no answer" {
   repeated = Vocabulary.parse("{everyday_rules}\nless(a, b) = higher(b, a)")
-  expect mapped(tanks, rooms_explained, repeated) == best(tanks, rooms_explained)
+  expect mapped(tanks, rooms_explained, repeated) == best(tanks, rooms_explained, everyday())
 }
 
 test "rivals are found in any wording, and are listed in the base's own order" {
-  (base, target) = (Situation.parse("less(b, a)"), Situation.parse("higher(x, y) less(w, z)"))
-  expect mappings(base, target, 9, vocabulary: everyday()).map(names) == ["b=y a=x", "b=w a=z"]
+  expect rivals("less(b, a)", "higher(x, y) less(w, z)", everyday()).map(names)
+    == ["b=y a=x", "b=w a=z"]
 }
 
 test "the deepest fact that's allowed is matched in another wording" {
   inner = "not(".repeat(254) + "a" + ")".repeat(254)
   reworded = inner.replace("a", "x").replace("not", "false")
-  expect proposals(best("q({inner})", reworded)) == ["q({reworded})"]
+  expect proposals(best("q({inner})", reworded, everyday())) == ["q({reworded})"]
 }

@@ -2,6 +2,7 @@
 
 import analogy { CaseLibrary, Effort, Mapping, Term, Vocabulary, best_mapping, mappings }
 import random { Rng }
+import ../helpers/calls { standings }
 import ../helpers/classics { everyday }
 import ../helpers/model { arguments_of, own_score, parts_of, with_arguments }
 import ../helpers/networks { Network, copy_of, network }
@@ -92,7 +93,7 @@ test "a ranking is the same in any wording, whenever its cases were added" (seed
 
   (target, limit) = (situation_of(reworded(edit rng, rules, trial.target)), 1 + rng.below(6))
   ranked = library.rank(target, limit, trial.effort)
-  expect ranked.map(each => "{each.name} {each.mapping.score}")
+  expect standings(ranked)
     == expected.sorted().first_items(limit).map(((score, number)) => "{number} {-score}")
 
   for found in ranked {
