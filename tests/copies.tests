@@ -1,6 +1,6 @@
 // A copy has the same facts, with other names for the things, and in another order.
 
-import analogy { CaseLibrary, Effort, Situation, best_mapping, mappings }
+import analogy { CaseLibrary, Effort, Situation, Term, best_mapping, mappings }
 import random { Rng }
 import ./helpers/calls { best, names, proposals }
 import ./helpers/model { own_score, parts_of }
@@ -9,7 +9,7 @@ import ./helpers/networks {
   with_quantities,
 }
 import ./helpers/samples { situation_of }
-import ./helpers/vocabulary_model { new_wordings, reworded, vocabulary_of }
+import ./helpers/vocabulary_model { Rule, plain, random_rules, reworded, vocabulary_of }
 
 const org_chart = """
   manages(a, b) manages(a, c) manages(c, d) manages(d, e) manages(b, f) manages(a, g) manages(f, h)
@@ -58,32 +58,94 @@ test "overlapping teams are matched with their copy" {
   expect mapping.score == 3 and mapping.coverage == 1.0
 }
 
-// Draws a network, and checks that every call matches all of its copy.
-fn expect_whole(edit rng: Rng, kind: Network, size: Size, is_explained: Bool) {
-  facts = network(edit rng, kind, size)
-  base = situation_of(if is_explained { explained(edit rng, facts) } else { facts })
-  target = situation_of(copy_of(edit rng, facts))
-  best = best_mapping(base, target) else panic("no mapping")
-  expect best.coverage == 1.0 and best.score == own_score(parts_of(facts))
-  expect mappings(base, target, 3)[0] == best
+// What may be true of a copy, besides its things' names and its order.
+data Liberties {
+  has_quantities: Bool = false,
+  renames_measures: Bool = false,
+  is_explained: Bool = false,
+  says_more: Bool = false,
+  is_reworded: Bool = false,
+}
 
+// Draws a network and a copy that takes these liberties, and checks that every call matches it all.
+fn expect_whole(edit rng: Rng, kind: Network, size: Size, liberties: Liberties) {
+  drawn = network(edit rng, kind, size)
+  facts = if liberties.has_quantities { with_quantities(edit rng, drawn) } else { drawn }
+  renamed = if liberties.renames_measures { some_or_all(edit rng, measures_in(facts)) } else { [] }
+  copied = copy_of(edit rng, with_other_measures(facts, renamed))
+  told = if liberties.says_more { with_further_facts(edit rng, copied) } else { copied }
+
+  rules = if liberties.is_reworded { random_rules(edit rng, facts) } else { [] }
+  base = situation_of(if liberties.is_explained { explained(edit rng, facts) } else { facts })
+  (target, vocabulary) = (situation_of(reworded(edit rng, rules, told)), vocabulary_of(rules))
+
+  whole = best_mapping(base, target, vocabulary: vocabulary) else panic("no mapping")
+  expect whole.score == full_score(rules, facts) - renamed.size
+  expect whole.coverage == F64(full_score(rules, copied)) / F64(full_score(rules, told))
+  expect mappings(base, target, 3, vocabulary: vocabulary)[0] == whole
+
+  // The case with one fact less can only come first if that fact is inside another, or repeated.
   var library = CaseLibrary.new()
+  library.set_vocabulary(vocabulary)
   library.add("less", situation_of(facts[1..]))
   library.add("whole", base)
-  first = library.rank(target, 1)[0]
-  expect first.mapping.score == best.score and first.mapping.coverage == 1.0
+  first = library.rank(target, 1)[0].mapping
+  expect first.score == whole.score and first.coverage == whole.coverage
+
+  expect library.remove("less")
+  expect library.rank(target, 1)[0].mapping == whole
+}
+
+fn some_or_all(edit rng: Rng, measures: [Text]) -> List<Text> {
+  takes_all = rng.below(2) == 0
+  measures.filter(_ => takes_all or rng.below(2) == 0)
+}
+
+// The score of pairing the facts with themselves, where all the wordings of a term count as one.
+fn full_score(rules: [Rule], facts: [Term]) -> Int {
+  own_score(parts_of(facts.map(fact => plain(rules, fact))))
 }
 
 test "a copy is matched whole" (seed: u64, kind: Network, is_explained: Bool) {
   set_time_limit(120s)
   var rng = random.new(seed)
-  expect_whole(edit rng, kind, 1 + rng.below(60), is_explained)
+  expect_whole(edit rng, kind, 1 + rng.below(60), Liberties { is_explained })
 }
 
 test "a copy of 300 facts, or of 60 links in one fact, is matched whole" {
   set_time_limit(120s)
   var rng = random.new(u64(each(0..4)))
-  expect_whole(edit rng, each(Network.all), 300, is_explained: each(false, true))
+  expect_whole(edit rng, each(Network.all), 300, Liberties { is_explained: each(false, true) })
+}
+
+test "a reworded copy is matched whole" (seed: u64, kind: Network) {
+  set_time_limit(120s)
+  var rng = random.new(seed)
+  expect_whole(edit rng, kind, 1 + rng.below(60), Liberties { is_reworded: true })
+}
+
+test "a copy is matched whole with other measures, and beside further facts" (
+  seed: u64,
+  kind: Network,
+  liberties: Liberties,
+) {
+  set_time_limit(120s)
+  var rng = random.new(seed)
+  expect_whole(edit rng, kind, 1 + rng.below(60), Liberties { ..liberties, renames_measures: true })
+}
+
+test "so is a copy of 300 facts that takes every liberty" {
+  set_time_limit(120s)
+  var rng = random.new(u64(each(0..2)))
+  all = Liberties {
+    has_quantities: true,
+    renames_measures: true,
+    is_explained: true,
+    says_more: true,
+    is_reworded: true,
+  }
+
+  expect_whole(edit rng, each(Network.all), 300, all)
 }
 
 test "a copy with more like facts than starts still has rivals" {
@@ -154,56 +216,13 @@ fn cells(row: Str, value: Str) -> List<Text> {
 }
 
 test "a table is matched with its copy beside further facts" {
-  (further, full_score) =
+  (further, own) =
     each(("new(flo)", 301.0), ("new(line1) because(new(line1), col1(line1, w1))", 311.0))
 
   base = cells("row", "v").join(" ")
   target = cells("line", "w").reversed().join(" ") + further
   mapping = best(base, target)
-  expect mapping.score == 300 and mapping.coverage == 300.0 / full_score
-}
-
-// What else may be true of a copy.
-data Liberties { has_measures: Bool, is_explained: Bool, says_more: Bool, is_reworded: Bool }
-
-// Draws a network, and a copy with some or all of its measures renamed.
-fn expect_whole_with(edit rng: Rng, kind: Network, size: Size, liberties: Liberties) {
-  drawn = network(edit rng, kind, size)
-  facts = if liberties.has_measures { with_quantities(edit rng, drawn) } else { drawn }
-  renames_all = rng.below(2) == 0
-  renamed = measures_in(facts).filter(_ => renames_all or rng.below(2) == 0)
-  copied = copy_of(edit rng, with_other_measures(facts, renamed))
-  told = if liberties.says_more { with_further_facts(edit rng, copied) } else { copied }
-
-  rules = if liberties.is_reworded { new_wordings(edit rng, facts) } else { [] }
-  base = situation_of(if liberties.is_explained { explained(edit rng, facts) } else { facts })
-  (target, vocabulary) = (situation_of(reworded(edit rng, rules, told)), vocabulary_of(rules))
-
-  best = best_mapping(base, target, vocabulary: vocabulary) else panic("no mapping")
-  expect best.score == own_score(parts_of(facts)) - renamed.size
-  expect best.coverage == F64(own_score(parts_of(copied))) / F64(own_score(parts_of(told)))
-
-  var library = CaseLibrary.new()
-  library.set_vocabulary(vocabulary)
-  library.add("whole", base)
-  expect library.rank(target, 1)[0].mapping == best
-}
-
-test "a copy is matched whole with other measures, and beside further facts" (
-  seed: u64,
-  kind: Network,
-  liberties: Liberties,
-) {
-  set_time_limit(120s)
-  var rng = random.new(seed)
-  expect_whole_with(edit rng, kind, 1 + rng.below(60), liberties)
-}
-
-test "so is a copy of 300 facts that takes every liberty" {
-  set_time_limit(120s)
-  var rng = random.new(u64(each(0..2)))
-  all = Liberties { has_measures: true, is_explained: true, says_more: true, is_reworded: true }
-  expect_whole_with(edit rng, each(Network.all), 300, all)
+  expect mapping.score == 300 and mapping.coverage == 300.0 / own
 }
 
 // Either measure could stand for either, and that mustn't make one piece of all the rings.

@@ -6,7 +6,7 @@ import ./helpers/calls { counterparts }
 import ./helpers/model { key, matched, parts_of, renamings, translated }
 import ./helpers/networks { copy_of }
 import ./helpers/samples { measures, random_facts, situation_of, teams, things, with_denials }
-import ./helpers/trials { Kind, Trial, random_trial }
+import ./helpers/trials { Kind, random_trial }
 
 fn sample(seed: u64) -> (List<Term>, List<Term>) {
   var rng = random.new(seed)
@@ -24,18 +24,7 @@ test "a mapping is one to one, pairs arguments, and leaves out nothing that fits
   found = all_mappings(base, target)
   expect found.map(mapping => -mapping.score).is_sorted()
   expect are_distinct(found.map(mapping => "{mapping}"))
-  for mapping in found {
-    names = counterparts(mapping)
-    expect names.size == mapping.things.size + mapping.measures.size
-      and are_distinct(names.values())
-    expect mapping.terms.all(pair => key(translated(pair.base, names)) == key(pair.target))
-
-    paired = matched(parts_of(base), parts_of(target), names)
-    listed = mapping.things.map(pair => pair.base) + mapping.terms.map(pair => key(pair.base))
-    expect listed.sorted() == paired.keys().sorted()
-    expect mapping.score == model.score(paired, names)
-    expect_coverage(target, mapping)
-  }
+  for mapping in found { expect_rules(base, target, mapping) }
 }
 
 test "renaming the things changes no score" (seed: u64, words: [Text; 4]) {
@@ -85,7 +74,7 @@ fn expect_conjectures(base: [Term], target: [Term], mapping: Mapping) {
   }
 }
 
-fn expect_rules(trial: Trial, mapping: Mapping) {
+fn expect_rules(base: [Term], target: [Term], mapping: Mapping) {
   names = counterparts(mapping)
   expect names.size == mapping.things.size + mapping.measures.size and are_distinct(names.values())
   expect mapping.terms.all(pair => key(translated(pair.base, names)) == key(pair.target))
@@ -95,11 +84,11 @@ fn expect_rules(trial: Trial, mapping: Mapping) {
   expect listed.sorted() == paired.keys().sorted()
 
   // However little the effort, no fact is left out that the paired things and measures make fit.
-  fitting = matched(parts_of(trial.base), parts_of(trial.target), names)
+  fitting = matched(parts_of(base), parts_of(target), names)
   expect listed.sorted() == fitting.keys().sorted()
   expect mapping.score == model.score(paired, names)
-  expect_coverage(trial.target, mapping)
-  expect_conjectures(trial.base, trial.target, mapping)
+  expect_coverage(target, mapping)
+  expect_conjectures(base, target, mapping)
 }
 
 // Coverage depends only on which parts of the target are matched, and not on what they stand for.
@@ -126,7 +115,9 @@ test "the rules hold whatever the size and the effort" (seed: u64, kind: Kind) {
   expect all_pairs.all(pairs => all_pairs.count(other => other.has_all(pairs)) == 1)
 
   // The model is slow, so it checks the best mappings and the worst.
-  for mapping in found.first_items(3) + found.last_items(3) { expect_rules(trial, mapping) }
+  for mapping in found.first_items(3) + found.last_items(3) {
+    expect_rules(trial.base, trial.target, mapping)
+  }
 }
 
 // What's paired already decides whether two such facts fit. If they do, any order will serve.

@@ -112,21 +112,3 @@ pub fn random_rules(edit rng: Rng, facts: [Term]) -> List<Rule> {
 
   rules
 }
-
-// Returns rules that give some of the facts' relations another name, and equate no two of them.
-pub fn new_wordings(edit rng: Rng, facts: [Term]) -> List<Rule> {
-  var rules = List<Rule>()
-  for rule in random_rules(edit rng, facts) {
-    name = "new{rules.size}"
-    inner = arguments_of(rule.right)
-    right = if rule.right is :symmetric(_, _) {
-      Term.symmetric(name, inner)
-    } else {
-      Term.relation(name, inner)
-    }
-
-    rules.push(Rule { left: rule.left, right })
-  }
-
-  rules
-}

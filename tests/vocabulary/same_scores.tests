@@ -4,11 +4,10 @@ import analogy { CaseLibrary, Effort, Mapping, Term, Vocabulary, best_mapping, m
 import random { Rng }
 import ../helpers/calls { standings }
 import ../helpers/classics { everyday }
-import ../helpers/model { arguments_of, own_score, parts_of, with_arguments }
-import ../helpers/networks { Network, copy_of, network }
+import ../helpers/model { arguments_of, with_arguments }
 import ../helpers/samples { situation_of }
 import ../helpers/trials { Kind, random_trial }
-import ../helpers/vocabulary_model { Rule, plain, random_rules, reworded, vocabulary_of }
+import ../helpers/vocabulary_model { Rule, random_rules, reworded, vocabulary_of }
 
 fn all_mappings(base: [Term], target: [Term], effort: Effort, rules: [Rule]) -> List<Mapping> {
   mappings(situation_of(base), situation_of(target), 999, effort, vocabulary_of(rules))
@@ -62,17 +61,6 @@ test "rules about other relations change no answer" (seed: u64, kind: Kind) {
   other = Vocabulary.parse("link(a, b, c, d) = l(d, c, b, a)\nm0(a) = m1(a)\nt0() = t1()")
   expect mappings(base, target, 999, trial.effort, other)
     == mappings(base, target, 999, trial.effort)
-}
-
-test "a reworded copy is matched whole" (seed: u64, kind: Network) {
-  set_time_limit(120s)
-  var rng = random.new(seed)
-  facts = network(edit rng, kind, 1 + rng.below(60))
-  rules = random_rules(edit rng, facts)
-  copied = reworded(edit rng, rules, copy_of(edit rng, facts))
-  best = all_mappings(facts, copied, Effort {}, rules)[0]
-  expect best.coverage == 1.0
-  expect best.score == own_score(parts_of(facts.map(fact => plain(rules, fact))))
 }
 
 test "a ranking is the same in any wording, whenever its cases were added" (seed: u64, kind: Kind) {
