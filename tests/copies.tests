@@ -1,4 +1,5 @@
-// A copy has the same facts, with other names for the things, and in another order.
+// A copy has the same facts, with other names for the things, and in another order. Every copy has
+// to be matched whole, so a seed that fails here has found a bug.
 
 import analogy { CaseLibrary, Effort, Situation, Term, best_mapping, mappings }
 import random { Rng }
@@ -8,7 +9,7 @@ import ./helpers/networks {
   Network, copy_of, explained, measures_in, network, with_further_facts, with_other_measures,
   with_quantities,
 }
-import ./helpers/samples { situation_of }
+import ./helpers/samples { nested_fact, reordered, situation_of, story }
 import ./helpers/vocabulary_model { Rule, plain, random_rules, reworded, vocabulary_of }
 
 const org_chart = """
@@ -146,6 +147,25 @@ test "so is a copy of 300 facts that takes every liberty" {
   }
 
   expect_whole(edit rng, each(Network.all), 300, all)
+}
+
+fn expect_whole_when_reordered(edit rng: Rng, facts: [Term]) {
+  expect best_mapping(situation_of(facts), situation_of(reordered(edit rng, facts)))?.coverage
+    == 1.0
+}
+
+test "a story that's only reordered is matched whole" {
+  set_time_limit(120s)
+  var rng = random.new(u64(each(0..200)))
+  facts = story(edit rng, 30 + rng.below(71))
+  expect_whole_when_reordered(edit rng, facts)
+}
+
+test "a nest of symmetric facts that's only reordered is matched whole" {
+  set_time_limit(120s)
+  var rng = random.new(u64(each(0..200)))
+  facts = [nested_fact(edit rng)]
+  expect_whole_when_reordered(edit rng, facts)
 }
 
 test "a copy with more like facts than starts still has rivals" {

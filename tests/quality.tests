@@ -1,36 +1,10 @@
 // Measures the search on situations of ordinary size, where trying every renaming would take too
-// long. It's greedy, so these use fixed samples, and don't hold for every input.
+// long. It's greedy, so this uses fixed samples, and needn't hold for every input.
 
 import analogy { best_mapping }
 import random
 import ./helpers/model { matched, names_for, parts_of, translated }
-import ./helpers/samples { nested_fact, reordered, retold, situation_of, story }
-
-test "a story that's only reordered is matched whole" {
-  set_time_limit(120s)
-  var missed = List<Int>()
-  for seed in 0..200 {
-    var rng = random.new(u64(seed))
-    facts = story(edit rng, 30 + rng.below(71))
-    mapping = best_mapping(situation_of(facts), situation_of(reordered(edit rng, facts)))
-    if mapping?.coverage != 1.0 { missed.push(seed) }
-  }
-
-  expect missed == []
-}
-
-test "a nest of symmetric facts that's only reordered is matched whole" {
-  set_time_limit(120s)
-  var missed = List<Int>()
-  for seed in 0..200 {
-    var rng = random.new(u64(seed))
-    facts = [nested_fact(edit rng)]
-    mapping = best_mapping(situation_of(facts), situation_of(reordered(edit rng, facts)))
-    if mapping?.coverage != 1.0 { missed.push(seed) }
-  }
-
-  expect missed == []
-}
+import ./helpers/samples { retold, situation_of, story }
 
 // Two of these samples fall short, by 1% or less.
 test "a story that's retold in other words scores what the planted analogy does" {
