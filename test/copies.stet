@@ -3,6 +3,7 @@
 
 import analogy { Situation, Vocabulary, mappings }
 import random { Rng }
+import ./helpers/timing { is_right_in_time }
 
 // Makes symmetric facts, each about `width` things that are drawn from a crowd.
 fn groups(edit rng: Rng, count: Size, width: Size, crowd: Size) -> List<Text> {
@@ -49,21 +50,16 @@ fn thousand_rules() -> Vocabulary {
 
 fn is_matched(title: Str, base_text: Str, target_text: Str, vocabulary: Vocabulary) -> Bool {
   (base, target) = (Situation.parse(base_text), Situation.parse(target_text))
-
-  // A busy machine can hold up one call, so it gets three tries.
-  for _ in 0..3 {
-    start = Clock.monotonic()
-    best = mappings(base, target, 5, vocabulary: vocabulary)[0]
-    elapsed = Clock.monotonic() - start
-    Console.print("{title}: {elapsed.ms()} ms, coverage {best.coverage}")
-
-    // Against itself, the target would earn 1 more for its measure, and 1 for the further fact.
-    is_remeasured = target_text.ends_with(further_fact)
-    whole = if is_remeasured { F64(best.score + 1) / F64(best.score + 2) } else { 1.0 }
-    if best.coverage == whole and elapsed < 1s { return true }
-  }
-
-  false
+  is_remeasured = target_text.ends_with(further_fact)
+  is_right_in_time(
+    title,
+    1s,
+    () => mappings(base, target, 5, vocabulary: vocabulary)[0],
+    best => {
+      // Against itself, the target would earn 1 more for its measure, and 1 for the further fact.
+      best.coverage == if is_remeasured { F64(best.score + 1) / F64(best.score + 2) } else { 1.0 }
+    },
+  )
 }
 
 fn main() -> u8 {

@@ -3,6 +3,7 @@
 
 import analogy { CaseLibrary, Mapping, Situation, best_mapping, mappings }
 import random { Rng }
+import ./helpers/timing { is_right_in_time }
 
 type Call = best | rivals | ranking
 
@@ -20,18 +21,14 @@ fn Call.first(self, base: Situation, target: Situation) -> Mapping {
 
 fn is_quick(title: Str, texts: (Text, Text), call: Call, score: Int?, limit: Duration) -> Bool {
   (base, target) = (Situation.parse(texts.0), Situation.parse(texts.1))
-
-  // A busy machine can hold up one call, so it gets three tries.
-  for _ in 0..3 {
-    start = Clock.monotonic()
-    mapping = call.first(base, target)
-    elapsed = Clock.monotonic() - start
-    Console.print("{title}, {call}: {elapsed.ms()} ms, score {mapping.score}")
-    is_whole = mapping.coverage == 1.0 and mapping.score == (score else mapping.score)
-    if is_whole and elapsed < limit { return true }
-  }
-
-  false
+  is_right_in_time(
+    "{title}, {call}",
+    limit,
+    () => call.first(base, target),
+    mapping => {
+      mapping.coverage == 1.0 and mapping.score == (score else mapping.score)
+    },
+  )
 }
 
 fn molecules(count: Size, atom: Str) -> Text {
