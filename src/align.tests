@@ -45,12 +45,14 @@ test "a repeated symmetric argument needs a partner that's repeated as often" {
   expect aligned("mix(a & a & b & b)", "mix(x & y & y & y)") is none
 }
 
+// Returns more arguments for a symmetric fact, which make it too large to have a pattern. So only
+// guessing can show whether two such facts match.
+fn padding() -> Text { List.filled_by(256, n => " & pad{n}()").join("") }
+
 test "a wrong guess is taken back, as often as the limit allows" {
-  // Every link looks the same, and the first guess puts the ring of two on the ring of three. The
-  // padding makes the facts too large for their patterns to rule that out.
-  padding = List.filled_by(256, n => "pad{n}()").join(" & ")
-  base = "all(p(a, b) & p(b, a) & p(c, d) & p(d, e) & p(e, c) & {padding})"
-  target = "all(p(x, y) & p(y, z) & p(z, x) & p(v, w) & p(w, v) & {padding})"
+  // Every link looks the same, and the first guess puts the ring of two on the ring of three.
+  base = "all(p(a, b) & p(b, a) & p(c, d) & p(d, e) & p(e, c){padding()})"
+  target = "all(p(x, y) & p(y, z) & p(z, x) & p(v, w) & p(w, v){padding()})"
   expect aligned(base, target) == "a=v b=w c=x d=y e=z"
   expect aligned(base, target, max_backtracks: 0) is none
 }
@@ -61,7 +63,9 @@ test "a pattern spares a smaller fact that wrong guess" {
   expect aligned(base, target, max_backtracks: 0) == "a=v b=w c=x d=y e=z"
 }
 
+// `q` is guessed at last, and can't be paired in any of the 20! orders of the rest. Without the
+// padding, the patterns show that at once.
 test "a hopeless search through many orders ends" {
-  same = List.filled_by(20, n => "f(p(t{n}))").join(" & ")
+  same = List.filled_by(20, n => "f(p(t{n}))").join(" & ") + each(padding(), "")
   expect aligned("all({same} & q(a, a))", "all({same} & q(x, y))") is none
 }

@@ -76,7 +76,25 @@ test "the best supported conjecture comes first" {
     == ["g(p(x), q(x))", "f(p(x), p(x))"]
 }
 
+// The one start goes to the deep fact. The two `f` can't be paired, but they draw the ring of two
+// to the ring of three. The padding makes `all` too large for a pattern to rule that guess out, so
+// the search gives up on it. Then `t` pairs the rings the right way, which makes `all` fit.
 test "a fact that the search gave up on isn't proposed as new" {
+  deep = "k(".repeat(20) + ")".repeat(20)
+  padding = List.filled_by(256, n => "pad{n}()").join(" & ")
+  base = "all(p(a, b) & p(b, a) & p(c, d) & p(d, e) & p(e, c) & {padding})"
+  target = "all(p(x, y) & p(y, z) & p(z, x) & p(v, w) & p(w, v) & {padding})"
+  mapping = best(
+    "{deep} {base} f(g(h, h), a) t(r(a, c))",
+    "{deep} {target} f(g(s, u), x) t(r(v, x))",
+    effort: Effort { starts: 1, backtracks: 0 },
+  )
+
+  expect mapping.conjectures.is_empty()
+  expect mapping.terms.map(pair => pair.target).has(Situation.parse(target).facts()[0])
+}
+
+test "rings that are matched with no backtracks leave nothing to propose" {
   base = "all(p(a, b) & p(b, a) & p(c, d) & p(d, e) & p(e, c))"
   target = "all(p(x, y) & p(y, z) & p(z, x) & p(v, w) & p(w, v))"
   mapping = best(base, target, effort: Effort { backtracks: 0 })

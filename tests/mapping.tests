@@ -1,5 +1,5 @@
 import analogy { Effort, Situation, best_mapping, mappings }
-import ./helpers/calls { best, rivals }
+import ./helpers/calls { best, rivals, shown }
 import ./helpers/classics { atom, heat, solar_system, water }
 
 test "water stands for heat, though it looks more like coffee" {
@@ -35,7 +35,14 @@ test "nothing maps to or from an empty situation" {
   expect best_mapping(Situation.new(), water()) is none
 }
 
+// `s(x & x)` makes x look like the partner for c. That guess is wrong, so the mapping that's grown
+// from `q` gives up on `s`, and scores 1. The target is a copy, whose mapping is added afterward.
 test "a mapping that gave up on a fact is dropped when a later one has that fact too" {
+  (base, target) = ("q(a) s(b & c & c)", "s(x & x) s(x & w & w) q(y)")
+  expect rivals(base, target, effort: Effort { backtracks: 0 }).map(shown) == ["2: a=y b=x c=w"]
+}
+
+test "no rival is part of another, where rings can be paired in many ways" {
   base = """
     s(p(c, f) & p(a, b) & p(d, d) & p(f, c) & p(e, a) & p(b, e))
     s(p(d, a) & p(c, c) & p(e, b) & p(f, d) & p(a, f) & p(b, e))
