@@ -63,9 +63,9 @@ test "no rival is part of another, where rings can be paired in many ways" {
 // Once the rivals are paired, none of the 18! orders of the other players can fit.
 test "teams that can't be paired aren't tried in every order" {
   (reds, blues) = (players("red", 18), players("blue", 18))
-  base = "known(rivals(ann, bob)) team(ann & bob & {reds})"
-  target = "known(rivals(x, y)) team(x & v & {reds}) team(y & w & {blues})"
-  expect best(base, target, effort: Effort { backtracks: 1_000_000_000_000 }).score == 8
+  base = Situation.parse("known(rivals(ann, bob)) team(ann & bob & {reds})")
+  target = Situation.parse("known(rivals(x, y)) team(x & v & {reds}) team(y & w & {blues})")
+  expect best_mapping(base, target, Effort { backtracks: 1_000_000_000_000 })?.score == 8
 }
 
 fn players(team: Str, count: Size) -> Text {
