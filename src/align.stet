@@ -9,7 +9,8 @@ import ./pattern { outline }
 import ./rules {
   are_alike, are_paired_in_any_order, has_a_fact, is_lined_up, is_mapping, is_parallel, is_settled,
 }
-import ./structure { Affinity, Sides, Vertex }
+import ./structure { Affinity, Sides }
+import ./vertex { Vertex }
 
 // An argument of a symmetric relation, whose partner had to be guessed.
 type Choice {

@@ -2,7 +2,7 @@
 // refinement. If the target is a copy of the base, a node can only stand for one of its own color.
 
 import ./excerpt { Edge, Excerpt, Place }
-import ./structure { combine }
+import ./hashing { combine }
 
 // A base node's place, or a target node's plus the size of the base.
 type Index = Size

@@ -1,7 +1,8 @@
 // Some of a situation's terms, with all that's inside them, as a graph of their own.
 
+import ./hashing { combine }
 import ./node { NodeId }
-import ./structure { Vertex, combine }
+import ./vertex { Vertex }
 
 // A node's position in an excerpt.
 pub type Place = Size

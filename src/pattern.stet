@@ -5,12 +5,9 @@
 // right one.
 
 import ./excerpt { Excerpt }
+import ./hashing { combine }
 import ./node { Node, NodeId }
-import ./structure { Vertex, combine }
-
-// Two facts can only be paired if their patterns' wholes are equal, and then two of their arguments
-// only if their hashes are.
-pub data Pattern { whole: u64, arguments: List<u64> }
+import ./vertex { Pattern, Vertex }
 
 // Every stored case pays for its patterns. Telling a fact's parts apart can take quadratic time,
 // and measuring its rings cubic, so a fact with more parts than these does without.
@@ -19,7 +16,7 @@ const max_parts_for_rings = 64
 
 // Returns none if a node's quantities and facts can be told apart by position or by shape, or if
 // it's too large.
-pub fn Pattern.of(node: Node, nodes: [Vertex]) -> Pattern? {
+pub fn pattern_of(node: Node, nodes: [Vertex]) -> Pattern? {
   if node.label is not :symmetric(_) { return none }
   inner = node.arguments.filter(id => not nodes[id].label.is_leaf())
   if Set.of(inner.map(id => nodes[id].shape)).size == inner.size { return none }

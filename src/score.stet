@@ -11,9 +11,10 @@ import ./node { Label, NodeId }
 import ./pairing { Pair, is_one_to_one }
 import ./rules { are_alike, are_paired_in_any_order, is_lined_up, is_mapping, is_settled }
 import ./structure {
-  Sides, Structure, Vertex, are_same_measure, follows_its_arguments, hash_of, is_order_of, order_at,
+  Sides, Structure, are_same_measure, follows_its_arguments, hash_of, is_order_of, order_at,
   shape_at, shape_for,
 }
+import ./vertex { Vertex }
 
 pub spec fn worth(sides: Sides, pairs: [Pair]) -> Int {
   points_for(sides.base, pairs.map(pair => pair.base))

@@ -3,36 +3,11 @@
 part proofs/structure
 
 import fnv
-import splitmix
+import ./hashing { combine }
 import ./lists { ascending, has_one_order, members }
 import ./node { Label, Node, NodeId }
-import ./pattern { Pattern }
-
-pub data Vertex {
-  label: Label,
-  arguments: List<NodeId>,
-  // The nodes that have this one as an argument, each listed once.
-  parents: List<NodeId> = [],
-  // This is 0 for a leaf, and otherwise one more than its highest argument's.
-  order: Int,
-  // A hash of the term with its things and measures left blank. Nodes can only be paired if their
-  // shapes are equal. Shapes just narrow the search, so a collision can't cause a wrong pair.
-  shape: u64,
-  // How its arguments are linked, if it's a symmetric fact and some of them have the same shape.
-  pattern: Pattern?,
-  // Roughly what pairing this node would score, along with all that's inside it.
-  weight: Int,
-  // The parts that it plays in its parents, sorted by key.
-  roles: List<Role> = [],
-}
-
-// Arguments of two symmetric facts can only be paired if these hashes of theirs are equal.
-pub fn Vertex.argument_hash(self, at: Size) -> u64 {
-  if @pattern is some(pattern) { pattern.arguments[at] } else { 0 }
-}
-
-// One argument position in one shape of parent, with the total weight of such parents.
-pub data Role { key: u64, parent_shape: u64, weight: Int }
+import ./pattern { pattern_of }
+import ./vertex { Role, Vertex }
 
 pub type Structure {
   pub readonly nodes: List<Vertex>,
@@ -150,7 +125,7 @@ fn vertex_for(node: Node, earlier: [Vertex]) -> Vertex {
     arguments: node.arguments,
     order,
     shape: shape_of(node.label, node.arguments.map(id => earlier[id].shape)),
-    pattern: Pattern.of(node, earlier),
+    pattern: pattern_of(node, earlier),
     weight: order * order + node.arguments.sum(id => earlier[id].weight),
   }
 }
@@ -198,5 +173,3 @@ fn roles_of(nodes: [Vertex]) -> List<List<Role>> {
   for edit list in roles { list.sort_by(role => role.key) }
   roles
 }
-
-pub fn combine(hash: u64, next: u64) -> u64 { splitmix.mix(splitmix.mix(hash) ^ next) }
