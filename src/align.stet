@@ -5,7 +5,7 @@ part proofs/align
 import ./isomorphism { match_terms }
 import ./node { NodeId }
 import ./pairing { Pair, Pairing }
-import ./pattern { outline }
+import ./pattern { paired_places }
 import ./rules {
   are_alike, are_paired_in_any_order, has_a_fact, is_lined_up, is_mapping, is_parallel, is_settled,
 }
@@ -196,8 +196,8 @@ fn fit_inside(pairing: Pairing, sides: Sides, pair: Pair) -> Bool {
   (bases, targets) = (sides.base.nodes[..], sides.target.nodes[..])
   pattern = bases[pair.base].pattern else return true
   targets[pair.target].pattern?.whole == pattern.whole
-    and outline(bases, pair.base, id => pairing.target_of(id))
-      == outline(targets, pair.target, id => if pairing.has_target(id) { id } else { none })
+    and paired_places(bases, pair.base, id => pairing.target_of(id))
+      == paired_places(targets, pair.target, id => if pairing.has_target(id) { id } else { none })
 }
 
 // Says what the symmetric pairs from `start` on need next. The latest one is finished first, so

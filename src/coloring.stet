@@ -1,5 +1,9 @@
 // Tells nodes apart by all that surrounds them, however far away. This is known as color
 // refinement. If the target is a copy of the base, a node can only stand for one of its own color.
+//
+// `pattern.spread` is the same idea for one side alone. This colors two sides together, so a color
+// means nothing outside one Coloring. In return, a guess only revisits what it changes, and can be
+// undone, which a search through a whole situation needs.
 
 import ./excerpt { Edge, Excerpt, Place }
 import ./hashing { combine }
@@ -35,10 +39,10 @@ pub fn Coloring.of(base: Excerpt, target: Excerpt) -> Coloring? {
     counts: [size],
   }
 
-  var marks = Map<Index, u64>()
-  for index, mark in base.marks + target.marks { marks[index] = mark }
-  for index in marks.keys() { coloring.mark_neighbors(edit marks, index) }
-  if coloring.refine(marks) { coloring } else { none }
+  var signatures = Map<Index, u64>()
+  for index, signature in base.signatures + target.signatures { signatures[index] = signature }
+  for index in signatures.keys() { coloring.add_to_neighbors(edit signatures, index) }
+  if coloring.refine(signatures) { coloring } else { none }
 }
 
 // Gives two nodes of one color a color of their own, and works out what follows. Returns false if
@@ -101,21 +105,24 @@ pub fn Coloring.piece_around(self, target: Place) -> List<Place> {
   piece.keys()
 }
 
-// A mark is a sum of hashes, so it doesn't depend on the order of the nodes.
-fn Coloring.mark_neighbors(self, edit marks: Map<Index, u64>, index: Index) {
+// Adds a node's color to its neighbors' signatures. Each is a sum of hashes, so it doesn't depend
+// on the order of the nodes.
+fn Coloring.add_to_neighbors(self, edit signatures: Map<Index, u64>, index: Index) {
   for edge in @edges[index] {
-    marks.get_or_insert(edge.to, 0) +%= combine(edge.role, u64(@colors[index]))
+    signatures.get_or_insert(edge.to, 0) +%= combine(edge.role, u64(@colors[index]))
   }
 }
 
-// Splits each color by its nodes' marks, and then does the same around the nodes that changed,
+// Splits each color by its nodes' signatures, and then does the same around the nodes that changed,
 // until none does. Returns false if a color would be on more nodes of one side than of the other.
-fn Coloring.refine(edit self, take marks: Map<Index, u64>) -> Bool {
-  while not marks.is_empty() {
+fn Coloring.refine(edit self, take signatures: Map<Index, u64>) -> Bool {
+  while not signatures.is_empty() {
     var groups = Map<(Color, u64), List<Index>>()
-    for index, mark in marks { groups.get_or_insert((@colors[index], mark), []).push(index) }
+    for index, signature in signatures {
+      groups.get_or_insert((@colors[index], signature), []).push(index)
+    }
 
-    // The largest group goes last, so that it can keep its color and needn't mark its neighbors.
+    // The largest group goes last, so that it can keep its color and leave its neighbors be.
     var wanted = List<Split>()
     for (from, _), nodes in take groups { wanted.push(Split { from, nodes }) }
     wanted.sort_by(split => split.nodes.size)
@@ -126,9 +133,9 @@ fn Coloring.refine(edit self, take marks: Map<Index, u64>) -> Bool {
       if split.nodes.size < @counts[split.from] { @split_off(split) }
     }
 
-    marks = Map()
+    signatures = Map()
     for split in @splits[start..] {
-      for index in split.nodes { @mark_neighbors(edit marks, index) }
+      for index in split.nodes { @add_to_neighbors(edit signatures, index) }
     }
   }
 

@@ -2,7 +2,7 @@
 
 import ./align { align_all }
 import ./excerpt { Excerpt }
-import ./isomorphism { mark_shared_measures, match_up }
+import ./isomorphism { single_out_shared_measures, match_up }
 import ./node { NodeId }
 import ./pairing { Pairing }
 import ./rules { has_a_fact, is_mapping }
@@ -19,7 +19,7 @@ pub fn find_copy(sides: Sides, max_backtracks: Size) -> Pairing? {
 
   if not has_as_many_of_each_shape(sides) { return none }
   var base = shared_part(sides.base, sides.target), target = shared_part(sides.target, sides.base)
-  mark_shared_measures(sides, edit base, edit target)
+  single_out_shared_measures(sides, edit base, edit target)
   align_all(sides, try match_up(base, target, max_backtracks))
 }
 

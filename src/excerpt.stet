@@ -8,15 +8,16 @@ import ./vertex { Vertex }
 pub type Place = Size
 
 // A way from a node to an argument or a parent. The role says which, and in what position. It's
-// never 0, which could hash to 0 and leave no mark.
+// never 0, which could hash to 0 and so change no sum.
 pub data Edge { to: Place, role: u64 }
 
 pub data Excerpt {
   // These are sorted, so they go from the inside out.
   ids: List<NodeId>,
   edges: List<List<Edge>>,
-  // A node can only stand for one with the same mark. At first, that's its shape.
-  marks: List<u64>,
+  // A hash of what's known about each node, which can only stand for one with the same signature.
+  // At first, that's its shape.
+  signatures: List<u64>,
 }
 
 pub fn Excerpt.of(nodes: [Vertex], terms: [NodeId]) -> Excerpt {
@@ -30,7 +31,7 @@ pub fn Excerpt.of(nodes: [Vertex], terms: [NodeId]) -> Excerpt {
   var excerpt = Excerpt {
     ids,
     edges: List.filled(ids.size, List<Edge>()),
-    marks: ids.map(id => nodes[id].shape),
+    signatures: ids.map(id => nodes[id].shape),
   }
 
   for place, id in ids {
@@ -50,5 +51,5 @@ pub fn Excerpt.place_of(self, id: NodeId) -> Place { @ids.partition_point(other 
 
 // Lets a node stand only for one that's singled out with the same key.
 pub fn Excerpt.single_out(edit self, place: Place, key: Size) {
-  @marks[place] = combine(@marks[place], u64(key))
+  @signatures[place] = combine(@signatures[place], u64(key))
 }

@@ -157,8 +157,8 @@ fn nearby_targets(pairing: Pairing, sides: Sides, id: NodeId) -> List<NodeId>? {
 }
 
 fn Agenda.new(sides: Sides, strategy: Strategy) -> Agenda {
-  unmarked = List.filled(sides.base.nodes.size, false)
-  var agenda = Agenda { strategy, heap: Heap(), is_anchored: unmarked, is_done: unmarked }
+  all_false = List.filled(sides.base.nodes.size, false)
+  var agenda = Agenda { strategy, heap: Heap(), is_anchored: all_false, is_done: all_false }
   for id in 0..sides.base.nodes.size { agenda.push(sides, id) }
   agenda
 }

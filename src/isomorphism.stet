@@ -40,14 +40,14 @@ pub fn match_terms(
   }
 
   pairs = try match_up(base, target, max_backtracks)
-  without_names = copy base.marks
-  mark_shared_measures(sides, edit base, edit target)
-  if base.marks == without_names { return pairs }
+  without_names = copy base.signatures
+  single_out_shared_measures(sides, edit base, edit target)
+  if base.signatures == without_names { return pairs }
   match_up(base, target, max_backtracks) else pairs
 }
 
 // Lets each measure that's in both excerpts stand only for itself.
-pub fn mark_shared_measures(sides: Sides, edit base: Excerpt, edit target: Excerpt) {
+pub fn single_out_shared_measures(sides: Sides, edit base: Excerpt, edit target: Excerpt) {
   var places = Map<Text, Place>()
   for place, id in target.ids {
     if sides.target.nodes[id].label is :measure(name) { places[name] = place }

@@ -24,23 +24,23 @@ pub fn pattern_of(node: Node, nodes: [Vertex]) -> Pattern? {
   parts = Excerpt.of(nodes, node.arguments)
   if parts.ids.size > max_parts { return none }
   places = node.arguments.map(id => parts.place_of(id))
-  var marks = copy parts.marks
-  for place in places { marks[place] = combine(marks[place], 1) }
-  marks = spread(parts, marks)
-  if marks.size <= max_parts_for_rings { marks = with_rings(parts, nodes, marks) }
-  arguments = places.map(place => marks[place])
+  var signatures = copy parts.signatures
+  for place in places { signatures[place] = combine(signatures[place], 1) }
+  signatures = spread(parts, signatures)
+  if signatures.size <= max_parts_for_rings { signatures = with_rings(parts, nodes, signatures) }
+  arguments = places.map(place => signatures[place])
   Pattern { whole: total_of(arguments), arguments }
 }
 
 // All the things in rings have the same surroundings, until one is singled out to see how far it is
 // around its ring. A thing with one parent is in no ring.
-fn with_rings(parts: Excerpt, nodes: [Vertex], marks: List<u64>) -> List<u64> {
-  var telling = copy marks
+fn with_rings(parts: Excerpt, nodes: [Vertex], signatures: List<u64>) -> List<u64> {
+  var telling = copy signatures
   for place, id in parts.ids {
     is_junction = nodes[id].label.is_leaf() and parts.edges[place].size > 1
-    if is_junction and marks.count(mark => mark == marks[place]) > 1 {
-      var singled_out = copy marks
-      singled_out[place] = combine(marks[place], 1)
+    if is_junction and signatures.count(other => other == signatures[place]) > 1 {
+      var singled_out = copy signatures
+      singled_out[place] = combine(signatures[place], 1)
       telling[place] = total_of(spread(parts, singled_out))
     }
   }
@@ -48,19 +48,23 @@ fn with_rings(parts: Excerpt, nodes: [Vertex], marks: List<u64>) -> List<u64> {
   spread(parts, telling)
 }
 
-// Mixes its neighbors' marks into each node's, until that tells no more nodes apart.
-// allow(may-not-terminate): there can't be more different marks than nodes.
-fn spread(parts: Excerpt, take marks: List<u64>) -> List<u64> {
-  var different = Set.of(marks).size
+// Mixes its neighbors' signatures into each node's, until that tells no more nodes apart.
+//
+// This is color refinement, as in `Coloring.refine`, which can't serve here. A coloring numbers its
+// colors for one base and one target together. These hashes depend on one fact alone, so they're
+// worked out once, and then compared with those of any number of other facts.
+// allow(may-not-terminate): there can't be more different signatures than nodes.
+fn spread(parts: Excerpt, take signatures: List<u64>) -> List<u64> {
+  var different = Set.of(signatures).size
   loop {
-    marks = List.filled_by(marks.size, place => {
+    signatures = List.filled_by(signatures.size, place => {
       var around: u64 = 0
-      for edge in parts.edges[place] { around +%= combine(edge.role, marks[edge.to]) }
-      combine(marks[place], around)
+      for edge in parts.edges[place] { around +%= combine(edge.role, signatures[edge.to]) }
+      combine(signatures[place], around)
     })
 
-    before = replace(edit different, Set.of(marks).size)
-    if different <= before { return marks }
+    before = replace(edit different, Set.of(signatures).size)
+    if different <= before { return signatures }
   }
 }
 
@@ -73,12 +77,17 @@ fn total_of(hashes: [u64]) -> u64 {
 // Returns a hash of where the paired nodes are inside a node, and of their keys. If each pair has
 // one key for both its nodes, two nodes can only be paired if these hashes are equal.
 // allow(may-not-terminate): an argument comes before its node, and nesting is limited.
-pub fn outline(nodes: [Vertex], id: NodeId, key_of: fn(NodeId) -> NodeId?) -> u64 {
+pub fn paired_places(nodes: [Vertex], id: NodeId, key_of: fn(NodeId) -> NodeId?) -> u64 {
   node = nodes[id]
   var total = node.shape
   for at, argument in node.arguments {
     role = if node.label is :symmetric(_) { node.argument_hash(at) } else { u64(at) }
-    inner = if key_of(argument) is some(key) { u64(key) } else { outline(nodes, argument, key_of) }
+    inner = if key_of(argument) is some(key) {
+      u64(key)
+    } else {
+      paired_places(nodes, argument, key_of)
+    }
+
     total +%= combine(role +% 1, inner)
   }
 

@@ -62,7 +62,7 @@ test "confusing names change no mapping's score" (seed: u64, kind: Kind, words: 
     == scores(situation_of(trial.base), situation_of(trial.target), trial.effort)
 }
 
-fn outlines(base: Situation, target: Situation, effort: Effort) -> List<(Int, F64, Int)> {
+fn summaries(base: Situation, target: Situation, effort: Effort) -> List<(Int, F64, Int)> {
   mappings(base, target, 999, effort)
     .map(each => (each.score, each.coverage, each.conjectures.size))
 }
@@ -73,8 +73,8 @@ test "renaming both sides alike changes no tie either" (seed: u64, kind: Kind, w
   trial = random_trial(edit rng, kind)
   names = confusing_names(edit rng, trial.base + trial.target, words)
   (base, target) = (named(edit rng, trial.base, names), named(edit rng, trial.target, names))
-  expect outlines(base, target, trial.effort)
-    == outlines(situation_of(trial.base), situation_of(trial.target), trial.effort)
+  expect summaries(base, target, trial.effort)
+    == summaries(situation_of(trial.base), situation_of(trial.target), trial.effort)
 }
 
 fn ranking(library: CaseLibrary, target: Situation, limit: Size, effort: Effort) -> List<Text> {
