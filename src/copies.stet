@@ -2,7 +2,7 @@
 
 import ./align { align_all }
 import ./excerpt { Excerpt }
-import ./isomorphism { single_out_shared_measures, match_up }
+import ./isomorphism { match_up, single_out_shared_measures }
 import ./node { NodeId }
 import ./pairing { Pairing }
 import ./rules { has_a_fact, is_mapping }

@@ -1,10 +1,10 @@
 // Grows one pair of facts into a whole mapping, by merging in each other fact that still fits.
 
-import ./align { affinity_of, align }
+import ./align { align }
 import ./node { NodeId }
 import ./pairing { Pair, Pairing }
 import ./rules { is_mapping, is_parallel }
-import ./structure { Affinity, Sides, are_same_measure }
+import ./structure { Affinity, Sides, affinity_of, are_same_measure }
 
 // Which facts get the first pick of the things that are still free.
 pub type Strategy =

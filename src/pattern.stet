@@ -7,6 +7,7 @@
 import ./excerpt { Excerpt }
 import ./hashing { combine }
 import ./node { Node, NodeId }
+import ./pairing { Pair, Pairing }
 import ./vertex { Pattern, Vertex }
 
 // Every stored case pays for its patterns. Telling a fact's parts apart can take quadratic time,
@@ -74,10 +75,18 @@ fn total_of(hashes: [u64]) -> u64 {
   total
 }
 
+// Whether a pair's two nodes have the same pattern, with what's paired at the same places in it.
+pub fn patterns_agree(pairing: Pairing, bases: [Vertex], targets: [Vertex], pair: Pair) -> Bool {
+  pattern = bases[pair.base].pattern else return true
+  targets[pair.target].pattern?.whole == pattern.whole
+    and paired_places(bases, pair.base, id => pairing.target_of(id))
+      == paired_places(targets, pair.target, id => if pairing.has_target(id) { id } else { none })
+}
+
 // Returns a hash of where the paired nodes are inside a node, and of their keys. If each pair has
 // one key for both its nodes, two nodes can only be paired if these hashes are equal.
 // allow(may-not-terminate): an argument comes before its node, and nesting is limited.
-pub fn paired_places(nodes: [Vertex], id: NodeId, key_of: fn(NodeId) -> NodeId?) -> u64 {
+fn paired_places(nodes: [Vertex], id: NodeId, key_of: fn(NodeId) -> NodeId?) -> u64 {
   node = nodes[id]
   var total = node.shape
   for at, argument in node.arguments {

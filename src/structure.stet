@@ -6,6 +6,7 @@ import fnv
 import ./hashing { combine }
 import ./lists { ascending, has_one_order, members }
 import ./node { Label, Node, NodeId }
+import ./pairing { Pair }
 import ./pattern { pattern_of }
 import ./vertex { Role, Vertex }
 
@@ -107,6 +108,15 @@ pub fn Affinity.add(edit self, base: Vertex, target: Vertex) {
   @shared += shared
   @minus_unshared -= total - 2 * shared
   if are_same_measure(base, target) { @shared += 1 }
+}
+
+pub fn affinity_of(sides: Sides, pairs: [Pair]) -> Affinity {
+  var affinity = Affinity {}
+  for pair in pairs {
+    affinity.add(sides.base.nodes[pair.base], sides.target.nodes[pair.target])
+  }
+
+  affinity
 }
 
 pub fn are_same_measure(base: Vertex, target: Vertex) -> Bool {

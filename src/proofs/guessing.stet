@@ -1,17 +1,10 @@
 // The states that a pairing passes through on its way to being parallel again.
 
-part of align
-
-spec fn lined_up_to(sides: Sides, pairs: [Pair], end: Int) -> Bool {
-  end <= pairs.size and every at in 0..end { is_lined_up(sides, pairs, pairs[at]) }
-}
+part of guessing
 
 spec fn settled_to(sides: Sides, pairs: [Pair], end: Int) -> Bool {
   end <= pairs.size and every at in 0..end { is_settled(sides, pairs, pairs[at]) }
 }
-
-// All that's left to pair is the arguments of symmetric pairs.
-spec fn are_lined_up(sides: Sides, pairs: [Pair]) -> Bool { lined_up_to(sides, pairs, pairs.size) }
 
 // Going back to any of the choices gives a pairing that's ready for it.
 spec fn can_resume(sides: Sides, pairs: [Pair], choices: [Choice]) -> Bool {
