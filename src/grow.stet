@@ -3,8 +3,9 @@
 import ./align { align }
 import ./node { NodeId }
 import ./pairing { Pair, Pairing }
+import ./partners { Limits, best_candidate, candidates }
 import ./rules { is_mapping, is_parallel }
-import ./structure { Affinity, Sides, affinity_of, are_same_measure }
+import ./structure { Sides }
 
 // Which facts get the first pick of the things that are still free.
 pub type Strategy =
@@ -12,13 +13,6 @@ pub type Strategy =
   | nearest_first
   // The heaviest, so that a trivial fact can't take a thing that a deep one needs.
   | deepest_first
-
-// For one base fact, how many guesses can be taken back on each partner, and how many partners that
-// fit are compared. If only the best is wanted, none is compared after one that can't be beaten.
-pub data Limits { backtracks: Size, partners: Int = Int.max_value(), only_the_best: Bool = false }
-
-// A pair of facts that fits a pairing, and how promising the pairs are that it would add.
-pub data Candidate { pair: Pair, affinity: Affinity }
 
 // A base fact that's waiting for a partner. The greatest goes first.
 data Waiting is Ordered { first: Int, second: Int, parents: Int, minus_turn: Int, id: NodeId }
@@ -77,51 +71,6 @@ fn add_implied(edit pairing: Pairing, sides: Sides) {
   }
 }
 
-// Returns the ways to pair a base fact that fit the pairing, which is left as it was.
-pub fn candidates(
-  edit pairing: Pairing,
-  sides: Sides,
-  base: NodeId,
-  limits: Limits,
-) -> List<Candidate> {
-  claim every candidate in result { candidate.pair.base == base }
-  claim pairing.pairs == old pairing.pairs
-
-  start = pairing.pairs.size
-  var found = List<Candidate>()
-  same_shape = sides.target.by_shape.get(sides.base.nodes[base].shape) else return found
-  for target in nearby_targets(pairing, sides, base) else same_shape {
-    pair = Pair { base, target }
-    if align(edit pairing, sides, pair, limits.backtracks) {
-      affinity = affinity_of(sides, pairing.pairs[start..])
-      is_last = limits.only_the_best and is_unbeatable(sides, pairing.pairs[start..], affinity)
-      found.push(Candidate { pair, affinity })
-      pairing.truncate(start)
-      if is_last or found.size >= limits.partners { break }
-    }
-  }
-
-  found
-}
-
-// Whether each measure among these pairs has its own name, and they share all their surroundings
-// but for the base's facts of shapes that the target lacks, which no partner could share.
-fn is_unbeatable(sides: Sides, pairs: [Pair], affinity: Affinity) -> Bool {
-  var hopeless = 0
-  for pair in pairs {
-    base = sides.base.nodes[pair.base]
-    if base.label is :measure(_) and not are_same_measure(base, sides.target.nodes[pair.target]) {
-      return false
-    }
-
-    for role in base.roles {
-      if not sides.target.by_shape.has(role.parent_shape) { hopeless += role.weight }
-    }
-  }
-
-  affinity.minus_unshared == -hopeless
-}
-
 // Takes facts off the agenda until one has a partner. One that has none never will, since the
 // pairing only grows, unless `align` ran out of backtracks on it.
 fn next_pair(edit pairing: Pairing, sides: Sides, edit agenda: Agenda, limits: Limits) -> Pair? {
@@ -129,31 +78,10 @@ fn next_pair(edit pairing: Pairing, sides: Sides, edit agenda: Agenda, limits: L
 
   while agenda.pop() is some(id) {
     if pairing.has_base(id) { continue }
-    found = candidates(edit pairing, sides, id, Limits { ..limits, only_the_best: true })
-    if found.max_by(candidate => candidate.affinity) is some(best) { return best.pair }
+    if best_candidate(edit pairing, sides, id, limits) is some(pair) { return pair }
   }
 
   none
-}
-
-// Returns the only target nodes that a base node could be paired with, given what's paired inside
-// it. Returns none if nothing there narrows them down.
-// allow(may-not-terminate): an argument comes before its node, and nesting is limited.
-fn nearby_targets(pairing: Pairing, sides: Sides, id: NodeId) -> List<NodeId>? {
-  base = sides.base.nodes[id]
-  if base.label is :measure(_) { return none }
-  if pairing.target_of(id) is some(target) { return [target] }
-
-  nodes = sides.target.nodes
-  by_argument = base.arguments.filter_map(argument => nearby_targets(pairing, sides, argument))
-  narrowest = try by_argument.min_by(targets => targets.sum(target => nodes[target].parents.size))
-  var parents = narrowest.flat_map(target => {
-    nodes[target].parents.filter(parent => nodes[parent].shape == base.shape)
-  })
-
-  parents.sort()
-  parents.dedup()
-  parents
 }
 
 fn Agenda.new(sides: Sides, strategy: Strategy) -> Agenda {

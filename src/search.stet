@@ -2,9 +2,10 @@
 // by checking whether the target is a copy.
 
 import ./copies { find_copy }
-import ./grow { Limits, Strategy, candidates, grow }
+import ./grow { Strategy, grow }
 import ./node { NodeId }
 import ./pairing { Pair, Pairing, is_part_of }
+import ./partners { Limits, candidates }
 import ./rules { has_a_fact, is_fact, is_mapping }
 import ./score { score_of, worth }
 import ./structure { Sides, Structure }
