@@ -8,7 +8,8 @@ import ./pairing { Pairing }
 import ./rules { has_a_fact, is_mapping }
 import ./structure { Sides, Structure }
 
-// Returns a mapping of all the facts whose shapes both sides have, if one side's copy the other's.
+// Returns the whole mapping of a copy, or none if the target isn't one. It sets aside each fact
+// whose shape only one side has, and then the rest of the facts have to match one to one.
 // Each measure that's in them on both sides is paired with its own name, so nothing scores more.
 //
 // It also returns none after it has taken back more than `max_backtracks` guesses in one piece.

@@ -1,5 +1,7 @@
-// Finds the best few mappings, by growing one from each of the most promising pairs of facts, and
-// by checking whether the target is a copy.
+// Finds the best few mappings. They come from three places:
+// 1. Each of the most promising pairs of facts is a *seed*, which a start grows into mappings.
+// 2. If those all leave out a total that could be paired, it gets one more start.
+// 3. If the target is a copy, its whole mapping is added, unless the starts did as well.
 
 import ./copies { find_copy }
 import ./grow { Strategy, grow }
@@ -14,7 +16,10 @@ pub type Starts = Int where it >= 1
 
 // How hard to look for a mapping.
 pub data Effort {
-  // How many pairs of facts to grow mappings from. Each gives one mapping or two.
+  // How many pairs of facts to grow mappings from. Each gives one mapping or two, and there are
+  // never more rivals than twice this. If they all leave out a total, which is a symmetric fact of
+  // quantities, the largest gets one more start. If the target is a copy, this is also the most
+  // partners that each fact is compared with in the search for its rivals.
   starts: Starts = 16,
   // How many guesses at the order of symmetric arguments can be taken back, for one pair of facts.
   // They're then matched as a copy is, or else left unpaired unless other facts decide how. As many
@@ -39,44 +44,50 @@ pub fn search(sides: Sides, effort: Effort) -> List<Found> {
   claim every at in 1..result.size { result[at - 1].score >= result[at].score }
   claim are_rivals(result)
 
-  // Nothing can beat a copy, and its rivals aren't worth the time to compare every pair of facts.
   whole = find_copy(sides, effort.backtracks)
-  var limits = Limits { backtracks: effort.backtracks }
-  if whole is not none { limits.partners = effort.starts }
-
-  var found = grow_rivals(sides, effort.starts, limits)
-  if whole is some(pairing) {
-    best = score_of(sides, pairing.pairs)
-    if found.all(each => each.score < best) { keep_if_new(edit found, sides, pairing) }
+  limits = limits_for(effort, is_copy: whole is not none)
+  var seeds = ranked_seeds(sides, effort.starts, limits)
+  var found = grow_rivals(sides, edit seeds, effort.starts, limits)
+  if left_out_total(sides, seeds, found) is some(seed) {
+    grow_from(edit found, sides, seed, limits)
   }
+
+  if whole is some(pairing) { keep_if_best(edit found, sides, pairing) }
 
   found.sort_by(each => (-each.score, -loose_ends(sides, each.pairing)))
 
-  // A start gives two mappings at most, so a copy or a total may have to take the place of the
-  // worst.
-  if found.size - effort.starts > effort.starts { found.truncate(2 * effort.starts) }
+  // A start gives two mappings at most, so a total or a copy may have to take the place of the
+  // worst. A caller can ask for any number of starts, and `min` keeps the product from overflowing.
+  found.truncate(2 * min(effort.starts, found.size))
   found
 }
 
-fn grow_rivals(sides: Sides, starts: Starts, limits: Limits) -> List<Found> {
+// Nothing can beat a copy, and its rivals aren't worth the time to compare every pair of facts.
+fn limits_for(effort: Effort, is_copy: Bool) -> Limits {
+  Limits {
+    backtracks: effort.backtracks,
+    partners: if is_copy { effort.starts } else { Int.max_value() },
+  }
+}
+
+// Takes a seed off the list for each start, and returns the mappings that they grow into.
+fn grow_rivals(
+  sides: Sides,
+  edit seeds: List<Pair>,
+  starts: Starts,
+  limits: Limits,
+) -> List<Found> {
+  proved require every seed in seeds { is_fact(sides, seed.base) }
+  claim every seed in seeds { is_fact(sides, seed.base) }
   claim are_rivals(result) and every each in result { each.is_valid(sides) }
 
-  var seeds = ranked_seeds(sides, starts, limits), found = List<Found>()
+  var found = List<Found>()
   for _ in 0..min(starts, seeds.size) {
     invariant are_rivals(found) and every seed in seeds { is_fact(sides, seed.base) }
 
     // A seed that's in a mapping already would most likely just lead to that one again.
     fresh = seeds.find_where(seed => not found.any(earlier => earlier.pairing.has(seed)))
     grow_from(edit found, sides, seeds.remove(fresh else 0), limits)
-  }
-
-  // Facts that only look more promising can take every start, and each rule out a total's measure.
-  left_out = seeds.filter(seed => {
-    is_total(sides.base, seed.base) and not found.any(each => each.pairing.has_base(seed.base))
-  })
-
-  if left_out.max_by(seed => sides.base.nodes[seed.base].weight) is some(seed) {
-    grow_from(edit found, sides, seed, limits)
   }
 
   found
@@ -90,6 +101,18 @@ fn grow_from(edit found: List<Found>, sides: Sides, seed: Pair, limits: Limits) 
   for strategy in Strategy.all {
     keep_if_new(edit found, sides, grow(sides, seed, strategy, limits))
   }
+}
+
+// Returns a seed for the largest total that no mapping has. Facts that only look more promising can
+// take every start, and each rule out one of the total's measures.
+fn left_out_total(sides: Sides, seeds: [Pair], found: [Found]) -> Pair? {
+  claim if result is some(seed) { seeds.has(seed) }
+
+  left_out = seeds.filter(seed => {
+    is_total(sides.base, seed.base) and not found.any(each => each.pairing.has_base(seed.base))
+  })
+
+  try left_out.max_by(seed => sides.base.nodes[seed.base].weight)
 }
 
 // Whether a node is a symmetric fact of quantities.
@@ -122,6 +145,16 @@ fn keep_if_new(edit found: List<Found>, sides: Sides, take pairing: Pairing) {
   if found.any(earlier => earlier.pairing.has_all(pairing)) { return }
   found.retain(earlier => not pairing.has_all(earlier.pairing))
   found.push(Found { score: score_of(sides, pairing.pairs), pairing })
+}
+
+// Adds a mapping if it scores more than all that were found before.
+fn keep_if_best(edit found: List<Found>, sides: Sides, take pairing: Pairing) {
+  proved require is_mapping(sides, pairing.pairs) and has_a_fact(sides, pairing.pairs)
+  proved require are_rivals(found) and every each in found { each.is_valid(sides) }
+  claim are_rivals(found) and every each in found { each.is_valid(sides) }
+
+  score = score_of(sides, pairing.pairs)
+  if found.all(each => each.score < score) { keep_if_new(edit found, sides, pairing) }
 }
 
 // Returns the pairs of facts to start from. A pair comes early if it's heavy, if much more could be

@@ -35,6 +35,10 @@ test "a tie goes to the mapping that touches an explanation" {
   expect searched("p(a) cause(p(b), q(b))", "p(x)") == ["1: b=x", "1: a=x"]
 }
 
+test "any number of starts can be asked for" {
+  expect searched("p(a)", "p(x) p(y)", starts: Int.max_value()) == ["1: a=x", "1: a=y"]
+}
+
 test "a measure prefers its own name, but not over structure" {
   expect searched("f(g(h(a))) big(mass[a])", "f(g(h(x))) big(heat[x]) big(mass[x])", starts: 1)
     == ["31: a=x mass=mass"]
