@@ -1,12 +1,11 @@
 // Reads facts from the text that a Term prints as.
 
 import scan { ParseError, Scanner }
-import ./term { Term, byte_order_mark, is_name_char }
+import ./term { Term }
+import ./tokens { eat_token, parse_name, scanner_for, skip_blanks }
 
 // Terms are walked by recursion, so their depth has to fit on the stack.
 pub const max_nesting = 256
-
-const quote_or_backslash = ascii_set(`"\`)
 
 // Reads any number of facts, with whitespace and `#` comments between them.
 pub fn parse_facts(text: Str) -> List<Term> fails ParseError {
@@ -14,7 +13,7 @@ pub fn parse_facts(text: Str) -> List<Term> fails ParseError {
     every fact in result { fact is :relation(_, _) | :symmetric(_, _) }
   }
 
-  var input = scan.new(text, scan.Comments { line: "#" }), facts = List<Term>()
+  var input = scanner_for(text), facts = List<Term>()
   while skip_blanks(edit input) is not none {
     start = input.offset()
     fact = parse_term(edit input) catch TooDeep(_) {
@@ -55,80 +54,4 @@ pub fn parse_term(edit input: Scanner) -> Term {
 
   if is_quantity { return :quantity(name, arguments) }
   if is_symmetric { :symmetric(name, arguments) } else { :relation(name, arguments) }
-}
-
-fn parse_name(edit input: Scanner) -> Text {
-  claim if succeeds { input.remaining() < (old input).remaining() }
-
-  if input.eat(`"`) { return parse_quoted(edit input) }
-  name = input.eat_chars_while(is_name_char)
-  if name.is_empty() { fail input.error("expected a name") }
-  if name.ends_with(byte_order_mark) and after_marks(input.rest).starts_with("#") {
-    return without_last_marks(name)
-  }
-
-  name
-}
-
-fn without_last_marks(name: Str) -> Str {
-  var rest = name
-  while rest.strip_suffix(byte_order_mark) is some(shorter) { rest = shorter }
-  rest
-}
-
-// Reads the rest of a name whose opening quote has been read.
-fn parse_quoted(edit input: Scanner) -> Text {
-  claim input.remaining() <= (old input).remaining()
-
-  start = input.offset()
-  var name: Text = input.eat_until_one_of(quote_or_backslash)
-  while input.eat(`\`) {
-    if input.eat(`"`) {
-      name.add(`"`)
-    } else if input.eat(`\`) {
-      name.add(`\`)
-    } else {
-      fail input.error("only a quote or a backslash can follow a backslash")
-    }
-
-    name.add(input.eat_until_one_of(quote_or_backslash))
-  }
-
-  if not input.eat(`"`) { fail input.error_at(start, "this name has no closing quote") }
-  name
-}
-
-fn eat_token(edit input: Scanner, token: Str) -> Bool {
-  claim input.remaining() <= (old input).remaining() - if result { token.size } else { 0 }
-
-  _ = skip_blanks(edit input)
-  input.eat(token)
-}
-
-// Skips whitespace, comments and the byte-order marks that aren't part of a name. Returns the next
-// byte, or none at the end of the text.
-pub fn skip_blanks(edit input: Scanner) -> u8? {
-  claim input.remaining() <= (old input).remaining()
-
-  loop {
-    next = input.skip_to_token()
-    if not input.rest.starts_with(byte_order_mark) { return next }
-    rest = after_marks(input.rest)
-    if not (rest.is_empty() or rest.starts_with("#") or begins_a_fact(rest)) { return next }
-    _ = input.eat(input.rest[..input.rest.size - rest.size])
-  }
-}
-
-// Returns what follows any marks and whitespace.
-fn after_marks(text: Str) -> Str {
-  var rest = text.trim_start()
-  while rest.strip_prefix(byte_order_mark) is some(shorter) { rest = shorter.trim_start() }
-  rest
-}
-
-fn begins_a_fact(text: Str) -> Bool {
-  var input = scan.new(text, scan.Comments { line: "#" })
-  _ = parse_name(edit input) catch _ { return false }
-  while input.eat_token(byte_order_mark) {}
-  input.eat_token("(")
 }

@@ -51,10 +51,10 @@ test "nesting is refused just past its limit" {
     == "1:1 a fact can't be nested more than 256 deep"
 }
 
-const tokens = ["p(", "q[", "a", ")", "]", ",", "&", " ", `"`, `\`, "#", "\n", "é"]
+const pieces = ["p(", "q[", "a", ")", "]", ",", "&", " ", `"`, `\`, "#", "\n", "é"]
 
 test "any text is refused or reads back" (picks: List<u8>) {
-  text = picks.map(pick => tokens[Int(pick) % tokens.size]).join("")
+  text = picks.map(pick => pieces[Int(pick) % pieces.size]).join("")
   facts = parse_facts("p({text})") catch _ { return }
   expect parse_facts(facts.map(fact => "{fact}").join("\n")) == facts
 }

@@ -1,10 +1,11 @@
 // Rules that say which relations mean the same.
 
 import scan { ParseError, Scanner }
-import ./notation { parse_term, skip_blanks }
+import ./notation { parse_term }
 import ./order { Order }
 import ./relation { Relation, Synonym }
 import ./term { Term }
+import ./tokens { scanner_for, skip_blanks }
 
 pub type Vocabulary {
   // The rules as they print, in the order they were given.
@@ -34,7 +35,7 @@ pub fn Vocabulary.new() -> Vocabulary { Vocabulary { rules: [], standards: Map()
 pub fn Vocabulary.parse(text: Str) -> Vocabulary fails ParseError {
   var rules = List<Text>(), links = Links {}, offset = 0
   for line in text.split('\n') {
-    var input = scan.new(line, scan.Comments { line: "#" })
+    var input = scanner_for(line)
     if skip_blanks(edit input) is not none {
       rule = read_rule(edit input, edit links) catch e {
         fail scan.new(text).error_at(offset + e.offset, e.message)
