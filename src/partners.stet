@@ -12,7 +12,7 @@ pub data Limits { backtracks: Size, partners: Int = Int.max_value() }
 // A pair of facts that fits a pairing, and how promising the pairs are that it would add.
 pub data Candidate { pair: Pair, affinity: Affinity }
 
-// Returns the ways to pair a base fact that fit the pairing, which is left as it was.
+// Returns the ways to pair an unpaired base fact that fit the pairing, which is left as it was.
 pub fn candidates(
   edit pairing: Pairing,
   sides: Sides,
@@ -22,18 +22,7 @@ pub fn candidates(
   claim every candidate in result { candidate.pair.base == base }
   claim pairing.pairs == old pairing.pairs
 
-  start = pairing.pairs.size
-  var found = List<Candidate>()
-  same_shape = sides.target.by_shape.get(sides.base.nodes[base].shape) else return found
-  for target in nearby_targets(pairing, sides, base) else same_shape {
-    pair = Pair { base, target }
-    if not align(edit pairing, sides, pair, limits.backtracks) { continue }
-    found.push(Candidate { pair, affinity: affinity_of(sides, pairing.pairs[start..]) })
-    pairing.truncate(start)
-    if found.size >= limits.partners { break }
-  }
-
-  found
+  candidates_until(edit pairing, sides, base, limits, (_, _) => false)
 }
 
 // Returns the first of the candidates with the most affinity. It stops at one that can't be beaten,
@@ -41,20 +30,39 @@ pub fn candidates(
 pub fn best_candidate(edit pairing: Pairing, sides: Sides, base: NodeId, limits: Limits) -> Pair? {
   claim pairing.pairs == old pairing.pairs
 
+  found = candidates_until(edit pairing, sides, base, limits, (added, affinity) => {
+    is_unbeatable(sides, added, affinity)
+  })
+
+  found.max_by(candidate => candidate.affinity)?.pair
+}
+
+// Tries each free partner in turn. `is_last` is given the pairs that a candidate would add.
+fn candidates_until(
+  edit pairing: Pairing,
+  sides: Sides,
+  base: NodeId,
+  limits: Limits,
+  is_last: fn([Pair], Affinity) -> Bool,
+) -> List<Candidate> {
+  claim every candidate in result { candidate.pair.base == base }
+  claim pairing.pairs == old pairing.pairs
+
   start = pairing.pairs.size
-  var compared = List<Candidate>()
-  same_shape = try sides.target.by_shape.get(sides.base.nodes[base].shape)
+  var found = List<Candidate>()
+  same_shape = sides.target.by_shape.get(sides.base.nodes[base].shape) else return found
   for target in nearby_targets(pairing, sides, base) else same_shape {
+    if pairing.has_target(target) { continue }
     pair = Pair { base, target }
     if not align(edit pairing, sides, pair, limits.backtracks) { continue }
     affinity = affinity_of(sides, pairing.pairs[start..])
-    is_best = is_unbeatable(sides, pairing.pairs[start..], affinity)
-    compared.push(Candidate { pair, affinity })
+    stops = is_last(pairing.pairs[start..], affinity)
+    found.push(Candidate { pair, affinity })
     pairing.truncate(start)
-    if is_best or compared.size >= limits.partners { break }
+    if stops or found.size >= limits.partners { break }
   }
 
-  compared.max_by(candidate => candidate.affinity)?.pair
+  found
 }
 
 // Whether each measure among these pairs has its own name, and they share all their surroundings
