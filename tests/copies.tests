@@ -7,7 +7,7 @@ import ./helpers/calls { best, names, proposals }
 import ./helpers/model { own_score, parts_of }
 import ./helpers/networks {
   Network, copy_of, explained, measures_in, network, with_further_facts, with_other_measures,
-  with_quantities,
+  with_quantities, written_rings,
 }
 import ./helpers/samples { nested_fact, reordered, situation_of, story }
 import ./helpers/vocabulary_model { Rule, plain, random_rules, reworded, vocabulary_of }
@@ -173,23 +173,16 @@ test "a copy with more like facts than starts still has rivals" {
   expect mappings(chain, chain, 3).map(rival => rival.score) == [40, 39, 39]
 }
 
-fn rings(name: Str, count: Size, length: Size) -> Text {
-  links = List.filled_by(count * length, n => {
-    "j({name}{n} & {name}{n - n % length + (n + 1) % length})"
-  })
-
-  links.join(" ")
-}
-
 // Each short ring is tried on all the long ones first, which makes 7,500 wrong guesses in all.
 test "each piece of a copy has its own backtracks" {
-  (short, long) = (rings("s", 50, 3), rings("l", 25, 6))
+  (short, long) = (written_rings("s", 50, 3), written_rings("l", 25, 6))
   expect best("{long} {short}", "{short} {long}", effort: Effort { backtracks: 150 }).coverage
     == 1.0
 }
 
 test "pieces that fit aren't tried in every order for the sake of one that can't" {
-  (base, target) = ("{rings("a", 18, 3)} {rings("b", 1, 6)}", rings("c", 20, 3))
+  (base, target) =
+    ("{written_rings("a", 18, 3)} {written_rings("b", 1, 6)}", written_rings("c", 20, 3))
   expect best(base, target, effort: Effort { backtracks: 1_000_000_000_000 }).coverage
     == 58.0 / 60.0
 }
@@ -247,7 +240,7 @@ test "a table is matched with its copy beside further facts" {
 
 // Either measure could stand for either, and that mustn't make one piece of all the rings.
 test "pieces that only share a renamed measure each have their own backtracks" {
-  (short, long) = (rings("s", 20, 3), rings("l", 10, 6))
+  (short, long) = (written_rings("s", 20, 3), written_rings("l", 10, 6))
   base = in_measure("cost", "{long} {short}") + in_measure("mass", "{long} {short}")
   target = in_measure("price", "{short} {long}") + in_measure("weight", "{short} {long}")
   expect best(base, target, effort: Effort { backtracks: 100 }).coverage == 1.0

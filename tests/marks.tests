@@ -3,7 +3,7 @@
 import analogy { Situation, Term, Vocabulary, best_mapping }
 import json
 import random { Rng }
-import ./helpers/calls { best, proposals }
+import ./helpers/calls { best, paired, proposals }
 import ./helpers/classics { everyday, everyday_rules, tanks }
 import ./helpers/model { arguments_of }
 import ./helpers/samples { random_facts, situation_of }
@@ -28,6 +28,19 @@ test "a rule after a mark applies" {
   vocabulary = Vocabulary.parse("{heading}{mark}less(a, b) = greater(b, a)")
   mapping = best("less(a, b)", "greater(y, x)", vocabulary)
   expect "{mapping}" == "score 1\na -> x\nb -> y"
+}
+
+test "a marked rule applies to a marked total, whose measures are renamed" {
+  total = "total(cost[a] & cost[b] & mass[c])"
+  mapping = best(
+    "{total} cause({total}, late(c))",
+    "{mark}sum(weight[z] & price[x] & price[y]) new(flo)",
+    Vocabulary.parse("{mark}sum(a & b) = total(a & b)"),
+  )
+
+  expect mapping.score == 16 and mapping.coverage == 18.0 / 19.0
+  expect mapping.counterpart("c") == "z" and paired(mapping.measures) == "cost=price mass=weight"
+  expect proposals(mapping) == ["cause(sum(weight[z] & price[x] & price[y]), late(z))"]
 }
 
 test "a quoted name keeps its mark, also once it's printed or saved" {

@@ -174,3 +174,12 @@ pub fn total(edit rng: Rng, size: Size) -> Term {
     Term.quantity("m{rng.below(count)}", group.map(number => Term.thing("t{number}")))
   }))
 }
+
+// Writes out separate rings of links such as `j(a & b)`.
+pub fn written_rings(name: Str, count: Size, length: Size) -> Text {
+  links = List.filled_by(count * length, n => {
+    "j({name}{n} & {name}{n - n % length + (n + 1) % length})"
+  })
+
+  links.join(" ")
+}
