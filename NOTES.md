@@ -26,40 +26,26 @@ There are none.
 13. A byte-order mark before a fact or a rule changes no answer.
 
 ## Other rules
-- The best mapping needn't always be found, except for a copy.
-- Two symmetric facts of quantities that match needn't be paired in the best mapping, where other
-  facts score more without them. If the starts leave any out, the largest gets one more start.
-- Relations match only if they have the same number of arguments, and the same name or names that
-  the vocabulary equates. A quantity may match one of another name, or pressure could never stand
-  for temperature.
+- Names are compared exactly, so `Flow` isn't `flow`.
+- A fact that's given twice counts once.
+- Two situations are equal if they have the same facts, written in the same order.
+- No relation has a built-in meaning, except for `not` in rule 4. A property, such as `red(ball)`, is
+  a relation like any other.
 - A conjecture has to contain a paired fact or quantity. Sharing a thing isn't enough, or "the
   beaker is clear" would make the coffee clear.
-- Measures are paired one to one, as things are. In one mapping, pressure can't stand for both
-  temperature and voltage.
-- A property, such as `red(ball)`, is a relation like any other, and earns 1 by itself.
-- No relation has a built-in meaning, except for `not` in rule 4. So a fact inside another can be
-  paired by itself, and the `p(a)` in `not(p(a))` can match a stated `p(x)`.
-- The other orders of a symmetric fact needn't be offered as rivals.
-- When the target is a copy, the search for its rivals compares each fact with no more partners
-  than the `Effort` has `starts`.
-- A conjecture is a whole stated fact of the base, and never a part of one, which might be denied
-  there. One that the target mentions anywhere, even inside another fact, isn't proposed.
+- A conjecture never comes from just a part of a stated fact, which might be denied there. One that
+  the target mentions anywhere, even inside another fact, isn't proposed.
 - A proposal lists the arguments of an unpaired symmetric fact in the order that the base has them.
 - Coverage is the share of the target's score against itself that its matched parts earn. It makes
   no difference there whether a measure is paired with its own name.
-- A fact that's given twice counts once.
-- Two situations are equal if they have the same facts, written in the same order.
+- If the starts leave out any totals that could be paired, the largest gets one more start.
+- When the target is a copy, the search for its rivals compares each fact with no more partners
+  than the `Effort` has `starts`.
 - Of two mappings with the same score and as many namesakes, the one with more links from its paired
-  terms up to the base's unpaired ones comes first, even if they all lead to one explanation. Of two
-  cases with the same score, the one that was added first does, whatever their namesakes.
-- A best mapping that only the names lead to takes the place of the last rival with its score, so
-  renaming doesn't change how many rivals have each score.
+  terms up to the base's unpaired ones comes first, even if they all lead to one explanation.
 - Two things trade partners for a namesake if the same facts of the base stay paired, even with
   other facts of the target. A trade that would make one more fact fit isn't a tie, and isn't made.
-- A trade moves two things and no measure, so a tie that needs both may be missed.
-- A case that has no mapping is left out of a ranking.
 - Adding a case under a name that's in use is refused.
-- Names are compared exactly, so `Flow` isn't `flow`.
 - A byte-order mark is ignored before a fact that's inside another too, and before either side of a
   rule or at the end of its line. One before a thing or a quantity is part of its name.
 - A vocabulary prints its rules in the order they were given, repeats included, without comments.
@@ -73,5 +59,3 @@ There are none.
 - In reading order, a relation comes before those inside it.
 - A symmetric relation is unfamiliar unless a case has it with just as many arguments. A name that
   the target uses in several ways is listed where it's first unfamiliar.
-- A situation prints a symmetric term in one order wherever it's mentioned. So if one fact has it in
-  two orders, printing and reading it back is a reordering, which can sway a search with a vocabulary.

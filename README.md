@@ -1,8 +1,10 @@
 # analogy
 
-A Stet package that maps one set of nested facts onto another by the structure that they share, after Gentner's structure-mapping theory. It favors deep, connected explanations, proposes the facts that the analogy suggests are missing, and ranks stored cases against a new one.
+This Stet package finds analogies, such as that heat flows between rooms as water flows between tanks. You describe each situation as a list of facts. The package works out which things play the same parts, ranks your stored cases against a new one, and proposes the facts that the new one seems to be missing. It follows Gentner's structure-mapping theory, so it favors deep, connected explanations over loose likenesses.
 
-Add it with `stet add DIR local/analogy`, where DIR is this folder.
+## Finding the case that's most like a new one
+
+Add the package to your program with `stet add DIR local/analogy`, where DIR is this folder. Then store the cases that you understand in a library, and rank them against a new situation.
 
 ```stet
 import local/analogy { CaseLibrary, Situation }
@@ -25,9 +27,11 @@ pressure -> temperature
 conjecture: cause(greater(temperature[oven], temperature[room]), flow(heat, oven, room))
 ```
 
-demo/main.stet is a longer example.
+The answer says that the oven plays the part of the tank, and that temperature plays the part of pressure. The last line is a *conjecture*: the stored case explains its flow, so the new one may have the same explanation. demo/main.stet is a longer example.
 
 ## Writing facts
+
+A fact is a relation among things, quantities or other facts.
 
 | Write | It is | It can be paired with |
 |-|-|-|
@@ -36,51 +40,30 @@ demo/main.stet is a longer example.
 | `joined(a & b)`, `and(p(a) & q(b))` | a symmetric relation | a symmetric one of the same name, in any order |
 | `pressure[tank]`, `distance[a, b]` | a quantity, whose name is its *measure* | a quantity of any measure, inside a paired relation |
 
-A situation is a list of relations, and `#` starts a comment. To build one in code, pass `Term` values to `situation.add`, as in `:relation("wet", [:thing("tub")])`. A situation prints as this text, and is saved as it in JSON. Terms nest up to 256 deep, so that they fit on the stack.
+A situation is a list of facts with only whitespace between them, and `#` starts a comment. To build one in code, pass `Term` values to `situation.add`, as in `:relation("wet", [:thing("tub")])`. A situation prints as this text, and is saved as it in JSON. Terms nest up to 256 deep, so that they fit on the stack.
 
 Outside quotes, a byte-order mark (U+FEFF) is ignored before a fact, a rule or a comment, and at the end of the text, so files that begin with one can be joined. A name that really has one keeps it, and prints in quotes.
 
-## Calls
+## Calls and their answers
 
-The *base* is the situation that you understand, and the *target* is the one to learn about.
+The *base* is the situation that you understand, and the *target* is the one to learn about. A *mapping* pairs parts of the base with parts of the target.
 
 | Call | It returns |
 |-|-|
 | `best_mapping(base, target)` | the best `Mapping` found, or none if no facts can be paired |
 | `mappings(base, target, limit)` | rival mappings, best first |
-| `library.rank(target, limit)` | the best cases, each with its `name` and `mapping`. A library also has `add`, `remove`, `get`, `names` and `set_vocabulary` |
+| `library.rank(target, limit)` | the best cases, each with its `name` and `mapping` |
 | `library.unfamiliar(target)` | the names of the target's relations that no case has |
 
-A mapping has a `score`, a `coverage` from 0 to 1, which is 1 if all the target is matched, and lists of paired `things`, `measures` and `terms`. `mapping.counterpart("tank")` looks up one thing.
+The first three also take an `effort`, which says how hard to look. Its `starts` is how many pairs of facts to grow mappings from, and its `backtracks` is how many wrong guesses can be taken back.
 
-Each of its `conjectures` has a `proposal` in the target's words, its `source` in the base, and the paired terms that `support` it. A thing or a measure with no counterpart is an unknown, such as `?valve`. Nothing is added to the target unless you call `target.add(conjecture.proposal)`, which refuses unknowns.
+A library also has `add`, `remove`, `get`, `names` and `set_vocabulary`. A ranking leaves out any case that has no mapping, and cases that tie stay in the order they were added.
 
-**Denials.** `not(F)` is never proposed where the target states F as a whole fact, in any order of its symmetric arguments. That only goes for a whole proposal of the relation named exactly `not`, or a wording of it, with one argument. An F that's only inside another of the target's facts doesn't count as stated. A `not` deeper in a proposal may be a mere supposition, so `implies(old(road), not(safe(road)))` can still be proposed, and so can other words, such as `never(safe(road))`.
+A mapping has a `score`, and a `coverage` from 0 to 1, which is 1 if all the target is matched. It lists the paired `things`, `measures` and `terms`, and pairs each of those one to one. `mapping.counterpart("tank")` looks up one thing.
 
-**Rivals** needn't include the other orders of a symmetric fact. `joined(a & b)` maps onto `joined(x & y)` with `a` as `x`, and a conjecture about `a` isn't offered about `y` too.
+Each of a mapping's `conjectures` has a `proposal` in the target's words, its `source` in the base, and the paired terms that `support` it. A thing or a measure with no counterpart is an unknown, such as `?valve`. Nothing is added to the target unless you call `target.add(conjecture.proposal)`, which refuses unknowns.
 
 **The score.** Each paired relation or quantity earns (order + uses)². Its order is how many levels it stands above the things, and its uses are its mentions as an argument of the other paired ones. So a loose fact earns 1, and `cause(p(a), q(a))` earns 12. A measure that's paired with its own name earns 1.
-
-**In a tie, a thing stands for itself.** A *namesake* is a thing that's paired with a thing of exactly the same name. Measures don't count.
-- Of two rivals with the same score, the one with more namesakes comes first.
-- Consider pairing every fact that both situations mention, at any depth, with itself. If that has the same score as the best mapping, the best mapping has at least as many namesakes. So an organization chart that's only reordered is paired with itself.
-- No two things in the best mapping could trade partners to give more namesakes, with the same score and the same terms matched on each side. So `joined(pump & tank)` maps onto `joined(tank & heater)` with `tank` as `tank`.
-
-Other ties may be missed, and so may the last two kinds where the search runs out of `backtracks`. Names never change a score, so they don't help where the search misses the best one, even if pairing the shared facts with themselves would score more. Cases that tie in a ranking stay in the order they were added, whatever their namesakes.
-
-**A copy is matched whole.** A copy has the same facts, with the things renamed one to one, and with the facts and their symmetric arguments in any order. It may rename measures one to one too, if each keeps its name or takes one that the base doesn't use. Its best mapping has a coverage of 1, and the score of the copied facts paired with themselves, less 1 for each renamed measure. That also holds if the base has explanations on top, in relations that the target doesn't use. The target may have further facts too, about any things or on top of the copied ones, if all that they add is in relations that the base doesn't use. Those lower the coverage, but not the score.
-
-Any of these copies takes under a second for a tree, a network or overlapping teams of 300 facts, and for one symmetric fact with 60 links inside. Wide symmetric facts that hardly overlap take longest: 300 separate teams of 11 take up to half a second, and teams of 20 three times that, or a few seconds if they're of hundreds of different measures. 300 molecules of ten bonds, as in `molecule(bond(a & b) & bond(b & c) & …)`, take about a second, or a few if they're mostly alike and the target has a further fact about each.
-
-The limit is on guesses, which are needed where things have the same surroundings however far you look. If more than the `Effort`'s `backtracks` are wrong in one connected piece of the network, the copy is treated like any other target. The default of 1,000 is too few only for a very regular network, such as a random Latin square of 6 by 6 or more that's written as `cell(row & column & symbol)`, or thousands of things with exactly three links each.
-
-**Totals are matched.** Two symmetric facts of quantities, such as `total(cost[a] & cost[b] & mass[c])`, are found to match if they differ only in the order of their arguments, and in things and measures that are renamed one to one. That holds whatever else either side says, with the same limit on guesses as for a copy, and is tested for up to 60 quantities. The best mapping may still pair other facts instead, if those score more.
-
-**Otherwise the search is greedy,** and can miss the best mapping, so the order of the facts can matter. It found the best score for all but 6 of 12,000 small random pairs. On 200 pairs of 30 to 100 facts that share about three quarters of them, it scored at least as much as the planted analogy on 198, and 99% of that on the other two. To look harder, pass `effort: Effort { starts: 200 }` to a call.
-
-It does worst where many facts are the same relation, even if the target is only one such fact away from a copy. With nothing above the facts to tell them apart, it usually matches only part of what they share. It can miss a third of 100 links like `joined(a & b)`, and most of 20 overlapping teams like `team(a & b & …)`.
-
-bench/main.stet maps 1,000 varied facts in about 20 ms and 10,000 in about a second, and ranks 10,000 cases of 40 facts in a second or two. Time grows with the square of the number of facts that look alike, and 1,000 of those take about 2 seconds at worst if they have one or two arguments. Wide symmetric facts cost more: 1,000 separate teams of 8 can take half a minute, or a second or two if the target is a copy. A vocabulary of 1,000 rules adds about a tenth at most to the benchmark's times, and giving one to 10,000 stored cases takes a third of a second. Using the same names on both sides adds less than a tenth to any of these.
 
 ## Relations that mean the same
 
@@ -114,15 +97,69 @@ pressure -> temperature
 conjecture: because(conducts(oven, room, heat), less(temperature[room], temperature[oven]))
 ```
 
-**Rules.** Each line has one rule, with one relation on each side. Both sides have the same plain names as arguments, once each, and both are symmetric or neither is. A symmetric rule, such as `touch(a & b) = joined(a & b)`, covers any width, and any other covers only its own number of arguments. Rules work both ways, chain together and apply at any depth, and never touch things or measures. Anything else is refused with its line and the reason, and so is a rule that would equate a relation with itself in another order. A vocabulary prints as this text, and is saved as it in JSON.
+**Rules.** Each line has one rule, with one relation on each side. Both sides have the same plain names as arguments, once each, and both are symmetric or neither is. A symmetric rule, such as `touch(a & b) = joined(a & b)`, covers any width from two up, and any other covers only its own number of arguments. Rules work both ways, chain together and apply at any depth, and never touch things or measures. Anything else is refused with its line and the reason, and so is a rule that would equate a relation with itself in another order. A vocabulary prints as this text, and is saved as it in JSON.
 
-**A rule can't express opposites or mere likeness.** `unsafe(a) = not(safe(a))` is refused, and `hot(a) = warm(a)` makes the two the very same relation, with the full score.
-
-**Wordings.** Terms that the rules turn into one another are *wordings* of one term, and count as that one term in all that this page says. Rewording a fact never changes a score or a ranking. Reordering facts, or symmetric arguments, still can, since the search is greedy.
+**Wordings.** Terms that the rules turn into one another are *wordings* of one term, and count as that one term in all that this page says. Rewording a fact never changes a score or a ranking.
 
 **Answers keep your words.** A paired term is shown in the first wording that its own situation has of it, in reading order, and a conjecture's `source` is the first that the base states as a whole fact. In a `proposal`, the paired parts are shown as they are for the target. Each other relation takes the target's first wording of that relation, or else stays as in the source.
 
 **Libraries.** `library.set_vocabulary(vocabulary)` applies to the cases that are stored and to those added later, and `Vocabulary.new()` is one with no rules. `get` still returns a case as you wrote it. To find the rules that you still need, call `library.unfamiliar(target)`. It names the target's relations, at any depth, that no case has one to pair with, going by name, number of arguments and symmetry under the vocabulary.
+
+## Denials, ties, copies and totals
+
+The search is greedy, so it can miss the best mapping. You can rely on the rules in this section all the same, within the limits in the next.
+
+**A conjecture doesn't deny what you stated.** `not(F)` is never proposed where the target states F as a whole fact, in any order of its symmetric arguments.
+
+**In a tie, a thing stands for itself.** A *namesake* is a thing that's paired with a thing of exactly the same name. Measures don't count.
+- Of two rivals with the same score, the one with more namesakes comes first. Namesakes have no say in the order of a ranking's cases.
+- Consider pairing every fact that both situations mention, at any depth, with itself. If that has the same score as the best mapping, the best mapping has at least as many namesakes. So an organization chart that's only reordered is paired with itself.
+- No two things in the best mapping could trade partners to give more namesakes, with the same score and the same terms matched on each side. So `joined(pump & tank)` maps onto `joined(tank & heater)` with `tank` as `tank`.
+
+**A copy is matched whole.** A copy has the same facts, with the things renamed one to one, and with the facts and their symmetric arguments in any order. It may rename measures one to one too, if each keeps its name or takes one that the base doesn't use. Its best mapping has a coverage of 1, and the score of the copied facts paired with themselves, less 1 for each renamed measure. That also holds if the base has explanations on top, in relations that the target doesn't use. The target may have further facts too, about any things or on top of the copied ones, if all that they add is in relations that the base doesn't use. Those lower the coverage, but not the score.
+
+**Totals are matched.** A *total* is a symmetric fact of quantities, such as `total(cost[a] & cost[b] & mass[c])`. Two totals are found to match if they differ only in the order of their arguments, and in things and measures that are renamed one to one. That holds whatever else either side says, and is tested for up to 60 quantities. The best mapping may still pair other facts instead, if those score more.
+
+## Limits
+
+### What counts as a match
+- **A case that denies a fact can tie with one that states it,** since a fact inside another can be paired by itself. Both `cause(wet(bridge), closed(bridge))` and its `not(…)` score 12 against `cause(wet(road), closed(road))`, with a coverage of 1.
+- **A conjecture can still contradict the target.** The rule on denials only covers a whole proposal of the relation named exactly `not`, or a wording of it, with one argument. An F that's only inside another of the target's facts, even an `and`, doesn't count as stated. A `not` deeper in a proposal may be a mere supposition, so `implies(old(road), not(safe(road)))` can still be proposed, and so can other words, such as `never(safe(road))`.
+- **One more condition in an `and` loses the match of the whole explanation,** since relations only match if they have as many arguments. `cause(and(hot(pan) & oily(pan) & open(pan)), burns(pan))` scores only 3 against `cause(and(hot(wok) & oily(wok)), burns(wok))`, with a coverage of a tenth.
+- **A measure needn't stand for itself.** `greater(cost[a], mass[a])` matches all of `greater(mass[x], cost[x])`, with cost as mass and mass as cost.
+
+### Text and vocabularies
+- **`;`, `.` and the `>` of `=>` become part of a name.** So `p(a);q(b)` has a relation named `;q`, and `less(a, b)=>greater(b, a)` is a rule about `>greater`. With a space after the `;`, the text is refused.
+- **A rule can't express opposites or mere likeness.** `unsafe(a) = not(safe(a))` is refused, and `hot(a) = warm(a)` makes the two the very same relation, with the full score.
+- **A symmetric rule misses a group of one,** which is a plain relation. For `team(ann)` to match `crew(bo)`, you need `team(a) = crew(a)` as well as `team(a & b) = crew(a & b)`.
+- **With a vocabulary, printing a situation and reading it back can change a score.** So can saving it as JSON. A symmetric term prints in one order wherever it's mentioned, so a fact that has it in two orders comes back reordered, which can sway the search.
+
+### What the search can miss
+- **It can miss the best mapping,** so the order of the facts, or of symmetric arguments, can change a score. It found the best score for all but 6 of 12,000 small random pairs. On 200 pairs of 30 to 100 facts that share about three quarters of them, it scored at least as much as the planted analogy on 198, and 99% of that on the other two. To look harder, pass `effort: Effort { starts: 200 }` to a call.
+- **It does worst where many facts are the same relation,** even if the target is only one such fact away from a copy. With nothing above the facts to tell them apart, it usually matches only part of what they share. It can miss a third of 100 links like `joined(a & b)`, and most of 20 overlapping teams like `team(a & b & …)`.
+- **It can miss a very regular copy or total.** It has to guess where things have the same surroundings however far you look. If more than the `Effort`'s `backtracks` are wrong in one connected piece of the network, a copy is treated like any other target, with no sign that this happened. The default of 1,000 can be too few for 260 rings of four links and 20 rings of three. It's also too few for a random Latin square of 6 by 6 or more that's written as `cell(row & column & symbol)`, or for thousands of things with exactly three links each.
+- **Rivals needn't include the other orders of a symmetric fact.** `joined(a & b)` maps onto `joined(x & y)` with `a` as `x`, and a conjecture about `a` isn't offered about `y` too.
+- **A shared name can cost a different rival.** A best mapping that only the names lead to takes the place of the last rival with its score. From `joined(pump & tank)` onto `joined(tank & heater) joined(sink & drain)`, you get both orders of the first fact, and no mapping onto the second.
+- **Things don't trade partners if their measures would have to.** `cause(equal(size[a] & mass[b]), wins(a))` maps onto `equal(width[b] & weight[a])` with `a` as `b`, and proposes that `b` wins, though `a` as `a` would score the same.
+- **Other ties may be missed too.** So may those that the shared facts or a trade would settle, where the search runs out of `backtracks`. Names never change a score, so they don't help where the search misses the best one, even if pairing the shared facts with themselves would score more.
+
+### Time
+Time grows with the square of the number of facts that look alike, and wide symmetric facts cost the most. A vocabulary of 1,000 rules adds about a tenth. These times are from optimized builds of the programs in bench/ and test/, with the default `Effort`.
+
+| Job | Time |
+|-|-|
+| Mapping 1,000 varied facts | 20 ms |
+| Mapping 10,000 varied facts | 0.3 to 0.7 s |
+| Mapping 1,000 like facts of one or two arguments | up to 0.4 s |
+| Mapping a copy of a tree, a network or overlapping teams of 300 facts, or of one symmetric fact of 60 links | up to 0.1 s |
+| Mapping a copy of 300 separate teams of 20 | 0.2 s, or 1 s in hundreds of measures |
+| Mapping a copy of 300 molecules of ten bonds, as in `molecule(bond(a & b) & bond(b & c) & …)` | up to 0.4 s, or 1 s with a further fact about each |
+| Giving a vocabulary of 1,000 rules to 10,000 stored cases | 0.3 s |
+| Ranking 10,000 cases of 40 varied facts | 2 s |
+| **Slow:** mapping 10,000 facts in different relations about one thing | 2.5 s |
+| **Slow:** mapping 1,000 teams of 8 or 11 that aren't a copy | 4 s |
+| **Slow:** ranking 10,000 cases of 40 `joined` facts | 8 s |
+| **Slow:** replacing each of 30,000 cases, by `remove` and `add` | 20 s |
 
 ## What's proved and what's tested
 
@@ -147,7 +184,7 @@ The proofs have these limits:
 - Putting a situation into standard wordings mustn't lose or add a term. That's checked on each call that returns a mapping of it.
 - Those about renaming and rewording assume that code can't see a Set's hash table.
 
-These are only tested, mostly against a plain model in tests/:
+These are only tested, mostly against the plain models in tests/helpers/:
 - That the search finds a mapping when there is one, how good it is, that a copy is matched whole and quickly, and that totals are matched. A search that found nothing would satisfy the proofs.
 - That `best_mapping` and a ranking give the first of the rivals, and that a lower `limit` gives the first few of the same rivals. Only their scores are proved to agree, and not which mapping wins a tie.
 - That the best mapping has as many namesakes as the shared facts do in a tie, and that no trade of partners would give it more.
